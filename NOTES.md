@@ -1,0 +1,41 @@
+# Notes
+
+## Open questions
+- **Does a bent wait for the mortises that a later bay will use?** Today it doesn't. A joint belongs to the lift that closes it, so a post's wall mortises hold up the bay, and not the bent.
+- **How should a shop enter a frame of its own?** The brief only asks for a sample. Today the lead can set out a king post barn of 2 to 8 bents, but can't add or redraw single timbers.
+- **Are the mortise and the tenon "the same joint" when two people act at once?** Today they are. The later person is shown what changed, and presses again.
+
+## Rules that always hold
+
+### Who may see and do what
+- A visitor sees only the sign-in form. Someone who has joined sees nothing of the barn or the crew until a lead lets them in.
+- A viewer, such as the wall display, sees the board, the lifts and the timbers, and changes none of them.
+- A carpenter also records work, and picks timbers up and puts them down.
+- Only a lead reorders the lifts, condemns a timber, hands one to someone else, replays a week, sets out or changes a barn, and gives roles. A lead is a carpenter too, and the rules of the work bind them as well.
+- Only a lead sees anyone's email address.
+
+### The work
+- Nobody checks their own layout.
+- A cut is recorded only after its layout has been checked.
+- A pair is test-fitted only after its mortise and its tenon are both cut.
+- Nobody records work in someone else's name.
+- Nothing counts twice.
+- When two people update the same joint at once, the later one saves nothing, and is shown what changed.
+- Condemning a timber clears its own work and the fits it shared. Its neighbors keep their cuts, and no other joint changes.
+- Every change to the frame is in the log, and the log is never rewritten.
+
+### The score
+- A lift is ready when every one of its joints has been test-fitted.
+- The score is how many lifts are ready, counting from the first in the raising order and stopping at one that isn't.
+- The raising order has every lift once, and no bay comes before a bent that it hangs on.
+
+## Other rules that you'd notice
+- A piece holds up a lift if it has an uncut mortise or tenon there, or is half of a cut pair that hasn't been test-fitted. A piece that only waits for its neighbor to be cut isn't listed.
+- Laying out or cutting a timber that nobody has puts it on your sawhorses. Any carpenter may work on a timber that someone else has, or take it over.
+- A condemned timber's replacement keeps its mark, and nobody has it at first. Condemning takes a reason, and can't be undone.
+- You can take back a step that you recorded, until another step rests on it. A lead can take back anyone's. Any carpenter can send back a layout that hasn't been checked, which is how a check fails.
+- Taking over, handing over, condemning and reordering are also refused if someone else has changed that timber or the order since you saw it.
+- One barn is on the board at a time. The others keep their work, and a lead can put one back.
+- The sample barn comes with a week of work by a made-up crew, who have no accounts.
+- A week in the replay is seven days that end with today, by the device's calendar. The lead can step back to earlier ones.
+- The crane's day may be left blank, or be in the past. It never affects the score.
