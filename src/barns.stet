@@ -1,0 +1,6 @@
+// The barns that the shop is cutting.
+import server/backend { User }
+import ../share/barn { Barn }
+import ./state { State }
+
+export query current(user: User, db: State) -> Barn? { db.barn_on_board(user) }
