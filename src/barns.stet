@@ -1,6 +1,6 @@
 // The barns that the shop is cutting.
 import server/backend { User }
 import ../share/barn { Barn }
-import ./state { State }
+import ./state { State, viewer }
 
-export query current(user: User, db: State) -> Barn? { db.barn_on_board(user) }
+export query current(user: User, db: State) -> Barn? { db.barn_on_board(viewer(user)) }

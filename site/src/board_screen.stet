@@ -1,10 +1,9 @@
 // The first screen.
 import ../../src/barns
-import ./layout { Layout }
+import ./layout { Shell }
 
-view BoardScreen() at "/" in Layout {
+view BoardScreen() at "/" in Shell {
   live barn = await Server.barns.current()
 
-  <h1>{@barn?.name else "No barn is on the board yet"}</h1>
-  <button on.click={Server.sign_out("/")}>"Sign out"</button>
+  <main class="flow"><h1>{@barn?.name else "No barn is on the board yet"}</h1></main>
 }

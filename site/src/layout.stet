@@ -1,18 +1,60 @@
 // What the screens share.
+import avatar { Avatar }
+import icons { Icon }
+import router
+import widgets/dialog
+import widgets/toasts
+import ../../src/account
 import ./sign_in { SignInAgain }
 
 // Goes around every screen.
 pub view Layout(children: view()) {
+  task live { await Server.follow_changes() }
+
   <title>"Ready for Raising Day"</title>
   if Server.session_ended { <SignInAgain/> }
 
-  // Put any header in here too. An invisible screen keeps its typing and its scroll position.
-  <div class.signed-out={Server.session_ended}>
-    <main class="flow narrow">children()</main>
-  </div>
+  // An invisible screen keeps its typing and its scroll position.
+  <div class.signed-out={Server.session_ended}>children()</div>
+  <dialog.ConfirmDialog/>
+  <toasts.ToastList/>
 
   // The last title wins, and the screen's may be private.
   if Server.session_ended { <title>"Sign in again"</title> }
+}
+
+// Goes around the screens that have the navigation bar.
+pub view Shell(children: view()) in Layout {
+  live me = await Server.account.me()
+
+  <div class="shell">
+    <header>
+      <a class="brand" href="/"><Icon name={icons.house}/>"Raising Day"</a>
+      <nav>
+        <a href="/" aria-current={current_in("")}><Icon name={icons.layout_grid}/>"Board"</a>
+        if @me.may_lead {
+          <a href="/people" aria-current={current_in("people")}><Icon name={icons.users}/>"Crew"</a>
+        }
+      </nav>
+      <div class="row">
+        <a class="row account-link" href="/account" aria-label="Your account">
+          <Avatar name={@me.name}/>
+          <span class="wide-only">{@me.name}</span>
+        </a>
+        <button class="ghost small" on.click={Server.sign_out("/")}>"Sign out"</button>
+      </div>
+    </header>
+    children()
+  </div>
+}
+
+fn current_in(section: Str) -> Literal? {
+  if (router.segments().first() else "") == section { "page" } else { none }
+}
+
+// Goes around the screens for someone who may not be signed in.
+pub view Porch(children: view()) in Layout {
+  <main class="flow narrow">children()</main>
 }
 
 // An input and its label. If what's typed is refused, Stet puts the reason after the label, inside
