@@ -7,6 +7,9 @@ pub type LiftId = Size
 pub type TimberId = Size
 pub type JointId = Size
 
+// Inches from the foot of the northwest post: x is across the barn, y along it, and z up.
+pub data Point { x: Int, y: Int, z: Int }
+
 // Who recorded a step, by their id, and when.
 pub data Stamp { by: Text, at: Moment }
 
@@ -36,8 +39,14 @@ pub data Half {
     and (cut is none or checked is not none)
 
 // `lift` is the one that closes the joint.
-pub data Joint { key id: JointId, lift: LiftId, mortise: Half, tenon: Half, fitted: Stamp? = none }
-  where fitted is none or (mortise.cut is not none and tenon.cut is not none)
+pub data Joint {
+  key id: JointId,
+  lift: LiftId,
+  at: Point,
+  mortise: Half,
+  tenon: Half,
+  fitted: Stamp? = none,
+} where fitted is none or (mortise.cut is not none and tenon.cut is not none)
 
 pub fn Joint.half(self, side: Side) -> read Half {
   match side {

@@ -2,7 +2,8 @@ fn signed(by: Str) -> Stamp { Stamp { by, at: Moment.epoch() } }
 
 // Bo has done the checks among the first `count` steps, and Ann the rest.
 fn joint_after(count: Int) -> Joint {
-  var joint = Joint { id: 0, lift: 0, mortise: Half { timber: 0 }, tenon: Half { timber: 1 } }
+  at = Point { x: 0, y: 0, z: 0 }
+  var joint = Joint { id: 0, lift: 0, at, mortise: Half { timber: 0 }, tenon: Half { timber: 1 } }
   for step in all_steps[..count] {
     joint = joint.with_stamp(step, signed(if step is :checked(_) { "bo" } else { "ann" }))
   }
