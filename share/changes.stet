@@ -1,0 +1,139 @@
+// Every way in which a frame can change. The server saves what `after` gives, and the replay runs
+// the same function over the log, so the two can't disagree.
+import json { Json }
+import ./frames { Frame, Timber }
+import ./joints { Half, Joint, JointId, LiftId, Side, Stamp, Step, TimberId }
+import ./refusals { Refusal }
+
+pub type Reason = Text
+  where not it.is_blank() and it.char_count() <= 200,
+    "Say what's wrong with it, in up to 200 characters."
+
+pub type Action =
+  | record(JointId, Step)
+  | take_back(JointId, Step)
+  | hand(TimberId, Text?)  // To someone's id, or to nobody.
+  | condemn(TimberId, Reason)
+  | move_lift(LiftId, Size)  // To a place in the order, counting from 0.
+
+// One line of a barn's log.
+pub data Entry { stamp: Stamp, action: Action }
+
+// The whole crew may see all of this. No mutation takes one.
+pub Entry is Json
+
+// Why the carpenter `by` may not do this, or none if they may.
+pub fn refusal(frame: Frame, action: Action, by: Str, is_lead: Bool) -> Refusal? {
+  claim if action is :condemn(_, _) | :move_lift(_, _) and not is_lead { result is not none }
+  claim if action is :hand(_, some(to)) and to != by and not is_lead { result is not none }
+
+  match action {
+    :record(id, step) => (frame.joints.get(id) else return :unknown).record_refusal(step, by)
+    :take_back(id, step) => {
+      joint = frame.joints.get(id) else return :unknown
+      if joint.take_back_refusal(step) is some(reason) { return reason }
+
+      // Sending back someone else's layout is how a check fails.
+      if is_lead or step is :laid_out(_) or joint.stamp(step)?.by == by { none } else { :not_yours }
+    }
+    :hand(id, to) => hand_refusal(frame.timbers.get(id) else return :unknown, to, by, is_lead)
+    :condemn(_, _) | :move_lift(_, _) if not is_lead => :only_lead
+    :condemn(id, _) => if id < frame.timbers.size { none } else { :unknown }
+    :move_lift(id, place) => move_refusal(frame, id, place)
+  }
+}
+
+fn hand_refusal(timber: Timber, to: Text?, by: Str, is_lead: Bool) -> Refusal? {
+  if timber.holder == to { return :already_there }
+  is_own = if to is some(taker) { taker == by } else { timber.holder == by }
+  if is_own or is_lead { none } else { :only_lead }
+}
+
+fn move_refusal(frame: Frame, lift: LiftId, place: Size) -> Refusal? {
+  if not frame.order.has(lift) or place >= frame.order.size { return :unknown }
+  if frame.order[place] == lift { return :already_there }
+  if frame.can_stand(moved(frame.order, lift, place)) { none } else { :would_not_stand }
+}
+
+pub fn moved(order: [LiftId], lift: LiftId, place: Size) -> List<LiftId> {
+  // No lift is lost or raised twice.
+  claim is_permutation(result, order) and result[place] == lift
+
+  var reordered: List<LiftId> = order
+  _ = reordered.remove(order.find(lift) else panic("every lift is in the order"))
+  reordered.insert(place, lift)
+  reordered
+}
+
+// The frame once an entry that wasn't refused has been made.
+pub fn after(take frame: Frame, entry: Entry) -> Frame {
+  claim result.revision == frame.revision + 1
+  claim result.joints.size == frame.joints.size and is_permutation(result.order, frame.order)
+  claim if entry.action is :record(id, step) { result.joints[id].stamp(step) == entry.stamp }
+  claim every id, joint in frame.joints {
+    match entry.action {
+      :condemn(timber, _) => loses_just_its_work(joint, result.joints[id], timber)
+      :record(worked_on, step) | :take_back(worked_on, step) => every other: Step {
+        (id == worked_on and other == step) or result.joints[id].stamp(other) == joint.stamp(other)
+      }
+      else => result.joints[id] == joint
+    }
+  }
+
+  var next = frame
+  match entry.action {
+    :record(id, step) => next.joints[id] = next.joints[id].with_stamp(step, entry.stamp)
+    :take_back(id, step) => next.joints[id] = next.joints[id].with_stamp(step, none)
+    :hand(id, to) => next.timbers[id].holder = to
+    :condemn(id, _) => condemn(edit next, id)
+    :move_lift(id, place) => next.order = moved(next.order, id, place)
+  }
+
+  // Laying out and cutting are done at one's own sawhorses, but a check is done at another's.
+  if entry.action is :record(id, :laid_out(side) | :cut(side)) {
+    worked_on = next.joints[id].half(side).timber
+    if next.timbers[worked_on].holder is none { next.timbers[worked_on].holder = entry.stamp.by }
+  }
+
+  next.revision += 1
+  next
+}
+
+fn condemn(edit frame: Frame, timber: TimberId) {
+  frame.joints = frame.joints.map(joint => joint.without_work_on(timber))
+  frame.timbers[timber].holder = none
+  frame.timbers[timber].is_replacement = true
+}
+
+// The condemned timber's own work and the fits it shared are cleared. Everything else is kept.
+spec fn loses_just_its_work(was: Joint, now: Joint, timber: TimberId) -> Bool {
+  is_shared = any side: Side { was.half(side).timber == timber }
+  (if is_shared { now.fitted is none } else { now.fitted == was.fitted }) and every side: Side {
+    half = now.half(side)
+    if was.half(side).timber == timber {
+      half.timber == timber and half.laid_out is none and half.checked is none and half.cut is none
+    } else {
+      half == was.half(side)
+    }
+  }
+}
+
+// The frame as it was set out, and then changed by just these entries.
+pub fn replayed(frame: Frame, entries: [Entry]) -> Frame {
+  as_set_out = Frame {
+    lifts: frame.lifts,
+    timbers: frame.timbers.map(timber => Timber { ..timber, holder: none, is_replacement: false }),
+    joints: frame.joints.map(joint => {
+      joint.without_work_on(joint.mortise.timber).without_work_on(joint.tenon.timber)
+    }),
+    order: frame.lifts.map(lift => lift.id),
+  }
+
+  after_all(as_set_out, entries)
+}
+
+pub fn after_all(take frame: Frame, entries: [Entry]) -> Frame {
+  var current = frame
+  for entry in entries { current = after(current, entry) }
+  current
+}
