@@ -122,6 +122,10 @@ pub fn Joint.joins(self, timber: TimberId) -> Bool {
   @mortise.timber == timber or @tenon.timber == timber
 }
 
+pub fn Joint.side_of(self, timber: TimberId) -> Side? {
+  Side.all.first_where(side => @half(side).timber == timber)
+}
+
 // The joint as it is once `timber` has been replaced by a fresh stick.
 pub fn Joint.without_work_on(self, timber: TimberId) -> Joint {
   Joint {

@@ -1,0 +1,89 @@
+// How far the raising could go, and what's in its way.
+import ./frames { Frame, Timber }
+import ./joints { Joint, LiftId, Side, Step, TimberId }
+
+pub fn is_ready(frame: Frame, lift: LiftId) -> Bool {
+  frame.joints.all(joint => joint.lift != lift or joint.fitted is not none)
+}
+
+// How many lifts could go up, one after another, if the crane came now.
+pub fn lifts_up(frame: Frame) -> Size {
+  claim result <= frame.order.size
+
+  // The crane is never sent to a lift that has a joint which nobody has test-fitted.
+  claim every place in 0..result {
+    every joint in frame.joints {
+      if joint.lift == frame.order[place] { joint.fitted is not none }
+    }
+  }
+
+  // And the count stops only at a lift that has one.
+  claim if result < frame.order.size {
+    any joint in frame.joints { joint.lift == frame.order[result] and joint.fitted is none }
+  }
+
+  frame.order.find_where(lift => not is_ready(frame, lift)) else frame.order.size
+}
+
+// The lift at which the raising would stop, or none if the whole frame could go up.
+pub fn next_lift(frame: Frame) -> LiftId? { frame.order.get(lifts_up(frame)) }
+
+// What the score will be once the next lift is ready, since those behind it may be ready already.
+pub fn lifts_up_after_next(frame: Frame) -> Size {
+  next = next_lift(frame)
+  frame.order.find_where(lift => lift != next and not is_ready(frame, lift)) else frame.order.size
+}
+
+// What's to be done next to one side of a joint. It's none if the joint is finished, or if this
+// side is only waiting for the other to be cut.
+pub fn next_step(joint: Joint, side: Side) -> Step? {
+  half = joint.half(side)
+  if half.laid_out is none { return :laid_out(side) }
+  if half.checked is none { return :checked(side) }
+  if half.cut is none { return :cut(side) }
+  is_pair_cut = joint.mortise.cut is not none and joint.tenon.cut is not none
+  if is_pair_cut and joint.fitted is none { :fitted } else { none }
+}
+
+// So a lift is never held up with nothing to show for it.
+pub proof fn an_open_joint_has_a_next_step(joint: Joint) {
+  claim (joint.fitted is none) == any side: Side { next_step(joint, side) is not none }
+}
+
+// A timber, and the next step at each of its joints that has one.
+pub data Piece { timber: Timber, steps: List<Step> }
+
+pub fn piece(frame: Frame, timber: TimberId, joints: [Joint]) -> Piece {
+  steps = joints.filter_map(joint => next_step(joint, try joint.side_of(timber)))
+  Piece { timber: frame.timbers[timber], steps }
+}
+
+// The pieces that hold up a lift, beginning with those that are furthest behind.
+pub fn holdups(frame: Frame, lift: LiftId) -> List<Piece> {
+  joints = frame.joints_in(lift)
+  frame.timbers
+    .map(timber => piece(frame, timber.id, joints))
+    .filter(it => not it.steps.is_empty())
+    .sorted_by(it => (Int(it.need()), -it.steps.size))
+}
+
+// The kinds of step, in the order in which they're done.
+pub type Need = layout | checking | cutting | fitting | nothing
+
+pub table need_for(step: Step) -> Need {
+  :laid_out(_) => :layout
+  :checked(_)  => :checking
+  :cut(_)      => :cutting
+  :fitted      => :fitting
+}
+
+// What the joint that's furthest behind needs.
+pub fn Piece.need(self) -> Need {
+  @steps.map(step => need_for(step)).min_by(need => Int(need)) else :nothing
+}
+
+pub fn is_cut(frame: Frame, timber: TimberId) -> Bool {
+  frame.joints.all(joint => joint.half(joint.side_of(timber) else return true).cut is not none)
+}
+
+pub fn fitted_count(joints: [Joint]) -> Int { joints.count(joint => joint.fitted is not none) }
