@@ -7,9 +7,9 @@ pub table Refusal  | message: Str {
   not_cut          | "The mortise and the tenon both have to be cut before a test fit."
   not_recorded     | "That hasn't been recorded, so there's nothing to take back."
   built_on         | "Later work rests on that, and would have to be taken back first."
-  not_yours | "Only the person who recorded that, or a lead, can take it back."
-  only_lead | "Only a lead can do that."
-  already_there | "It's already there, so nothing has changed."
-  would_not_stand | "A bay can't go up before both of the bents that it hangs on."
-  unknown | "That isn't part of this barn."
+  not_yours        | "Only the person who recorded that, or a lead, can take it back."
+  only_lead        | "Only a lead can do that."
+  already_there    | "It's already there, so nothing has changed."
+  would_not_stand  | "A bay can't go up before both of the bents that it hangs on."
+  unknown          | "That isn't part of this barn."
 }

@@ -4,6 +4,7 @@ import server/two_worlds
 import ./account { joined, signed_in }
 import ./main { play }
 import ./people { invited }
+import ./barns
 
 // This fails if a user can see or change what's another's, or use what's above their role. It finds
 // each export by itself.
@@ -12,6 +13,7 @@ test "each route keeps users apart" with scenarios {
   access_test.run(play, set_up_users, [
     :shared("/_calls/account/join"),
     :shared("/_calls/reset/*"),
+    :shared("/_calls/barns/board"),
   ])
 }
 
@@ -40,10 +42,11 @@ fn set_up_users(name: Str) -> Customer {
   (user, signed_out, admin) = (invited(name).0, joined("old-{name}"), signed_in("admin"))
   expect signed_out.post("/_calls/sign_out", "").status() == 204
   (leaver, leaver_id) = invited("left-{name}", :lead)
+  admin.send(Server.barns.set_out("Cider house", none, 2, false))
   Customer {
     people: [user],
     staff: [copy admin],  // They may see every user's data.
-    staff_only: ["/_calls/people/*"],
+    staff_only: ["/_calls/people/* /_calls/barns/* except /_calls/barns/board"],
     refused: [(signed_out, "/_calls/account/me"), (joined("new-{name}"), only_for_crew)],
     leavers: [(leaver, admin.new_call(Server.people.set_disabled(leaver_id, true)))],
   }

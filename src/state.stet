@@ -1,6 +1,6 @@
-// What the server saves, and the rules that it follows. Rows are held in memory, and each change is
-// synced to a log on disk before the reply is sent.
+// What the server saves. rules.stet says how it may change, and access.stet who may reach it.
 part access
+part rules
 
 import calls
 import server/backend { User }
@@ -8,6 +8,10 @@ import server/members
 import server/saved_state
 import server/store
 import ../share/barn { Barn }
+import ../share/boards { Names }
+import ../share/changes { Entry }
+import ../share/frames { Frame }
+import ../share/joints { all_steps }
 import ./roles { Role }
 
 // A form shows the message that follows each `where`.
@@ -19,6 +23,10 @@ pub type State {
   // By user id. Show these to others, and not email addresses.
   pub names: store.Table<Text, UserName> = store.Table(),
   barns: store.Table<Text, Barn> = store.Table(),
+  frames: store.Table<Text, Frame> = store.Table(),  // By the barn's id.
+
+  // By the barn's id, and the revision of its frame that the entry changed.
+  log: store.Table<(Text, Int), Entry> = store.Table(),
   current_barn: Text? = none,  // The id of the barn that's on the board.
 }
 
@@ -34,23 +42,4 @@ pub const store_options: saved_state.Options = saved_state.Options {
     // This lets one lead demote or disable another who has left.
     top_role: Role.lead.rank(),
   },
-}
-
-pub State is saved_state.Stored {
-  keeps_members = true
-  keeps_jobs = true
-  staff_role = Role.lead.rank()  // The lowest rank for an export that takes `Staff`.
-
-  // This runs after every change, whichever mutation, job or sign-up made it. If a rule is broken,
-  // nothing is saved. To add a rule, copy one of these, and test it in state.tests.
-  fn rules(before: State, after: State, edit tx: saved_state.Tx) {
-    // A new table won't compile until it's listed here. Give it a rule, or write `name: _`.
-    State { names, barns: _, current_barn: _ } = after
-
-    only_own_name = names.all_changes(before.names, (member_id, _, _) => member_id == tx.user_id)
-    tx.guard_rule(
-      "only a lead can set someone else's name",
-      only_own_name or tx.role >= Role.lead.rank(),
-    )
-  }
 }

@@ -1,17 +1,69 @@
-// These tests break each rule in `State.rules` on purpose. The mutations never do, so nothing else
-// would notice if a rule were weakened or removed. The same works for a rule that you add.
+// These tests break each rule in rules.stet on purpose. The mutations never do, so nothing else
+// would notice if a rule were weakened or removed.
+import ../share/changes { Action, brace_foot, entry_by, north_brace, small_barn }
 
-// Returns whether the rules let `user_id` make this edit, starting from an empty State.
-fn is_allowed(user_id: Str, role: Int = 0, make_edit: fn(edit State)) -> Bool {
-  before = State {}
-  var after = copy before, tx = saved_state.fake_tx(user_id, Moment.epoch(), role)
+// Whether the rules let someone make this edit to a barn in which Ann has laid out one tenon.
+fn is_allowed(user_id: Str, role: Role, make_edit: fn(edit State)) -> Bool {
+  var before = State { current_barn: "barn" }
+  before.barns.insert("barn", Barn { name: "Barn", crane_day: none })
+  before.frames.insert("barn", small_barn())
+  force(edit before, "ann", :record(brace_foot, :laid_out(:tenon)))
+
+  var after = copy before, tx = saved_state.fake_tx(user_id, Moment.epoch(), role.rank())
   make_edit(edit after)
   saved_state.run_rules(before, after, edit tx)
-  tx.broken_rule is none  // It's an Error, whose text() is the rule's message, or else its name.
+  tx.broken_rule is none
 }
 
+// Makes and logs a change, without asking whether it's allowed.
+fn force(edit db: State, by: Str, action: Action) {
+  frame = db.frames.get("barn") else never
+  db.log.insert(("barn", frame.revision), entry_by(by, action))
+  db.frames.put("barn", changes.after(frame, entry_by(by, action)))
+}
+
+const checking = Action.record(brace_foot, :checked(:tenon))
+
 test "only a lead can set someone else's name" {
-  expect is_allowed("ann", current => current.names.put("ann", "Ann"))
-  expect not is_allowed("bo", current => current.names.put("ann", "Ann"))
-  expect is_allowed("bo", Role.lead.rank(), current => current.names.put("ann", "Ann"))
+  expect is_allowed("ann", :waiting, db => db.names.put("ann", "Ann"))
+  expect not is_allowed("bo", :carpenter, db => db.names.put("ann", "Ann"))
+  expect is_allowed("bo", :lead, db => db.names.put("ann", "Ann"))
+}
+
+test "only a lead sets out or changes a barn" {
+  role = each(Role.carpenter, Role.lead)
+  expect is_allowed("bo", role, db => db.frames.insert("new", small_barn())) == (role is :lead)
+  expect is_allowed("bo", role, db => db.barns.remove("barn")) == (role is :lead)
+  expect is_allowed("bo", role, db => { db.current_barn = none }) == (role is :lead)
+}
+
+test "the log is never rewritten" {
+  expect not is_allowed("bo", :lead, db => db.log.remove(("barn", 0)))
+  expect not is_allowed("bo", :lead, db => db.log.put(("barn", 0), entry_by("bo", checking)))
+}
+
+test "work is logged by a carpenter, in their own name" {
+  expect is_allowed("bo", :carpenter, db => force(edit db, "bo", checking))
+  expect not is_allowed("bo", :viewer, db => force(edit db, "bo", checking))
+  expect not is_allowed("ann", :lead, db => force(edit db, "bo", checking))
+}
+
+test "a frame changes only by a logged, allowed action" {
+  condemning = Action.condemn(north_brace, "Short")
+  expect is_allowed("bo", :lead, db => force(edit db, "bo", condemning))
+  expect not is_allowed("bo", :carpenter, db => force(edit db, "bo", condemning))
+  expect not is_allowed("bo", :lead, db => db.frames.put("barn", small_barn()))
+  expect not is_allowed("bo", :lead, db => db.frames.remove("barn"))
+  expect not is_allowed("bo", :lead, db => {
+    force(edit db, "bo", checking)
+    _ = db.frames.update("barn", frame => frame.order.reverse())
+  })
+}
+
+test "a new frame has no work but what's in its log" {
+  expect not is_allowed("bo", :lead, db => db.frames.insert("new", changes.finished([0])))
+}
+
+test "nothing is logged that wasn't done" {
+  expect not is_allowed("bo", :lead, db => db.log.insert(("barn", 1), entry_by("bo", checking)))
 }

@@ -3,7 +3,7 @@ import ../../src/barns
 import ./layout { Shell }
 
 view BoardScreen() at "/" in Shell {
-  live barn = await Server.barns.current()
+  live board = await Server.barns.board()
 
-  <main class="flow"><h1>{@barn?.name else "No barn is on the board yet"}</h1></main>
+  <main class="flow"><h1>{@board?.barn.name else "No barn is on the board yet"}</h1></main>
 }

@@ -1,0 +1,13 @@
+// What the page is sent about the barn that's on the board.
+import ./barn { Barn }
+import ./changes { Entry }
+import ./frames { Frame }
+
+// Everyone who is mentioned in a frame or its log, by their id.
+pub data Names { by_id: Map<Text, Text> }
+
+// An invitation may be withdrawn after a timber was handed to that person.
+pub fn Names.name(self, id: Str) -> Text { @by_id.get(id) else "Someone who left" }
+
+// `latest` is the end of the log, with the newest entry first.
+pub data Board { barn_id: Text, barn: Barn, frame: Frame, latest: List<Entry>, names: Names }

@@ -1,0 +1,60 @@
+// The rules that every change has to follow, whichever mutation makes it. If one is broken, nothing
+// is saved. state.tests breaks each of them on purpose.
+part of state
+
+pub State is saved_state.Stored {
+  keeps_members = true
+  keeps_jobs = true
+  staff_role = Role.lead.rank()  // The lowest rank for an export that takes `Staff`.
+
+  fn rules(before: State, after: State, edit tx: saved_state.Tx) {
+    State { names, barns, frames, log, current_barn } = after
+    is_lead = tx.role >= Role.lead.rank()
+
+    only_own_name = names.all_changes(before.names, (member_id, _, _) => member_id == tx.user_id)
+    tx.guard_rule("only a lead can set someone else's name", only_own_name or is_lead)
+
+    same_barns = current_barn == before.current_barn
+      and barns.all_changes(before.barns, (_, _, _) => false)
+      and frames.all_changes(before.frames, (_, old_frame, _) => old_frame is not none)
+    kept_barns = tx.keeps_rule("only a lead sets out or changes a barn", is_lead or same_barns)
+    proved require kept_barns
+
+    kept_log = tx.keeps_rule("the log is never rewritten", log.all_old_rows(before.log, _ => false))
+    proved require kept_log
+
+    is_signed = log.all_new_values(
+      before.log,
+      entry => entry.stamp,
+      stamp => {
+        tx.role >= Role.carpenter.rank() and stamp.by == tx.user_id and stamp.at == tx.now
+      },
+    )
+    kept_signed = tx.keeps_rule("work is logged by a carpenter, in their own name", is_signed)
+    proved require kept_signed
+
+    // This makes all that's claimed of `refusal` and `after` true of every saved frame.
+    follows_log = frames.all_changes(before.frames, (id, old_frame, new_frame) => {
+      was = old_frame else return true
+      entry = log.get((id, was.revision)) else return false
+      changes.refusal(was, entry.action, entry.stamp.by, is_lead) is none
+        and new_frame == changes.after(was, entry)
+    })
+
+    kept_follows = tx.keeps_rule("a frame changes only by a logged, allowed action", follows_log)
+    proved require kept_follows
+
+    starts_from_log = frames.all_changes(before.frames, (id, old_frame, new_frame) => {
+      (none, some(frame)) = (old_frame, new_frame) else return true
+      frame == changes.replayed(frame, log.all().under(id).values())
+    })
+
+    tx.guard_rule("a new frame has no work but what's in its log", starts_from_log)
+
+    is_made = log.all_changes(before.log, ((id, number), _, _) => {
+      frames.read(id, frame => number < frame.revision) == true
+    })
+
+    tx.guard_rule("nothing is logged that wasn't done", is_made)
+  }
+}
