@@ -11,3 +11,8 @@ pub fn Names.name(self, id: Str) -> Text { @by_id.get(id) else "Someone who left
 
 // `latest` is the end of the log, with the newest entry first.
 pub data Board { barn_id: Text, barn: Barn, frame: Frame, latest: List<Entry>, names: Names }
+
+// What someone was looking at when they acted, so that the server can tell them what they missed.
+pub data Version { barn_id: Text, revision: Size }
+
+pub fn Board.version(self) -> Version { Version { barn_id: @barn_id, revision: @frame.revision } }

@@ -16,6 +16,14 @@ pub data Stamp { by: Text, at: Moment }
 pub type Side = mortise | tenon
 pub type Step = laid_out(Side) | checked(Side) | cut(Side) | fitted
 
+// A test fit is of both sides, so it has none.
+pub fn Step.side(self) -> Side? {
+  match self {
+    :laid_out(side) | :checked(side) | :cut(side) => side
+    :fitted => none
+  }
+}
+
 // In an order in which they can be done.
 pub const all_steps: List<Step> = [
   :laid_out(:mortise),

@@ -2,7 +2,7 @@
 // get their rows from these functions, and don't test the caller themselves.
 part of state
 
-// Someone who has been let in. Only `viewer` makes one, so a query can't skip the test.
+// Someone who has been let in. Only this module can make one, so a query can't skip the test.
 pub check Viewer {}
 
 pub fn viewer(user: User) -> Viewer {
@@ -56,4 +56,51 @@ pub fn State.add_barn(edit self, edit tx: saved_state.Tx, barn: Barn, frame: Fra
   @barns.insert(id, barn)
   @frames.insert(id, frame)
   @current_barn = id
+}
+
+// The one way in which a saved frame is changed.
+pub fn State.act(edit self, tx: saved_state.Tx, seen: Version, action: Action) {
+  if tx.role < Role.carpenter.rank() { fail calls.forbidden("Only a carpenter can do that.") }
+  if @current_barn != seen.barn_id {
+    fail calls.invalid("A different barn is on the board now, so nothing was saved.")
+  }
+
+  frame = @frames.get(seen.barn_id) else panic("every barn has a frame")
+  @check_nothing_missed(frame, seen, action, tx.user_id)
+  if changes.refusal(frame, action, tx.user_id, tx.role >= Role.lead.rank()) is some(refusal) {
+    fail calls.forbidden(refusal.message)
+  }
+
+  if action is :hand(_, some(taker)) and not can_hold_timbers(tx, taker) {
+    fail calls.invalid("Only a carpenter can be handed a timber.")
+  }
+
+  entry = Entry { stamp: Stamp { by: tx.user_id, at: tx.now }, action }
+  @log.insert((seen.barn_id, frame.revision), entry)
+  @frames.put(seen.barn_id, changes.after(frame, entry))
+}
+
+// A screen that has been asleep may have missed many changes, and the latest matter most.
+const most_missed_shown = 7
+
+fn State.check_nothing_missed(self, frame: Frame, seen: Version, action: Action, by: Str) {
+  // This can happen after the server has been restored from a backup.
+  if seen.revision > frame.revision {
+    fail calls.invalid("Your screen was ahead of the server. Look again, and then try again.")
+  }
+
+  since = @log_from(Viewer {}, seen.barn_id, seen.revision)
+  missed = since.filter(entry => clashes(frame, entry, action, by))
+  if missed.is_empty() { return }
+
+  names = @names_in(Viewer {}, frame, missed)
+  latest = missed[max(0, missed.size - most_missed_shown)..]
+  news = latest.map(entry => words.sentence(frame, names, entry)).join(" ")
+  fail calls.invalid("Yours wasn't saved, because this changed first: {news}").with_code("clash")
+}
+
+fn can_hold_timbers(tx: saved_state.Tx, id: Str) -> Bool {
+  tx.members.get(id) is some(member)
+    and member.role >= Role.carpenter.rank()
+    and not member.disabled
 }

@@ -1,9 +1,12 @@
 import server/access_test { Customer }
-import server/scenarios { anonymous }
+import server/scenarios { TestClient, anonymous }
 import server/two_worlds
+import ../share/boards { Version }
 import ./account { joined, signed_in }
 import ./main { play }
 import ./people { invited }
+import ./shop { Shop, open_shop }
+import ./work
 import ./barns
 
 // This fails if a user can see or change what's another's, or use what's above their role. It finds
@@ -14,6 +17,7 @@ test "each route keeps users apart" with scenarios {
     :shared("/_calls/account/join"),
     :shared("/_calls/reset/*"),
     :shared("/_calls/barns/board"),
+    :shared("/_calls/work/*"),
   ])
 }
 
@@ -29,11 +33,39 @@ test "only a lead can tell what a member's email address is" with scenarios {
       () => admin.post_call(Server.people.invite("Ann", "ann@example.com", :carpenter)),
       () => admin.post_call(Server.people.invite("Ann", "amy@example.com", :carpenter)),
     )
+
+    for outsider in [bo, anonymous()] {
+      try_to_change(outsider, Version { barn_id: "", revision: 0 })
+    }
   })
+}
+
+test "nothing that a stranger can call tells them what's been done to the frame" with scenarios {
+  set_time_limit(5m)
+  two_worlds.run(play, worlds => {
+    (shop, outsiders) = (open_shop(), [joined("mal"), anonymous()])
+    seen = shop.version()
+    _ = worlds.secretly(owner: shop.lead, outsiders: outsiders, () => {
+      shop.lead.post_call(Server.work.condemn(seen, 0, "Bo miscut it"))
+    })
+
+    for outsider in outsiders { try_to_change(outsider, seen) }
+  })
+}
+
+// two_worlds can't make up these calls' arguments by itself.
+fn try_to_change(outsider: TestClient, seen: Version) {
+  _ = outsider.post_call(Server.work.record(seen, 0, :fitted))
+  _ = outsider.post_call(Server.work.take_back(seen, 0, :fitted))
+  _ = outsider.post_call(Server.work.hand(seen, 0, none))
+  _ = outsider.post_call(Server.work.condemn(seen, 0, "Rot"))
+  _ = outsider.post_call(Server.work.move_lift(seen, 1, 0))
+  _ = outsider.post_call(Server.barns.set_out("Shed", none, 2, false))
 }
 
 // What a lower role may use follows `except`, so that a route that's added later is refused too.
 const only_for_crew = "/_calls/* except {own_account}"
+const only_for_carpenters = "{only_for_crew} /_calls/barns/board"
 const own_account = "/_calls/account/* /_calls/reset/* /_calls/session /_calls/sign_out"
 
 // This is called for each of two users, on one server. If the test can't make an export work, it
@@ -43,11 +75,26 @@ fn set_up_users(name: Str) -> Customer {
   expect signed_out.post("/_calls/sign_out", "").status() == 204
   (leaver, leaver_id) = invited("left-{name}", :lead)
   admin.send(Server.barns.set_out("Cider house", none, 2, false))
+  do_some_work(Shop { lead: admin, ann: user, bo: user })
   Customer {
     people: [user],
     staff: [copy admin],  // They may see every user's data.
-    staff_only: ["/_calls/people/* /_calls/barns/* except /_calls/barns/board"],
-    refused: [(signed_out, "/_calls/account/me"), (joined("new-{name}"), only_for_crew)],
+    staff_only: [
+      "{only_for_carpenters} /_calls/work/record /_calls/work/take_back /_calls/work/hand",
+    ],
+    refused: [
+      (signed_out, "/_calls/account/me"),
+      (joined("new-{name}"), only_for_crew),
+      (invited("wall-{name}", :viewer).0, only_for_carpenters),
+    ],
     leavers: [(leaver, admin.new_call(Server.people.set_disabled(leaver_id, true)))],
   }
+}
+
+fn do_some_work(shop: Shop) {
+  for joint in [0, 1] { shop.record(shop.ann, joint, :laid_out(:tenon)) }
+  shop.ann.send(Server.work.take_back(shop.version(), 0, :laid_out(:tenon)))
+  shop.ann.send(Server.work.hand(shop.version(), 2, none))
+  shop.lead.send(Server.work.condemn(shop.version(), 4, "Rot"))
+  shop.lead.send(Server.work.move_lift(shop.version(), 1, 0))
 }

@@ -8,10 +8,12 @@ import server/members
 import server/saved_state
 import server/store
 import ../share/barn { Barn }
-import ../share/boards { Names }
-import ../share/changes { Entry }
+import ../share/boards { Names, Version }
+import ../share/changes { Action, Entry }
 import ../share/frames { Frame }
-import ../share/joints { all_steps }
+import ../share/joints { Stamp, all_steps }
+import ../share/words
+import ./clashes { clashes }
 import ./roles { Role }
 
 // A form shows the message that follows each `where`.

@@ -1,6 +1,6 @@
 // These tests break each rule in rules.stet on purpose. The mutations never do, so nothing else
 // would notice if a rule were weakened or removed.
-import ../share/changes { Action, brace_foot, entry_by, north_brace, small_barn }
+import ../share/changes { brace_foot, entry_by, north_brace, small_barn }
 
 // Whether the rules let someone make this edit to a barn in which Ann has laid out one tenon.
 fn is_allowed(user_id: Str, role: Role, make_edit: fn(edit State)) -> Bool {

@@ -1,0 +1,42 @@
+// The log, in a carpenter's words.
+import ./boards { Names }
+import ./changes { Entry }
+import ./frames { Frame }
+import ./joints { Joint, Side, Step }
+
+// A whole sentence, such as "Ann cut the tenon of North brace 1-05 for the north post."
+pub fn sentence(frame: Frame, names: Names, entry: Entry) -> Text {
+  who = names.name(entry.stamp.by)
+  match entry.action {
+    :record(id, step) => "{who} {verb(step)} {subject(frame, frame.joints[id], step)}."
+    :take_back(id, step) => "{who} {undoing(step)} {subject(frame, frame.joints[id], step)}."
+    :hand(id, none) => "{who} put down {frame.timbers[id].title()}."
+    :hand(id, some(to)) if to == entry.stamp.by => "{who} picked up {frame.timbers[id].title()}."
+    :hand(id, some(to)) => "{who} handed {frame.timbers[id].title()} to {names.name(to)}."
+    :condemn(id, reason) => "{who} condemned {frame.timbers[id].title()} (“{reason.trim()}”)."
+    :move_lift(id, place) => "{who} made {frame.lifts[id].name} lift number {place + 1}."
+  }
+}
+
+table verb(step: Step) -> Str {
+  :laid_out(_) => "laid out"
+  :checked(_)  => "checked"
+  :cut(_)      => "cut"
+  :fitted      => "test-fitted"
+}
+
+table undoing(step: Step) -> Str {
+  :laid_out(_) => "rubbed out the layout of"
+  :checked(_)  => "took back the check of"
+  :cut(_)      => "took back the cut of"
+  :fitted      => "took back the test fit of"
+}
+
+fn subject(frame: Frame, joint: Joint, step: Step) -> Text {
+  (mortised, tenoned) = (frame.timbers[joint.mortise.timber], frame.timbers[joint.tenon.timber])
+  match step.side() {
+    some(:mortise) => "the mortise in {mortised.title()} for the {tenoned.name.lower_ascii()}"
+    some(:tenon) => "the tenon of {tenoned.title()} for the {mortised.name.lower_ascii()}"
+    none => "{tenoned.title()} into {mortised.title()}"
+  }
+}
