@@ -43,18 +43,30 @@ pub fn State.names_in(self, _: Viewer, frame: Frame, entries: [Entry]) -> Names 
     if entry.action is :hand(_, some(taker)) { ids.add(taker) }
   }
 
-  var by_id = Map<Text, Text>()
+  var by_id = Map.of(sample.crew, member => member)
   for id in ids { by_id[id] = @names.get(id) else continue }
   Names { by_id }
 }
 
 // ## Changing
 
-pub fn State.add_barn(edit self, edit tx: saved_state.Tx, barn: Barn, frame: Frame) {
+// Puts a new barn on the board. Only the sample comes with a log.
+pub fn State.add_barn(
+  edit self,
+  edit tx: saved_state.Tx,
+  barn: Barn,
+  frame: Frame,
+  log: [Entry] = [],
+) {
   check_is_lead(tx.role)
   id = tx.new_id()
+  for number, entry in log {
+    if not sample.is_crew(entry.stamp.by) { panic("only the sample's crew has made-up work") }
+    @log.insert((id, number), entry)
+  }
+
   @barns.insert(id, barn)
-  @frames.insert(id, frame)
+  @frames.insert(id, changes.after_all(frame, log))
   @current_barn = id
 }
 

@@ -4,6 +4,7 @@ import server/backend { Tx, User }
 import ../share/barn { Barn, BarnName }
 import ../share/boards { Board }
 import ./design { BentCount }
+import ./sample
 import ./state { State, viewer }
 
 const latest_count = 6
@@ -24,4 +25,13 @@ export mutation set_out(
   has_doors: Bool,
 ) {
   db.add_barn(edit tx, Barn { name, crane_day }, design.king_post_barn(bent_count, has_doors))
+}
+
+// How many minutes the shop's clock is ahead of UTC.
+pub type UtcOffset = Int where -24 * 60 < it < 24 * 60
+
+export mutation load_sample(edit db: State, edit tx: Tx, offset: UtcOffset) {
+  today = time.date(tx.now + 1m * offset)
+  barn = Barn { name: sample.barn_name, crane_day: today.plus_days(9) }
+  db.add_barn(edit tx, barn, sample.frame(), sample.log(today.start_of_day() - 1m * offset))
 }

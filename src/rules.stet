@@ -27,7 +27,8 @@ pub State is saved_state.Stored {
       before.log,
       entry => entry.stamp,
       stamp => {
-        tx.role >= Role.carpenter.rank() and stamp.by == tx.user_id and stamp.at == tx.now
+        is_own = stamp.by == tx.user_id and stamp.at == tx.now
+        (tx.role >= Role.carpenter.rank() and is_own) or (is_lead and sample.is_crew(stamp.by))
       },
     )
     kept_signed = tx.keeps_rule("work is logged by a carpenter, in their own name", is_signed)
@@ -37,7 +38,8 @@ pub State is saved_state.Stored {
     follows_log = frames.all_changes(before.frames, (id, old_frame, new_frame) => {
       was = old_frame else return true
       entry = log.get((id, was.revision)) else return false
-      changes.refusal(was, entry.action, entry.stamp.by, is_lead) is none
+      entry.stamp.by == tx.user_id
+        and changes.refusal(was, entry.action, tx.user_id, is_lead) is none
         and new_frame == changes.after(was, entry)
     })
 

@@ -15,6 +15,7 @@ import ../share/joints { Stamp, all_steps }
 import ../share/words
 import ./clashes { clashes }
 import ./roles { Role }
+import ./sample
 
 // A form shows the message that follows each `where`.
 pub type UserName = Text

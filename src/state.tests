@@ -45,7 +45,18 @@ test "the log is never rewritten" {
 test "work is logged by a carpenter, in their own name" {
   expect is_allowed("bo", :carpenter, db => force(edit db, "bo", checking))
   expect not is_allowed("bo", :viewer, db => force(edit db, "bo", checking))
-  expect not is_allowed("ann", :lead, db => force(edit db, "bo", checking))
+  expect not is_allowed("ann", :lead, db => force(edit db, each("bo", "sample-eli"), checking))
+}
+
+test "only the sample's crew can have work in a new barn" {
+  by = each("ann", "sample-eli")
+  entry = entry_by(by, :record(brace_foot, :laid_out(:tenon)))
+  is_saved = is_allowed("bo", :lead, db => {
+    db.log.insert(("new", 0), entry)
+    db.frames.insert("new", changes.after(small_barn(), entry))
+  })
+
+  expect is_saved == (by == "sample-eli")
 }
 
 test "a frame changes only by a logged, allowed action" {
