@@ -3,7 +3,28 @@
 /* The build works out the page's colors from this one. `stet doc PAGE-PARTS.look` has the other settings, and the classes. */
 @palette { color: #a8551a; gray: warm }
 
-:root { --font-heading: "Iowan Old Style", Charter, Georgia, "Liberation Serif", serif }
+:root {
+  --font-heading: "Iowan Old Style", Charter, Georgia, "Liberation Serif", serif;
+
+  /* The scoreboard and the drawings are dark on every device. */
+  --wall: #14110e;
+  --wall-panel: #1d1915;
+  --wall-line: #372f27;
+  --wall-text: #f5ede1;
+  --wall-muted: #b3a594;
+  --lit: #5fe394;
+  --stop: #ff8562;
+}
+
+.wall-ground {
+  display: grid;
+  gap: 0.8em;
+  align-content: start;
+  min-height: calc(100dvh - var(--look-bars, 0px));
+  padding: 1.1em clamp(1em, 2.5vw, 1.6em);
+  background: var(--wall);
+  color: var(--wall-text);
+}
 
 .account-link { color: inherit; text-decoration: none }
 

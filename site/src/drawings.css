@@ -1,0 +1,44 @@
+.drawing { display: block; width: 100%; height: 100%; min-height: 0 }
+.sill { stroke: var(--wall-line); stroke-width: 2 }
+
+.edge { stroke: #574b3f }
+.face { stroke: #2b241e; transition: stroke 0.5s }
+.done .edge { stroke: #5c3d1c }
+.done .face { stroke: #c9975a }
+.borrowed { opacity: 0.45 }
+.flagged { opacity: 1 }
+.flagged .edge { stroke: #ffb199 }
+.flagged .face { stroke: #d9482b }
+
+.whole-barn .timber:not(.done) .edge { display: none }
+.whole-barn .timber:not(.done) .face { stroke: #66584a; stroke-width: 2 }
+
+.bulb { fill: var(--wall); stroke: var(--wall); stroke-width: 1.2; transition: fill 0.5s }
+.bulb.blank { stroke: #8a7b6b }
+.bulb.laid_out { fill: #4a90f0 }
+.bulb.checked { fill: #f4f1ff }
+.bulb.cut { fill: #ffc21f }
+.bulb.fitted { fill: var(--lit) }
+.tick { fill: none; stroke: #06301a; stroke-width: 2; stroke-linecap: round; stroke-linejoin: round }
+.halo { fill: var(--lit); opacity: 0.22 }
+
+@media (prefers-reduced-motion: no-preference) {
+  .halo { animation: light-up 1.2s ease-out }
+}
+
+@keyframes light-up {
+  from { opacity: 0.8; transform: scale(1.7) }
+}
+
+.legend {
+  display: flex;
+  flex-wrap: wrap;
+  gap: 0.3em 1.2em;
+  margin: 0;
+  padding: 0;
+  color: var(--wall-muted);
+  font-size: 0.85em;
+}
+
+.legend li { display: flex; align-items: center; gap: 0.3em; margin: 0 }
+.legend svg { width: 1.6em; height: 1.6em }

@@ -1,0 +1,40 @@
+.lift {
+  --tone: var(--wall-muted);
+  position: relative;
+  display: grid;
+  grid-template-rows: auto minmax(0, 1fr);
+  padding: 0.7em;
+  border: 1px solid var(--wall-line);
+  border-radius: 0.7em;
+  background: var(--wall-panel);
+  color: inherit;
+  text-decoration: none;
+}
+
+.lift.up { --tone: var(--lit); border-color: #27583b; background: #16201a }
+.lift.waiting { --tone: var(--lit) }
+.lift.next { --tone: var(--stop); border-color: var(--stop); box-shadow: 0 0 1.5em #ff7a5526 }
+.lift:hover { border-color: var(--tone) }
+
+.caption { display: flex; align-items: start; justify-content: space-between; gap: 0.2em 0.5em }
+h3 { margin: 0; font-size: 1.25em; white-space: nowrap }
+p { display: grid; margin: 0; font-size: 0.85em; line-height: 1.3; text-align: end }
+strong { color: var(--tone) }
+.tally { color: var(--wall-muted) }
+
+.place {
+  display: inline-grid;
+  place-items: center;
+  width: 1.7em;
+  height: 1.7em;
+  border-radius: 50%;
+  background: var(--tone);
+  color: var(--wall);
+  font: 700 0.7em var(--font-sans);
+  vertical-align: 0.15em;
+}
+
+@media (max-width: 40rem) {
+  .caption { flex-direction: column }
+  p { text-align: start }
+}

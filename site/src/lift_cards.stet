@@ -1,0 +1,41 @@
+// Every lift, drawn in raising order.
+import ../../share/frames { Frame, Lift }
+import ../../share/score
+import ./drawings { LiftDrawing }
+
+table Standing | label: Str {
+  up           | "Goes up"
+  next         | "Stops here"
+  waiting      | "Ready, waiting"
+  unfinished   | "Not ready"
+}
+
+fn standing_at(frame: Frame, place: Int) -> Standing {
+  lifts_up = score.lifts_up(frame)
+  if place < lifts_up { return :up }
+  if place == lifts_up { return :next }
+  if score.is_ready(frame, frame.order[place]) { :waiting } else { :unfinished }
+}
+
+pub view LiftCards(frame: Frame) {
+  for place, id in frame.order key id {
+    <LiftCard frame={frame} lift={frame.lifts[id]} place={place}/>
+  }
+}
+
+view LiftCard(frame: Frame, lift: Lift, place: Int) {
+  live standing = standing_at(frame, place)
+  live joints = frame.joints_in(lift.id)
+  live holdups = if @standing is :next { score.holdups(frame, lift.id) } else { [] }
+
+  <a class="lift {@standing.name}" href="/lifts/{lift.id}">
+    <div class="caption">
+      <h3><span class="place">"{place + 1}"</span>" {lift.name}"</h3>
+      <p>
+        <strong>{@standing.label}</strong>
+        <span class="tally">"{score.fitted_count(@joints)} of {@joints.size} fitted"</span>
+      </p>
+    </div>
+    <LiftDrawing frame={frame} lift={lift} flagged={@holdups.map(piece => piece.timber.id)}/>
+  </a>
+}
