@@ -16,14 +16,49 @@
   --stop: #ff8562;
 }
 
+h2 { font-family: var(--font-heading) }
+
 .wall-ground {
-  display: grid;
-  gap: 0.8em;
-  align-content: start;
-  min-height: calc(100dvh - var(--look-bars, 0px));
-  padding: 1.1em clamp(1em, 2.5vw, 1.6em);
+  --height: calc(100dvh - var(--look-bars));
+  display: flex;
+  flex-direction: column;
+  gap: 0.9em;
+  min-height: var(--height);
+  padding: 1em clamp(1em, 2.5vw, 1.6em);
   background: var(--wall);
   color: var(--wall-text);
+}
+
+.wall-ground.on-wall { --height: 100dvh }
+
+/* A wide scoreboard fits the window, and all that's in it is sized in ems to scale with it. */
+@media (min-width: 64rem) {
+  .wall-ground { height: var(--height); min-height: 52em; font-size: max(11px, min(1vw, 1.75vh)) }
+}
+
+.wall-heading {
+  display: flex;
+  flex-wrap: wrap;
+  align-items: center;
+  gap: 0.2em 1.2em;
+  padding-bottom: 0.7em;
+  border-bottom: 1px solid var(--wall-line);
+}
+
+.wall-heading > * { margin: 0 }
+.wall-heading h1 { margin-inline-end: auto; font-size: 1.8em; overflow-wrap: anywhere }
+.crane-day { color: var(--wall-muted); font-size: 1.2em }
+.crane-day b { color: var(--wall-text) }
+
+/* A timber's mark, as if chalked on its end grain. */
+.mark {
+  padding: 0.25em 0.45em;
+  border-radius: 0.25em;
+  background: #e3c194;
+  color: #3a2510;
+  font-weight: 700;
+  font-variant-numeric: tabular-nums;
+  white-space: nowrap;
 }
 
 .account-link { color: inherit; text-decoration: none }

@@ -1,7 +1,12 @@
 // These scenes read the scoreboard back from the page.
 import test_tabs { css }
-import server/scenarios
-import ../share/changes { brace_foot, brace_head }
+import time
+import server/scenarios { becomes_true, kill, start, wait }
+import ../share/changes { brace_foot, brace_head, north_brace }
+import ./account { signed_in }
+import ./barns
+import ./people { invited }
+import ./work
 import ./main { play }
 import ./shop { open_shop }
 
@@ -45,5 +50,55 @@ test "each half of a lamp shows how far its side has got" {
 
     // The brace's foot is on the north post, 92 inches up.
     expect tab.attribute(css("[data-joint='3']"), "transform") == "translate(0 -92)"
+  })
+}
+
+test "the lead loads the sample, and sees what's holding up Bent 3 and who has it" {
+  play(() => {
+    tab = signed_in("admin").open_tab("/")
+    tab.click("Load the sample barn")
+    expect tab.texts(css(".figure")) == ["3 of 7 lifts could go up"]
+    expect tab.is_visible("5 pieces holding up Bent 3") and tab.is_visible("Crane in 9 days")
+    expect tab.texts(css(".holdups b"))
+      == ["North brace", "South strut", "South rafter", "Tie beam", "King post"]
+    expect tab.texts(css(".holdups small"))
+      == ["2 to lay out", "2 to check", "3 to cut", "1 to test-fit", "1 to test-fit"]
+    expect tab.texts(css(".holdups .holder"))
+      == ["Nobody has it", "June Whitlock", "Eli Okafor", "Tomás Reyes", "Eli Okafor"]
+    expect tab.count(css(".flagged")) == 5 and tab.count(css(".flagged[data-mark='3-05']")) == 1
+  })
+}
+
+test "the wall follows the shop by itself, even through a restart" {
+  play(() => {
+    shop = open_shop()
+    for lift in 0..3 { shop.finish(lift) }
+    wall = invited("wall", :viewer).0.open_tab("/wall")
+    expect wall.is_visible("Ready for raising day") and wall.count(css("nav")) == 0
+
+    kill()
+    start([])
+    shop.lead.send(Server.work.condemn(shop.version(), north_brace, "Short"))
+    expect becomes_true(1m, () => wall.texts(css(".figure")) == ["0 of 3 lifts could go up"])
+    expect wall.is_visible("1 piece holding up Bent 1")
+    expect wall.is_visible("Finish it and the score is 3")
+    expect wall.texts(css(".latest li span"))[..2] == [
+      "Lead framer condemned North brace 1-05 (“Short”).",
+      "ann test-fitted Ridge east brace A-11 into Ridge beam A-09.",
+    ]
+  })
+}
+
+test "the wall counts down to the crane overnight, and past its day" {
+  play(() => {
+    lead = signed_in("admin")
+    lead.send(Server.barns.set_out("Cider house", time.Date.parse("2027-03-02"), 2, false))
+    wall = lead.open_tab("/wall")
+    expect wall.is_visible("10 pieces holding up Bent 1") and wall.is_visible("4 more not shown")
+    expect wall.is_visible("Crane tomorrow")
+    for countdown in ["Crane today", "Crane was due 1 day ago"] {
+      wait(24h)
+      expect wall.is_visible(countdown)
+    }
   })
 }

@@ -4,7 +4,7 @@ import calls { CallError }
 import site
 import ./layout { Porch }
 import ./account_screen
-import ./board_screen
+import ./board_screens
 import ./people_screen
 import ./reset_screens
 import ./sign_in { SignInForm }

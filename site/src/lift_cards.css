@@ -1,6 +1,6 @@
 .lift {
   --tone: var(--wall-muted);
-  position: relative;
+  container-type: inline-size;
   display: grid;
   grid-template-rows: auto minmax(0, 1fr);
   padding: 0.7em;
@@ -34,7 +34,16 @@ strong { color: var(--tone) }
   vertical-align: 0.15em;
 }
 
-@media (max-width: 40rem) {
+@media (min-width: 64rem) {
+  .lift { container-type: size }
+}
+
+/* In a wide card, the caption fits in the corners beside the roof. */
+@container (min-aspect-ratio: 3 / 2) {
+  .caption { height: 0 }
+}
+
+@container (max-width: 14em) {
   .caption { flex-direction: column }
   p { text-align: start }
 }

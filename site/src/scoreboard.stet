@@ -1,16 +1,32 @@
 // The scoreboard, which the first screen, the wall and the replay all show.
+import ../../share/boards { Names }
+import ../../share/changes { Entry }
 import ../../share/frames { Frame }
 import ../../share/score
 import ./drawings { BarnDrawing, Legend }
 import ./lift_cards { LiftCards }
+import ./log_list { LogList }
+import ./pieces { PieceList }
 
-pub view Scoreboard(frame: Frame) {
+// The wall can't scroll, and has room for this many.
+const most_holdups_shown = 6
+
+pub view Scoreboard(frame: Frame, names: Names, latest: [Entry]) {
+  // On a wide screen, the lifts and the latest work share at most two rows.
+  live columns = max(4, (frame.lifts.size + 1).ceil_div(2))
+
   <div class="scoreboard">
     <div class="headline">
       <Score frame={frame}/>
       <div class="barn"><BarnDrawing frame={frame}/></div>
+      <Holdups frame={frame} names={names}/>
     </div>
-    <div class="lifts"><LiftCards frame={frame}/></div>
+    <div class="lifts" style.--columns={@columns}>
+      <LiftCards frame={frame}/>
+      <div class="latest">
+        <h2>"Latest"</h2><LogList entries={latest} frame={frame} names={names}/>
+      </div>
+    </div>
     <Legend/>
   </div>
 }
@@ -28,5 +44,25 @@ view Score(frame: Frame) {
       <span>"{score.fitted_count(frame.joints)} of {frame.joints.size} joints fitted"</span>
       <span>"{@cut_count} of {frame.timbers.size} timbers cut"</span>
     </p>
+  </div>
+}
+
+view Holdups(frame: Frame, names: Names) {
+  <div class="holdups">
+    if score.next_lift(frame) is some(next) {
+      holdups = score.holdups(frame, next)
+      shown = min(holdups.size, most_holdups_shown)
+      <div class="holdups-heading">
+        <h2>"{holdups.size.with_noun("piece", "pieces")} holding up {frame.lifts[next].name}"</h2>
+        <p>"Finish it and the score is {score.lifts_up_after_next(frame)}"</p>
+        if shown < holdups.size {
+          <a href="/lifts/{next}">"{holdups.size - shown} more not shown"</a>
+        }
+      </div>
+      <PieceList pieces={holdups[..shown]} names={names}/>
+    } else {
+      <h2 class="all-ready">"Ready for raising day"</h2>
+      <p>"Every joint has been test-fitted. Someone go and cut the wetting bush."</p>
+    }
   </div>
 }

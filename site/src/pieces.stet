@@ -1,0 +1,43 @@
+// A list of timbers, with what each needs and who has it.
+import avatar { Avatar }
+import ../../share/boards { Names }
+import ../../share/score { Need, Piece }
+
+pub table need_label(need: Need) -> Str {
+  :layout   => "to lay out"
+  :checking => "to check"
+  :cutting  => "to cut"
+  :fitting  => "to test-fit"
+  :nothing  => "nothing to do"
+}
+
+// Such as "2 to lay out, 1 to cut".
+pub fn work_left(piece: Piece) -> Text {
+  parts = Need.all.filter_map(need => {
+    count = piece.steps.count(step => score.need_for(step) == need)
+    if count > 0 { some("{count} {need_label(need)}") } else { none }
+  })
+
+  if parts.is_empty() { "Nothing to do" } else { parts.join(", ") }
+}
+
+pub view PieceList(pieces: [Piece], names: Names, ...ul) {
+  <ul class="pieces" ...>
+    for piece in pieces key piece.timber.id {
+      <li>
+        <a href="/timbers/{piece.timber.id}">
+          <span class="mark">{piece.timber.mark}</span>
+          <span class="what"><b>{piece.timber.name}</b><small>{work_left(piece)}</small></span>
+          if piece.timber.holder is some(holder) {
+            <span class="who">
+              <Avatar name={names.name(holder)} aria-hidden="true"/>
+              <span class="holder">{names.name(holder)}</span>
+            </span>
+          } else if not piece.steps.is_empty() {
+            <span class="who holder nobody">"Nobody has it"</span>
+          }
+        </a>
+      </li>
+    }
+  </ul>
+}
