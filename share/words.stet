@@ -4,7 +4,7 @@ import ./changes { Entry }
 import ./frames { Frame }
 import ./joints { Joint, Side, Step }
 
-// A whole sentence, such as "Ann cut the tenon of North brace 1-05 for the north post."
+// A whole sentence, such as "Ann cut the tenon of North brace 1-05 for North post 1-01."
 pub fn sentence(frame: Frame, names: Names, entry: Entry) -> Text {
   who = names.name(entry.stamp.by)
   match entry.action {
@@ -35,8 +35,8 @@ table undoing(step: Step) -> Str {
 fn subject(frame: Frame, joint: Joint, step: Step) -> Text {
   (mortised, tenoned) = (frame.timbers[joint.mortise.timber], frame.timbers[joint.tenon.timber])
   match step.side() {
-    some(:mortise) => "the mortise in {mortised.title()} for the {tenoned.name.lower_ascii()}"
-    some(:tenon) => "the tenon of {tenoned.title()} for the {mortised.name.lower_ascii()}"
+    some(:mortise) => "the mortise in {mortised.title()} for {tenoned.title()}"
+    some(:tenon) => "the tenon of {tenoned.title()} for {mortised.title()}"
     none => "{tenoned.title()} into {mortised.title()}"
   }
 }

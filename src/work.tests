@@ -46,7 +46,7 @@ test "an old screen is refused at a joint that someone else has changed, and at 
     seen = shop.version()
     shop.ann.send(Server.work.record(seen, brace_foot, :laid_out(:tenon)))
     expect shop.bo.send(Server.work.record(seen, brace_foot, :laid_out(:mortise))) fails e
-      and e.message.contains("ann laid out the tenon of North brace 1-05 for the north post.")
+      and e.message.contains("ann laid out the tenon of North brace 1-05 for North post 1-01.")
     shop.bo.send(Server.work.record(seen, brace_head, :laid_out(:mortise)))
     shop.ann.send(Server.work.record(seen, brace_foot, :laid_out(:mortise)))
     expect shop.ann.send(Server.work.record(seen, brace_foot, :laid_out(:tenon))) fails e
