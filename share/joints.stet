@@ -16,6 +16,10 @@ pub data Stamp { by: Text, at: Moment }
 pub type Side = mortise | tenon
 pub type Step = laid_out(Side) | checked(Side) | cut(Side) | fitted
 
+pub fn Side.other(self) -> Side {
+  if self is :mortise { :tenon } else { :mortise }
+}
+
 // A test fit is of both sides, so it has none.
 pub fn Step.side(self) -> Side? {
   match self {

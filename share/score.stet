@@ -67,6 +67,10 @@ pub fn holdups(frame: Frame, lift: LiftId) -> List<Piece> {
     .sorted_by(it => (Int(it.need()), -it.steps.size))
 }
 
+pub fn holds_up(frame: Frame, timber: TimberId, lift: LiftId) -> Bool {
+  not piece(frame, timber, frame.joints_in(lift)).steps.is_empty()
+}
+
 // The kinds of step, in the order in which they're done.
 pub type Need = layout | checking | cutting | fitting | nothing
 

@@ -61,6 +61,18 @@ h2 { font-family: var(--font-heading) }
   white-space: nowrap;
 }
 
+h1 .mark { font: 700 0.65em var(--font-sans); vertical-align: 0.18em }
+
+/* The ground for a drawing on a page that may be light. */
+.slate { display: grid; gap: 0.75rem; padding: 1rem; border-radius: 0.75rem; background: var(--wall) }
+
+.with-aside { display: grid; gap: 1.5rem 2rem; align-items: start }
+.joints { margin: 0; padding: 0 }
+
+@media (min-width: 60rem) {
+  .with-aside { grid-template-columns: minmax(0, 1fr) 23rem }
+}
+
 .account-link { color: inherit; text-decoration: none }
 
 .sign-in { width: 100%; max-width: 24rem; margin-inline: auto }

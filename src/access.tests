@@ -17,6 +17,7 @@ test "each route keeps users apart" with scenarios {
     :shared("/_calls/account/join"),
     :shared("/_calls/reset/*"),
     :shared("/_calls/barns/board"),
+    :shared("/_calls/history/of_timber"),
     :shared("/_calls/work/*"),
   ])
 }
@@ -65,7 +66,7 @@ fn try_to_change(outsider: TestClient, seen: Version) {
 
 // What a lower role may use follows `except`, so that a route that's added later is refused too.
 const only_for_crew = "/_calls/* except {own_account}"
-const only_for_carpenters = "{only_for_crew} /_calls/barns/board"
+const only_for_carpenters = "{only_for_crew} /_calls/barns/board /_calls/history/of_timber"
 const own_account = "/_calls/account/* /_calls/reset/* /_calls/session /_calls/sign_out"
 
 // This is called for each of two users, on one server. If the test can't make an export work, it

@@ -1,0 +1,95 @@
+// Scenes at the sawhorses, on a timber's screen.
+import test_tabs { BrowserTab, css }
+import server/scenarios { becomes_true, wait }
+import ../share/changes { brace_foot, north_brace, north_post }
+import ./main { play }
+import ./people { invited }
+import ./shop { open_shop }
+
+with scenarios, test_tabs
+
+const foot = "Tenon into North post 1-01"
+
+// The page drops a click on something that another person's change has only just moved.
+fn pause_and_click(tab: BrowserTab, target: Str) {
+  wait(2s)
+  tab.click(target)
+}
+
+test "two carpenters take a joint from layout to test fit" {
+  play(() => {
+    shop = open_shop()
+    (ann, bo) =
+      (shop.ann.open_tab("/timbers/{north_brace}"), shop.bo.open_tab("/timbers/{north_brace}"))
+    expect ann.texts(css(".joint h3")) == [foot, "Tenon into Tie beam 1-03"]
+    ann.click("Mark Laid out: {foot}")
+    expect ann.is_visible("Someone else has to check yours")
+    expect ann.texts(css("[data-card='3'] button")) == ["Undo"]
+    pause_and_click(bo, "Mark Checked: {foot}")
+    pause_and_click(ann, "Mark Cut: {foot}")
+    expect not ann.is_visible("Mark Test-fitted: {foot}")
+
+    for tab in [ann, bo] { pause_and_click(tab, "North post 1-01") }
+    pause_and_click(bo, "Mark Laid out: Mortise for North brace 1-05")
+    pause_and_click(ann, "Mark Checked: Mortise for North brace 1-05")
+    pause_and_click(bo, "Mark Cut: Mortise for North brace 1-05")
+    pause_and_click(ann, "Mark Test-fitted: Mortise for North brace 1-05")
+    expect ann.texts(css("[data-card='3'] .by")) == ["bo", "ann", "bo", "ann"]
+    expect ann.texts(css(".log-list span")) == [
+      "ann test-fitted North brace 1-05 into North post 1-01.",
+      "bo cut the mortise in North post 1-01 for North brace 1-05.",
+      "ann checked the mortise in North post 1-01 for North brace 1-05.",
+      "bo laid out the mortise in North post 1-01 for North brace 1-05.",
+    ]
+  })
+}
+
+test "the later of two people at one joint is shown what changed" {
+  play(() => {
+    shop = open_shop()
+    bo = shop.bo.open_tab("/timbers/{north_brace}")
+    bo.set_network(:late_request(2s))
+    bo.click("Mark Laid out: {foot}")
+    shop.record(shop.ann, brace_foot, :laid_out(:tenon))
+    expect becomes_true(5s, () => bo.count(css("[data-card='3'] .alert")) == 1)
+    expect bo.texts(css(".alert")) == [
+      "Yours wasn't saved, because this changed first: ann laid out the tenon of North brace 1-05 for North post 1-01.",
+    ]
+    expect bo.texts(css(".by")) == ["ann"] and shop.version().revision == 1
+  })
+}
+
+test "a tap counts once, whatever the network does" {
+  play(() => {
+    shop = open_shop()
+    tab = shop.ann.open_tab("/timbers/{north_brace}")
+    tab.set_network(each(:lost_request(1), :lost_reply(1), :repeat(5s)))
+    tab.double_click("Mark Laid out: {foot}")
+    wait(45s)
+    expect shop.version().revision == 1 and tab.texts(css(".by")) == ["ann"]
+    expect not tab.has_text(css("body"), "already been recorded")
+  })
+}
+
+test "a checker sends a wrong layout back" {
+  play(() => {
+    shop = open_shop()
+    shop.record(shop.ann, brace_foot, :laid_out(:tenon))
+    bo = shop.bo.open_tab("/timbers/{north_brace}")
+    bo.click("Send back Laid out: {foot}")
+    bo.click("Take it back")
+    expect bo.is_visible("Mark Laid out: {foot}")
+    expect bo.has_text(css(".log-list"), "bo rubbed out the layout of the tenon")
+  })
+}
+
+test "a viewer is offered nothing to press, and a wrong address is explained" {
+  play(() => {
+    open_shop().advance([brace_foot], 1)
+    tab = invited("wall", :viewer).0.open_tab("/timbers/{north_post}")
+    expect tab.count(css(".joint")) == 6 and tab.count(css("main button")) == 0
+    expect tab.is_visible("Holding up Bent 1")
+    tab.visit("/timbers/31")
+    expect tab.is_visible("This barn has no such timber.")
+  })
+}
