@@ -67,6 +67,7 @@ h1 .mark { font: 700 0.65em var(--font-sans); vertical-align: 0.18em }
 .slate { display: grid; gap: 0.75rem; padding: 1rem; border-radius: 0.75rem; background: var(--wall) }
 
 .with-aside { display: grid; gap: 1.5rem 2rem; align-items: start }
+.holder-bar p { margin: 0 0.5rem 0 0; font-weight: 600 }
 .joints { margin: 0; padding: 0 }
 
 @media (min-width: 60rem) {

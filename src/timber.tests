@@ -93,3 +93,62 @@ test "a viewer is offered nothing to press, and a wrong address is explained" {
     expect tab.is_visible("This barn has no such timber.")
   })
 }
+
+test "a timber is picked up, taken over, handed on and put down" {
+  play(() => {
+    (shop, address) = (open_shop(), "/timbers/{north_brace}")
+    (ann, bo, lead) =
+      (shop.ann.open_tab(address), shop.bo.open_tab(address), shop.lead.open_tab(address))
+    ann.click("Pick it up")
+    expect becomes_true(2s, () => bo.is_visible("ann has it"))
+    expect bo.texts(css(".holder-bar button")) == ["Take it over"]
+    expect not bo.is_visible("Condemn this timber…")
+    pause_and_click(bo, "Take it over")
+    expect bo.is_visible("It's on your sawhorses")
+
+    pause_and_click(lead, "Hand it to…")
+    lead.click("ann")
+    pause_and_click(ann, "Put it down")
+    expect ann.is_visible("Nobody has it")
+    expect ann.texts(css(".log-list span")) == [
+      "ann put down North brace 1-05.",
+      "Lead framer handed North brace 1-05 to ann.",
+      "bo picked up North brace 1-05.",
+      "ann picked up North brace 1-05.",
+    ]
+  })
+}
+
+test "the lead sees what condemning costs, and the post keeps its cut" {
+  play(() => {
+    shop = open_shop()
+    shop.finish(0)
+    tab = shop.lead.open_tab("/timbers/{north_brace}")
+    tab.click("Condemn this timber…")
+    expect tab.texts(css(".cost"))
+      == ["That clears 6 steps of its own and 2 test fits. The score drops from 1 to 0."]
+    tab.type("What's wrong with it?", " ")
+    tab.click("Condemn it")
+    expect tab.is_visible("Say what's wrong with it, in up to 200 characters.")
+
+    tab.type("What's wrong with it?", "An inch short")
+    tab.click("Condemn it")
+    expect tab.count(css(".by")) == 0 and tab.is_visible("Replacement stick")
+    pause_and_click(tab, "North post 1-01")
+    expect tab.texts(css("[data-card='3'] .done b")) == ["Laid out", "Checked", "Cut"]
+  })
+}
+
+test "work that's done while the lead is typing a reason is shown before it's lost" {
+  play(() => {
+    shop = open_shop()
+    tab = shop.lead.open_tab("/timbers/{north_brace}")
+    tab.click("Condemn this timber…")
+    tab.type("What's wrong with it?", "Shake")
+    shop.record(shop.ann, brace_foot, :laid_out(:tenon))
+    pause_and_click(tab, "Condemn it")
+    expect tab.has_text(css("dialog"), "this changed first: ann laid out the tenon")
+    pause_and_click(tab, "Condemn it")
+    expect tab.is_visible("Replacement stick")
+  })
+}

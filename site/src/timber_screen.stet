@@ -1,9 +1,12 @@
 // One timber, as a carpenter sees it at the sawhorses.
+import icons { Icon }
 import ../../share/joints { TimberId }
 import ../../share/score
 import ../../src/account
 import ../../src/history
+import ./condemn_dialog { CondemnDialog }
 import ./drawings { LiftDrawing }
+import ./holder_bar { HolderBar }
 import ./joint_card { JointCard }
 import ./layout { Shell }
 import ./log_list { LogList }
@@ -14,6 +17,7 @@ view TimberScreen(id: TimberId) at "/timbers/{id}" in Shell {
   live frame = @board.frame
   live timber = @frame.timbers[id]
   live lift = @frame.lifts[@timber.lift]
+  var is_condemning = false
 
   <title>{@timber.title()}</title>
   <main class="flow">
@@ -29,6 +33,7 @@ view TimberScreen(id: TimberId) at "/timbers/{id}" in Shell {
           }
         </p>
       </hgroup>
+      <HolderBar board={@board} me={@me} timber={@timber}/>
     </header>
     <div class="with-aside">
       <ul class="stack joints">
@@ -39,9 +44,17 @@ view TimberScreen(id: TimberId) at "/timbers/{id}" in Shell {
       </ul>
       <aside class="stack">
         <div class="dark slate"><LiftDrawing frame={@frame} lift={@lift} flagged={[id]}/></div>
+        if @me.may_lead {
+          <button on.click={@is_condemning = true}>
+            <Icon name={icons.ban}/>"Condemn this timber…"
+          </button>
+        }
         <h2>"History"</h2>
         <LogList entries={@board.latest} frame={@frame} names={@board.names}/>
       </aside>
     </div>
   </main>
+  if @is_condemning {
+    <CondemnDialog board={@board} timber={@timber} on.close={@is_condemning = false}/>
+  }
 }
