@@ -27,17 +27,16 @@ test "each route keeps users apart" with scenarios {
 test "only a lead can tell what a member's email address is" with scenarios {
   set_time_limit(5m)
   two_worlds.run(play, worlds => {
-    (admin, (bo, _)) = (signed_in("admin"), invited("bo"))
+    shop = open_shop()
+    (admin, seen, outsiders) = (shop.lead, shop.version(), [shop.bo, anonymous()])
     _ = worlds.secretly_either(
       owner: admin,
-      outsiders: [bo, anonymous()],
+      outsiders: outsiders,
       () => admin.post_call(Server.people.invite("Ann", "ann@example.com", :carpenter)),
       () => admin.post_call(Server.people.invite("Ann", "amy@example.com", :carpenter)),
     )
 
-    for outsider in [bo, anonymous()] {
-      try_to_change(outsider, Version { barn_id: "", revision: 0 })
-    }
+    for outsider in outsiders { try_to_change(outsider, seen) }
   })
 }
 
@@ -56,8 +55,8 @@ test "nothing that a stranger can call tells them what's been done to the frame"
 
 // two_worlds can't make up these calls' arguments by itself.
 fn try_to_change(outsider: TestClient, seen: Version) {
-  _ = outsider.post_call(Server.work.record(seen, 0, :fitted))
-  _ = outsider.post_call(Server.work.take_back(seen, 0, :fitted))
+  _ = outsider.post_call(Server.work.record(seen, 0, :laid_out(:mortise)))
+  _ = outsider.post_call(Server.work.take_back(seen, 0, :laid_out(:mortise)))
   _ = outsider.post_call(Server.work.hand(seen, 0, none))
   _ = outsider.post_call(Server.work.condemn(seen, 0, "Rot"))
   _ = outsider.post_call(Server.work.move_lift(seen, 1, 0))
