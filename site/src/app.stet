@@ -5,10 +5,12 @@ import site
 import ./layout { Porch }
 import ./account_screen
 import ./board_screens
+import ./lift_screen
 import ./people_screen
 import ./reset_screens
 import ./sign_in { SignInForm }
 import ./timber_screen
+import ./timbers_screen
 
 // The page's settings, which an ordinary app leaves as they are.
 const config = site.Config {}

@@ -13,6 +13,11 @@
 .whole-barn .timber:not(.done) .edge { display: none }
 .whole-barn .timber:not(.done) .face { stroke: #66584a; stroke-width: 2 }
 
+.tag rect { fill: #f3e3c8; stroke: var(--wall) }
+.tag:hover rect, .tag:focus-visible rect { fill: white; stroke: var(--lit) }
+.tag text { fill: #3a2510; font: 700 8.5px var(--font-sans); text-anchor: middle }
+.tag { text-decoration: none }
+
 .bulb { fill: var(--wall); stroke: var(--wall); stroke-width: 1.2; transition: fill 0.5s }
 .bulb.blank { stroke: #8a7b6b }
 .bulb.laid_out { fill: #4a90f0 }

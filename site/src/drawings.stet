@@ -4,19 +4,21 @@ import ../../share/joints { Half, Joint, TimberId }
 import ../../share/score
 import ./projections { Projection }
 
-// The timbers in `flagged` are picked out.
-pub view LiftDrawing(frame: Frame, lift: Lift, flagged: [TimberId] = []) {
+// The timbers in `flagged` are picked out. With `has_marks`, each timber has a tag that links to
+// it.
+pub view LiftDrawing(frame: Frame, lift: Lift, flagged: [TimberId] = [], has_marks: Bool = false) {
   live projection = projections.for_lift(frame, lift)
   live joints = frame.joints_in(lift.id)
+  live timbers = projections.timbers_in(frame, lift)
 
   <svg
     class="drawing"
     viewBox="-34 -280 356 286"
-    role="img"
+    role={if has_marks { "group" } else { "img" }}
     aria-label="{lift.name}, with {score.fitted_count(@joints)} of {@joints.size} joints fitted"
   >
     <line class="sill" x1="-30" y1="2" x2="318" y2="2"/>
-    for timber in projections.timbers_in(frame, lift) {
+    for timber in @timbers {
       <g
         class="timber"
         class.done={score.piece(frame, timber.id, @joints).need() is :fitting | :nothing}
@@ -30,6 +32,13 @@ pub view LiftDrawing(frame: Frame, lift: Lift, flagged: [TimberId] = []) {
     for joint in @joints {
       spot = @projection.spot(joint.at)
       <g transform="translate({spot.x} {spot.y})" data-joint={joint.id}><Lamp joint={joint}/></g>
+    }
+    for timber in @timbers if has_marks {
+      spot = @projection.clearest_spot(timber, @joints)
+      <a class="tag" href="/timbers/{timber.id}" aria-label={timber.title()}>
+        <rect x={spot.x - 12} y={spot.y - 6} width="24" height="12" rx="2"/>
+        <text x={spot.x} y={spot.y + 3}>{timber.mark}</text>
+      </a>
     }
   </svg>
 }

@@ -32,6 +32,9 @@ pub view Shell(children: view()) in Layout {
       <a class="brand" href="/"><Icon name={icons.house}/>"Raising Day"</a>
       <nav>
         <a href="/" aria-current={current_in("")}><Icon name={icons.layout_grid}/>"Board"</a>
+        <a href="/timbers" aria-current={current_in("timbers")}>
+          <Icon name={icons.list}/>"Timbers"
+        </a>
         if @me.may_lead {
           <a href="/people" aria-current={current_in("people")}><Icon name={icons.users}/>"Crew"</a>
         }

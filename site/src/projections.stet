@@ -1,6 +1,6 @@
 // Where a point of the frame goes in a drawing. A drawing's units are inches, and its y runs down.
 import ../../share/frames { Frame, Lift, Timber }
-import ../../share/joints { Point }
+import ../../share/joints { Joint, Point }
 
 pub data Spot { x: Int, y: Int }
 
@@ -16,6 +16,26 @@ pub fn Projection.spot(self, point: Point) -> Spot {
     :bay(west_end) => Spot { x: y - west_end + x * 5 / 8 - 18, y: -z }
     :whole_barn => Spot { x: x * 4 / 5 + y * 9 / 10, y: x / 7 - y / 7 - z }
   }
+}
+
+// The middle of the longest stretch of a timber that has no joint in it.
+pub fn Projection.clearest_spot(self, timber: Timber, joints: [Joint]) -> Spot {
+  var stops = joints.filter(joint => joint.joins(timber.id)).map(joint => @spot(joint.at))
+  stops.extend([@spot(timber.start), @spot(timber.end)])
+  stops.sort_by(stop => (stop.y, stop.x))
+
+  var best = stops[0], longest = 0
+  for i in 1..stops.size {
+    (a, b) = (stops[i - 1], stops[i])
+    length = (a.x - b.x).abs() + (a.y - b.y).abs()
+    if length > longest {
+      (best, longest) = (Spot { x: (a.x + b.x) / 2, y: (a.y + b.y) / 2 }, length)
+    }
+  }
+
+  // A king post's joints are on its faces, and not on its center line.
+  is_upright = timber.start.x == timber.end.x and timber.start.y == timber.end.y
+  if is_upright { Spot { ..best, x: @spot(timber.start).x } } else { best }
 }
 
 pub fn for_lift(frame: Frame, lift: Lift) -> Projection {
