@@ -4,6 +4,7 @@ import server/scenarios { wait }
 import ../share/changes { brace_foot, brace_head, north_brace }
 import ./main { play }
 import ./shop { open_shop }
+import ./work
 
 with scenarios, test_tabs
 
@@ -33,5 +34,31 @@ test "the cut list says what each timber needs, and finds one by its mark" {
     wait(1s)
     expect tab.texts(css("tbody tr > *"))
       == ["1-05 North brace", "Bent 1", "A check", "ann", "1 of 2"]
+  })
+}
+
+test "each carpenter is offered other people's layouts to check, and never their own" {
+  play(() => {
+    shop = open_shop()
+    shop.record(shop.ann, brace_foot, :laid_out(:tenon))
+    shop.record(shop.bo, brace_foot, :laid_out(:mortise))
+    shop.advance([17], 6)  // Bent 2's king post and tie beam are cut for each other.
+    (ann, bo) = (shop.ann.open_tab("/my-work"), shop.bo.open_tab("/my-work"))
+    expect ann.texts(css("#mine .mark")) == ["1-05", "2-03", "2-04"]
+    expect bo.texts(css("#mine small")) == ["5 to lay out, 1 to check"]
+    expect ann.texts(css("#to-check .mark")) == ["1-01"]
+    expect bo.texts(css("#to-check .mark")) == ["1-05"]
+    expect bo.texts(css("#to-fit .mark")) == ["2-04"]
+    bo.click("Show all 27")
+    expect bo.count(css("#unclaimed li")) == 27
+  })
+}
+
+test "the stack follows the raising order" {
+  play(() => {
+    shop = open_shop()
+    shop.lead.send(Server.work.move_lift(shop.version(), 1, 0))
+    tab = shop.ann.open_tab("/my-work")
+    expect tab.texts(css("#unclaimed .mark")) == ["2-01", "2-03", "2-02", "2-04", "2-05", "2-06"]
   })
 }

@@ -6,6 +6,7 @@ import ./layout { Porch }
 import ./account_screen
 import ./board_screens
 import ./lift_screen
+import ./my_work_screen
 import ./people_screen
 import ./reset_screens
 import ./sign_in { SignInForm }

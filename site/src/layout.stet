@@ -32,11 +32,12 @@ pub view Shell(children: view()) in Layout {
       <a class="brand" href="/"><Icon name={icons.house}/>"Raising Day"</a>
       <nav>
         <a href="/" aria-current={current_in("")}><Icon name={icons.layout_grid}/>"Board"</a>
-        <a href="/timbers" aria-current={current_in("timbers")}>
-          <Icon name={icons.list}/>"Timbers"
-        </a>
+        if @me.may_work {
+          <NavLink section="my-work"><Icon name={icons.hammer}/>"My work"</NavLink>
+        }
+        <NavLink section="timbers"><Icon name={icons.list}/>"Timbers"</NavLink>
         if @me.may_lead {
-          <a href="/people" aria-current={current_in("people")}><Icon name={icons.users}/>"Crew"</a>
+          <NavLink section="people"><Icon name={icons.users}/>"Crew"</NavLink>
         }
       </nav>
       <div class="row">
@@ -49,6 +50,10 @@ pub view Shell(children: view()) in Layout {
     </header>
     children()
   </div>
+}
+
+view NavLink(section: Str, children: view()) {
+  <a href="/{section}" aria-current={current_in(section)}>children()</a>
 }
 
 fn current_in(section: Str) -> Literal? {
