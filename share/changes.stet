@@ -49,7 +49,7 @@ fn hand_refusal(timber: Timber, to: Text?, by: Str, is_lead: Bool) -> Refusal? {
   if is_own or is_lead { none } else { :only_lead }
 }
 
-fn move_refusal(frame: Frame, lift: LiftId, place: Size) -> Refusal? {
+pub fn move_refusal(frame: Frame, lift: LiftId, place: Size) -> Refusal? {
   if not frame.order.has(lift) or place >= frame.order.size { return :unknown }
   if frame.order[place] == lift { return :already_there }
   if frame.can_stand(moved(frame.order, lift, place)) { none } else { :would_not_stand }

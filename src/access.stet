@@ -15,6 +15,12 @@ pub fn viewer(user: User) -> Viewer {
   Viewer {}
 }
 
+// A viewer who is also a lead.
+pub fn lead(user: User) -> Viewer {
+  check_is_lead(user.role)
+  Viewer {}
+}
+
 fn check_is_lead(rank: Int) {
   if rank < Role.lead.rank() { fail calls.forbidden("Only a lead can do that.") }
 }
@@ -25,6 +31,12 @@ fn check_is_lead(rank: Int) {
 pub fn State.on_board(self, _: Viewer) -> (Text, Barn, Frame)? {
   id = try @current_barn
   (id, try @barns.get(id), try @frames.get(id))
+}
+
+// The barns that aren't on the board, with their ids, newest first.
+pub fn State.shelved(self, _: Viewer) -> List<(Text, Barn)> {
+  newest_first = @barns.all().reversed().map(row => (row.key(), row.value()))
+  newest_first.filter(((id, _)) => id != @current_barn)
 }
 
 // What has been done to a frame since it had this revision, oldest first.
@@ -67,6 +79,19 @@ pub fn State.add_barn(
 
   @barns.insert(id, barn)
   @frames.insert(id, changes.after_all(frame, log))
+  @current_barn = id
+}
+
+pub fn State.update_barn(edit self, tx: saved_state.Tx, id: Str, change: calls.Edit<Barn>) -> Barn {
+  check_is_lead(tx.role)
+  barn = change.over(@barns.get(id) else fail calls.not_found())
+  @barns.put(id, barn)
+  barn
+}
+
+pub fn State.put_on_board(edit self, tx: saved_state.Tx, id: Str) {
+  check_is_lead(tx.role)
+  if not @barns.has(id) { fail calls.not_found() }
   @current_barn = id
 }
 

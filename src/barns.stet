@@ -1,11 +1,12 @@
 // The barns that the shop is cutting, and the one that's on the board.
+import calls { Edit }
 import time
 import server/backend { Tx, User }
 import ../share/barn { Barn, BarnName }
 import ../share/boards { Board }
 import ./design { BentCount }
 import ./sample
-import ./state { State, viewer }
+import ./state { State, lead, viewer }
 
 const latest_count = 6
 
@@ -14,6 +15,19 @@ export query board(user: User, db: State) -> Board? {
   (barn_id, barn, frame) = try db.on_board(reader)
   latest = db.log_from(reader, barn_id, max(0, frame.revision - latest_count)).reversed()
   Board { barn_id, barn, names: db.names_in(reader, frame, latest), frame, latest }
+}
+
+pub data Shelved { key id: Text, name: Text }
+
+export query shelved(user: User, db: State) -> List<Shelved> {
+  db.shelved(lead(user)).map(((id, barn)) => Shelved { id, name: barn.name })
+}
+
+export mutation put_on_board(edit db: State, edit tx: Tx, id: Text) { db.put_on_board(tx, id) }
+
+// allow(mass-assignment): A Barn has only what a lead types in.
+export mutation update(edit db: State, edit tx: Tx, id: Text, change: Edit<Barn>) -> Barn {
+  db.update_barn(tx, id, change)
 }
 
 export mutation set_out(

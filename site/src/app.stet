@@ -8,6 +8,7 @@ import ./board_screens
 import ./lift_screen
 import ./my_work_screen
 import ./people_screen
+import ./plan_screen
 import ./reset_screens
 import ./sign_in { SignInForm }
 import ./timber_screen

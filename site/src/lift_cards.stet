@@ -3,14 +3,14 @@ import ../../share/frames { Frame, Lift }
 import ../../share/score
 import ./drawings { LiftDrawing }
 
-table Standing | label: Str {
-  up           | "Goes up"
-  next         | "Stops here"
-  waiting      | "Ready, waiting"
-  unfinished   | "Not ready"
+pub table Standing | label: Str {
+  up               | "Goes up"
+  next             | "Stops here"
+  waiting          | "Ready, waiting"
+  unfinished       | "Not ready"
 }
 
-fn standing_at(frame: Frame, place: Int) -> Standing {
+pub fn standing_at(frame: Frame, place: Int) -> Standing {
   lifts_up = score.lifts_up(frame)
   if place < lifts_up { return :up }
   if place == lifts_up { return :next }
