@@ -1,10 +1,12 @@
 // Parts of the log.
 import calls
 import server/backend { User }
-import ../share/boards { Board }
+import ../share/boards { Board, Names }
+import ../share/changes { Entry }
+import ../share/frames { Frame }
 import ../share/joints { TimberId }
 import ./clashes { touches_timber }
-import ./state { State, viewer }
+import ./state { State, lead, viewer }
 
 const most_for_a_timber = 60
 
@@ -18,4 +20,22 @@ export query of_timber(user: User, db: State, timber: TimberId) -> Board {
   latest.retain(entry => touches_timber(frame, entry.action, timber))
   latest.truncate(most_for_a_timber)
   Board { barn_id, barn, names: db.names_in(reader, frame, latest), frame, latest }
+}
+
+// The replay's screen awaits this, since only the browser knows when its week begins.
+export query barn_to_replay(user: User, db: State) -> Text? { db.on_board(lead(user))?.0 }
+
+// The frame as it was at one moment, and the entries that followed.
+pub data Stretch { start: Frame, entries: List<Entry>, names: Names }
+
+export query between(user: User, db: State, from: Moment, until: Moment) -> Stretch {
+  reader = lead(user)
+  (barn_id, _, frame) = db.on_board(reader) else fail calls.not_found("No barn is on the board.")
+  log = db.log_from(reader, barn_id, 0)
+
+  // The log is cut and not filtered, so that no entry is skipped if the clock was ever set back.
+  first = log.find_where(entry => entry.stamp.at >= from) else log.size
+  end = log.find_where(entry => entry.stamp.at >= until) else log.size
+  (start, entries) = (changes.replayed(frame, log[..first]), log[first..max(first, end)])
+  Stretch { names: db.names_in(reader, start, entries), start, entries }
 }

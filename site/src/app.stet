@@ -9,6 +9,7 @@ import ./lift_screen
 import ./my_work_screen
 import ./people_screen
 import ./plan_screen
+import ./replay_screen
 import ./reset_screens
 import ./sign_in { SignInForm }
 import ./timber_screen

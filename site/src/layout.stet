@@ -38,6 +38,7 @@ pub view Shell(children: view()) in Layout {
         <NavLink section="timbers"><Icon name={icons.list}/>"Timbers"</NavLink>
         if @me.may_lead {
           <NavLink section="plan"><Icon name={icons.list_ordered}/>"Plan"</NavLink>
+          <NavLink section="replay"><Icon name={icons.history}/>"Replay"</NavLink>
           <NavLink section="people"><Icon name={icons.users}/>"Crew"</NavLink>
         }
       </nav>

@@ -11,13 +11,18 @@ import ./pieces { PieceList }
 // The wall can't scroll, and has room for this many.
 const most_holdups_shown = 6
 
-pub view Scoreboard(frame: Frame, names: Names, latest: [Entry]) {
+pub view Scoreboard(
+  frame: Frame,
+  names: Names,
+  latest: [Entry],
+  question: Str = "If the crane came this morning",
+) {
   // On a wide screen, the lifts and the latest work share at most two rows.
   live columns = max(4, (frame.lifts.size + 1).ceil_div(2))
 
   <div class="scoreboard">
     <div class="headline">
-      <Score frame={frame}/>
+      <Score frame={frame} question={question}/>
       <div class="barn"><BarnDrawing frame={frame}/></div>
       <Holdups frame={frame} names={names}/>
     </div>
@@ -31,11 +36,11 @@ pub view Scoreboard(frame: Frame, names: Names, latest: [Entry]) {
   </div>
 }
 
-view Score(frame: Frame) {
+view Score(frame: Frame, question: Str) {
   live cut_count = frame.timbers.count(timber => score.is_cut(frame, timber.id))
 
   <div class="score">
-    <h2>"If the crane came this morning"</h2>
+    <h2>{question}</h2>
     <p class="figure" role="status">
       <b>"{score.lifts_up(frame)}"</b>
       <span>" of {frame.lifts.size} lifts " <small>"could go up"</small></span>

@@ -1,0 +1,33 @@
+// Seven days of the log, by this device's calendar.
+import locale
+import time
+import ../../share/changes
+import ../../share/score
+import ../../src/history { Stretch }
+
+// `end` is how many of the week's entries had been made when the day was over.
+pub data Day { date: time.Date, steps: Int, end: Size, lifts_up: Int }
+
+pub fn days_after(date: time.Date, count: Int) -> time.Date {
+  date.plus_days(count) else panic("the calendar has room for any barn")
+}
+
+pub fn midnight(date: time.Date) -> Moment {
+  start = time.TimeOfDay.parse("00:00") else never
+  locale.moment_at(date, start) else date.start_of_day()
+}
+
+pub fn days_of(week: Stretch, first_day: time.Date) -> List<Day> {
+  var frame = week.start, start = 0, days = List<Day>()
+  for date in first_day.through(days_after(first_day, 6)) {
+    day_end = midnight(days_after(date, 1))
+    end = week.entries.find_where(entry => entry.stamp.at >= day_end) else week.entries.size
+    entries = week.entries[start..end]
+    frame = changes.after_all(frame, entries)
+    steps = entries.count(entry => entry.action is :record(_, _))
+    days.push(Day { date, steps, end, lifts_up: score.lifts_up(frame) })
+    start = end
+  }
+
+  days
+}

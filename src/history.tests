@@ -1,0 +1,79 @@
+import test_tabs { BrowserTab, css }
+import server/scenarios { wait }
+import ../share/changes { north_brace }
+import ./account { signed_in }
+import ./barns
+import ./main { play }
+import ./shop { open_shop }
+import ./work
+
+with scenarios, test_tabs
+
+fn figure(tab: BrowserTab) -> Text { tab.texts(css(".figure b"))[0] }
+
+test "the replay shows each day as it ended, with work that was later condemned" {
+  play(() => {
+    shop = open_shop()
+    shop.finish(1)
+    wait(24h)
+    shop.lead.send(Server.work.move_lift(shop.version(), 1, 0))
+    wait(24h)
+    shop.finish(0)
+    wait(24h)
+    shop.lead.send(Server.work.condemn(shop.version(), north_brace, "Short"))
+
+    tab = shop.lead.open_tab("/replay")
+    expect tab.is_visible("Feb 26 to Mar 4") and tab.is_visible("0 of 52 joints fitted")
+    expect tab.texts(css(".day b"))[2..] == ["Sun 28", "Mon 1", "Tue 2", "Wed 3", "Thu 4"]
+    expect tab.texts(css(".day .lifts-up"))[3..] == ["0 lifts", "1 lift", "2 lifts", "1 lift"]
+    expect tab.texts(css(".day small"))[3..] == ["105 steps", "0 steps", "105 steps", "0 steps"]
+
+    tab.click(css(".day b", text: "Mon 1"))
+    expect tab.texts(css(".lift h3")) == ["1 Bent 1", "2 Bent 2", "3 Bay A"] and figure(tab) == "0"
+    tab.click(css(".day b", text: "Wed 3"))
+    expect tab.texts(css(".lift h3")) == ["1 Bent 2", "2 Bent 1", "3 Bay A"] and figure(tab) == "2"
+    tab.type("Point in the week", "13")
+    expect tab.is_visible("1 of 52 joints fitted")
+  })
+}
+
+test "a week starts from the work before it, and an earlier week can be played" {
+  play(() => {
+    shop = open_shop()
+    shop.advance([0, 1], 7)
+    wait(168h)
+    tab = shop.lead.open_tab("/replay")
+    expect tab.is_visible("No work this week") and tab.is_visible("2 of 52 joints fitted")
+    tab.click("Earlier")
+    expect tab.is_visible("0 of 52 joints fitted")
+    for _ in 0..2 {
+      tab.click("Play")
+      wait(1.5s)
+      expect tab.is_visible("1 of 52 joints fitted")
+      wait(2s)
+      expect tab.is_visible("2 of 52 joints fitted")
+    }
+  })
+}
+
+test "the sample's replay ends at what the board shows" {
+  play(() => {
+    lead = signed_in("admin")
+    lead.send(Server.barns.load_sample(0))
+    now = Clock.now()
+    stretch = lead.send(Server.history.between(now - 72h, now))
+    expect stretch.start.revision > 0 and not stretch.entries.is_empty()
+    expect lead.send(Server.barns.board())?.frame
+      == changes.after_all(stretch.start, stretch.entries)
+    expect lead.send(Server.history.between(now, now - 72h)).entries.is_empty()
+  })
+}
+
+test "only a lead can replay" {
+  play(() => {
+    ann = open_shop().ann
+    expect ann.open_tab("/replay").is_visible("Only a lead can do that.")
+    expect ann.send(Server.history.between(Moment.epoch(), Clock.now())) fails e
+      and e.kind is :forbidden
+  })
+}
