@@ -16,7 +16,7 @@
   --stop: #ff8562;
 }
 
-h2 { font-family: var(--font-heading) }
+h2 { font-family: var(--font-heading); font-size: 1.3rem }
 
 .wall-ground {
   --height: calc(100dvh - var(--look-bars));
@@ -68,6 +68,9 @@ h1 .mark { font: 700 0.65em var(--font-sans); vertical-align: 0.18em }
 
 .with-aside { display: grid; gap: 1.5rem 2rem; align-items: start }
 .holder-bar p { margin: 0 0.5rem 0 0; font-weight: 600 }
+.show-all { margin-top: 0.6rem }
+.row-link .mark { margin-inline-end: 0.3em }
+dialog form p { margin: 0 }
 .joints { margin: 0; padding: 0 }
 
 @media (min-width: 60rem) {

@@ -8,7 +8,8 @@
 .borrowed { opacity: 0.45 }
 .flagged { opacity: 1 }
 .flagged .edge { stroke: #ffb199 }
-.flagged .face { stroke: #d9482b }
+.flagged .face, .key .face { stroke: #d9482b }
+.chosen .edge { stroke: white; stroke-width: 15; stroke-linecap: round }
 
 .whole-barn .timber:not(.done) .edge { display: none }
 .whole-barn .timber:not(.done) .face { stroke: #66584a; stroke-width: 2 }

@@ -4,16 +4,23 @@ import ../../share/joints { Half, Joint, TimberId }
 import ../../share/score
 import ./projections { Projection }
 
-// The timbers in `flagged` are picked out. With `has_marks`, each timber has a tag that links to
-// it.
-pub view LiftDrawing(frame: Frame, lift: Lift, flagged: [TimberId] = [], has_marks: Bool = false) {
+// The timbers in `flagged` are red, and `chosen` is outlined. With `has_marks`, each timber has a
+// tag that links to it.
+pub view LiftDrawing(
+  frame: Frame,
+  lift: Lift,
+  flagged: [TimberId] = [],
+  chosen: TimberId? = none,
+  has_marks: Bool = false,
+) {
   live projection = projections.for_lift(frame, lift)
   live joints = frame.joints_in(lift.id)
+  live height = if has_marks { 322 } else { 286 }  // That leaves room for the zoom buttons.
   live timbers = projections.timbers_in(frame, lift)
 
   <svg
     class="drawing"
-    viewBox="-34 -280 356 286"
+    viewBox="-34 -280 356 {@height}"
     role={if has_marks { "group" } else { "img" }}
     aria-label="{lift.name}, with {score.fitted_count(@joints)} of {@joints.size} joints fitted"
   >
@@ -24,6 +31,7 @@ pub view LiftDrawing(frame: Frame, lift: Lift, flagged: [TimberId] = [], has_mar
         class.done={score.piece(frame, timber.id, @joints).need() is :fitting | :nothing}
         class.borrowed={timber.lift != lift.id}
         class.flagged={flagged.has(timber.id)}
+        class.chosen={timber.id == chosen}
         data-mark={timber.mark}
       >
         <Stick timber={timber} projection={@projection}/>
@@ -115,6 +123,12 @@ pub view Legend() {
         {stage.label}
       </li>
     }
+    <li>
+      <svg viewBox="-13 -13 26 26" class="key" aria-hidden="true">
+        <line class="face" x1="-9" y1="9" x2="9" y2="-9" stroke-width="7"/>
+      </svg>
+      "Holding up the raising"
+    </li>
     <li>"Left half: mortise. Right half: tenon."</li>
   </ul>
 }

@@ -67,7 +67,9 @@ view LiftDetails(board: Board, lift: Lift) {
         <PieceList pieces={@holdups} names={board.names} id="holdups"/>
       }
       if not @others.is_empty() {
-        <h2>"Cut"</h2>
+        <h2>
+          if @holdups.is_empty() { "Its pieces" } else { "Its other pieces" }
+        </h2>
         <PieceList pieces={@others} names={board.names} id="cut"/>
       }
     </aside>

@@ -74,7 +74,9 @@ view Errands(heading: Str, pieces: [Piece], names: Names, empty: Str, ...section
       <PieceList pieces={pieces[..@shown]} names={names}/>
     }
     if @shown < pieces.size {
-      <div><button on.click={@shows_all = true}>"Show all {pieces.size}"</button></div>
+      <div class="show-all">
+        <button on.click={@shows_all = true}>"Show all {pieces.size}"</button>
+      </div>
     }
   </section>
 }

@@ -3,7 +3,7 @@ import avatar { Avatar }
 import ../../share/boards { Names }
 import ../../share/score { Need, Piece }
 
-pub table need_label(need: Need) -> Str {
+table need_label(need: Need) -> Str {
   :layout   => "to lay out"
   :checking => "to check"
   :cutting  => "to cut"
@@ -12,13 +12,13 @@ pub table need_label(need: Need) -> Str {
 }
 
 // Such as "2 to lay out, 1 to cut".
-pub fn work_left(piece: Piece) -> Text {
+fn work_left(piece: Piece) -> Text {
   parts = Need.all.filter_map(need => {
     count = piece.steps.count(step => score.need_for(step) == need)
     if count > 0 { some("{count} {need_label(need)}") } else { none }
   })
 
-  if parts.is_empty() { "Nothing to do" } else { parts.join(", ") }
+  if parts.is_empty() { "Cut for this lift" } else { parts.join(", ") }
 }
 
 pub view PieceList(pieces: [Piece], names: Names, ...ul) {

@@ -30,8 +30,9 @@
 }
 
 @media (max-width: 63.99rem) {
-  .days { grid-template-columns: repeat(auto-fill, minmax(5em, 1fr)) }
-  .day { grid-template-columns: minmax(0, 1fr) }
-  .day small, .lifts-up, .clock { text-align: start }
+  .days { gap: 0.25em }
+  .day { grid-template-columns: minmax(0, 1fr); padding: 0.5em 0.25em; font-size: 0.75em; white-space: nowrap }
+  .day small { display: none }
+  .lifts-up, .clock { text-align: start }
   .replay h1 { width: 100% }
 }

@@ -7,7 +7,8 @@
   align-items: start;
 }
 
-.barn { height: 14em }
+/* This is as tall as a full list of holdups, so the lifts below don't jump as that changes. */
+.barn { height: 14.6em }
 
 .lifts {
   display: grid;

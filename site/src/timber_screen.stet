@@ -43,7 +43,7 @@ view TimberScreen(id: TimberId) at "/timbers/{id}" in Shell {
         }
       </ul>
       <aside class="stack">
-        <div class="dark slate"><LiftDrawing frame={@frame} lift={@lift} flagged={[id]}/></div>
+        <div class="dark slate"><LiftDrawing frame={@frame} lift={@lift} chosen={id}/></div>
         if @me.may_lead {
           <button on.click={@is_condemning = true}>
             <Icon name={icons.ban}/>"Condemn this timber…"

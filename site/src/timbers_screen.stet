@@ -63,10 +63,10 @@ view CutList(board: Board) {
   live rows = board.frame.timbers.map(timber => row_for(board, timber))
   live columns = [
     data_table.column("mark", "Timber", also_shows: ["name"]),
-    data_table.column("lift", "Lift", filter: true),
+    data_table.column("lift", "Lift", filter: true, cell_class: "wide-only"),
     data_table.column("needs", "Needs", filter: true),
     data_table.column("holder", "Who has it", filter: true),
-    data_table.column("percent_fitted", "Joints fitted", searchable: false),
+    data_table.column("percent_fitted", "Joints fitted", cell_class: "card-top", searchable: false),
   ]
   live table = data_table.table(@rows, row => row.mark, @columns)
 
