@@ -1,4 +1,4 @@
-import ../src/design { king_post_barn }
+import ./design { king_post_barn }
 import ./joints { all_steps }
 
 // Bent 1 has timbers 0 to 9 and joints 0 to 14, Bent 2 has timbers 10 to 19 and joints 15 to 29,

@@ -79,7 +79,8 @@ dialog form p { margin: 0 }
 
 .account-link { color: inherit; text-decoration: none }
 
-.sign-in { width: 100%; max-width: 24rem; margin-inline: auto }
+.porch { display: grid; gap: 1rem; align-content: center; max-width: 28rem; min-height: 100dvh; margin-inline: auto; padding: 1rem }
+.sign-in { width: 100% }
 .signed-out { visibility: hidden }
 .sign-in-again { width: 26rem; border: 0; background: none; box-shadow: none }
 .sign-in-again[open] { display: grid; gap: 1rem }

@@ -4,7 +4,7 @@ import time
 import server/backend { Tx, User }
 import ../share/barn { Barn, BarnName }
 import ../share/boards { Board }
-import ./design { BentCount }
+import ../share/design { BentCount }
 import ./sample
 import ./state { State, lead, viewer }
 

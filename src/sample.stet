@@ -3,7 +3,7 @@
 import ../share/changes { Action, Entry }
 import ../share/frames { Frame }
 import ../share/joints { Joint, Side, Stamp, TimberId }
-import ./design
+import ../share/design
 
 pub const barn_name = "Hollis Farm hay barn"
 

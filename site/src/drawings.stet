@@ -1,6 +1,6 @@
 // The drawings of a lift and of the whole frame. They're made for a dark ground.
 import ../../share/frames { Frame, Lift, Timber }
-import ../../share/joints { Half, Joint, TimberId }
+import ../../share/joints { Half, Joint, LiftId, TimberId }
 import ../../share/score
 import ./projections { Projection }
 
@@ -51,24 +51,23 @@ pub view LiftDrawing(
   </svg>
 }
 
-// What would be standing tonight, with the rest of the frame as an outline.
-pub view BarnDrawing(frame: Frame) {
-  live raised: List<Size> = frame.order[..score.lifts_up(frame)]
+// The lifts in `raised` are standing, and the rest of the frame is an outline.
+pub view BarnDrawing(frame: Frame, raised: [LiftId]) {
   live ends = frame.timbers.map(timber => Projection.whole_barn.spot(timber.end))
   live right = (@ends.map(spot => spot.x).max() else 0) + 24
   live top = (@ends.map(spot => spot.y).min() else 0) - 10
   live back_to_front = frame.timbers.sorted_by(it => {
-    (@raised.has(it.lift), it.start.x + it.end.x - 3 * (it.start.y + it.end.y))
+    (raised.has(it.lift), it.start.x + it.end.x - 3 * (it.start.y + it.end.y))
   })
 
   <svg
     class="drawing whole-barn"
     viewBox="-24 {@top} {@right + 24} {50 - @top}"
     role="img"
-    aria-label="The barn, with {@raised.size} of its {frame.lifts.size} lifts up"
+    aria-label="The barn, with {raised.size} of its {frame.lifts.size} lifts up"
   >
     for timber in @back_to_front {
-      <g class="timber" class.done={@raised.has(timber.lift)}>
+      <g class="timber" class.done={raised.has(timber.lift)}>
         <Stick timber={timber} projection={:whole_barn}/>
       </g>
     }

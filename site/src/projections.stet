@@ -56,5 +56,5 @@ pub fn timbers_in(frame: Frame, lift: Lift) -> List<Timber> {
 // In a bay's drawing, only the top of a king post is shown, since its foot would cross a wall.
 fn clear_of_walls(post: Timber) -> Timber {
   if post.start.z == 0 { return post }
-  Timber { ..post, start: Point { ..post.start, z: (post.start.z + post.end.z) / 2 } }
+  Timber { ..post, start: Point { ..post.start, z: (2 * post.start.z + post.end.z) / 3 } }
 }

@@ -23,7 +23,9 @@ pub view Scoreboard(
   <div class="scoreboard">
     <div class="headline">
       <Score frame={frame} question={question}/>
-      <div class="barn"><BarnDrawing frame={frame}/></div>
+      <div class="barn">
+        <BarnDrawing frame={frame} raised={frame.order[..score.lifts_up(frame)]}/>
+      </div>
       <Holdups frame={frame} names={names}/>
     </div>
     <div class="lifts" style.--columns={@columns}>

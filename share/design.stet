@@ -1,6 +1,6 @@
 // Sets out the frame of a king post barn, with no work on it. Lengths are in inches.
-import ../share/frames { Frame, Lift, Section, Timber }
-import ../share/joints { Half, Joint, LiftId, Point, TimberId }
+import ./frames { Frame, Lift, Section, Timber }
+import ./joints { Half, Joint, LiftId, Point, TimberId }
 
 pub type BentCount = Int where 2 <= it <= 8, "A barn can have from 2 to 8 bents."
 
