@@ -39,3 +39,4 @@
 - The sample barn comes with a week of work by a made-up crew, who have no accounts.
 - A week in the replay is seven days that end with today, by the device's calendar. The lead can step back to earlier ones.
 - The crane's day may be left blank, or be in the past. It never affects the score.
+- Once you've been let in you can change your name, but not to one that someone else has. A lead should look at a newcomer's name before letting them in.

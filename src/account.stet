@@ -1,5 +1,6 @@
 // Joining, signing in, and a user's own account.
 import calls { Edit }
+import unicode
 import server/backend { Password, Session, User }
 import ../share/joining { anyone_may_join }
 import ./account_mail
@@ -22,8 +23,17 @@ export query me(user: User, db: State) -> Me {
   }
 }
 
+// Work is shown under its author's name, so nobody may take another's. Someone who is waiting can't
+// use this, since a refusal would tell them who is in the crew.
 export mutation rename(user: User, edit db: State, name: Edit<UserName>) -> UserName {
+  _ = state.viewer(user)
   new_name = name.over(db.names.get(user.id) else fail calls.not_found())
+  for row in db.names.all() {
+    if row.key() != user.id and unicode.name_key(row.value()) == unicode.name_key(new_name) {
+      fail calls.invalid("Someone else has that name. Add an initial or a nickname.")
+    }
+  }
+
   db.names.put(user.id, new_name)
   new_name
 }

@@ -90,3 +90,13 @@ test "someone changes the name that the crew sees" with scenarios, test_tabs {
     expect lead.send(Server.account.me()).name == "Ruth Yoder"
   })
 }
+
+test "nobody can rename themselves as someone else" with scenarios {
+  play(() => {
+    (ann, _) = invited("ann")
+    expect ann.send(Server.account.rename(Edit.of("ann", " lead FRAMER"))) fails e
+      and e.message == "Someone else has that name. Add an initial or a nickname."
+    expect joined("mal").send(Server.account.rename(Edit.of("mal", "ann"))) fails e
+      and e.kind is :forbidden
+  })
+}
