@@ -85,6 +85,16 @@ pub fn Joint.record_refusal(self, step: Step, by: Str) -> Refusal? {
     (result is none) == (@half(side).laid_out is some(layout) and layout.by != by)
   }
 
+  // Whoever asks, any other step is accepted as soon as what it follows is done.
+  claim if not @has(step) {
+    match step {
+      :laid_out(_) => result is none
+      :checked(_) => true
+      :cut(side) => (result is none) == (@half(side).checked is not none)
+      :fitted => (result is none) == every side: Side { @half(side).cut is not none }
+    }
+  }
+
   if @has(step) { return :already_recorded }
   match step {
     :checked(side) if not @has(:laid_out(side)) => :not_laid_out

@@ -97,6 +97,12 @@ pub fn State.put_on_board(edit self, tx: saved_state.Tx, id: Str) {
 
 // The one way in which a saved frame is changed.
 pub fn State.act(edit self, tx: saved_state.Tx, seen: Version, action: Action) {
+  // What's logged is what was asked for.
+  claim if succeeds {
+    (old @frames).row(seen.barn_id) is some(was)
+      and @log.row((seen.barn_id, was.revision))?.action == action
+  }
+
   if tx.role < Role.carpenter.rank() { fail calls.forbidden("Only a carpenter can do that.") }
   if @current_barn != seen.barn_id {
     fail calls.invalid("A different barn is on the board now, so nothing was saved.")

@@ -2,7 +2,9 @@ import server/access_test { Customer }
 import server/scenarios { TestClient, anonymous }
 import server/two_worlds
 import ../share/boards { Version }
+import ../share/joints { all_steps }
 import ./account { joined, signed_in }
+import ./history
 import ./main { play }
 import ./people { invited }
 import ./shop { Shop, open_shop }
@@ -36,7 +38,7 @@ test "only a lead can tell what a member's email address is" with scenarios {
       () => admin.post_call(Server.people.invite("Ann", "amy@example.com", :carpenter)),
     )
 
-    for outsider in outsiders { try_to_change(outsider, seen) }
+    for outsider in outsiders { try_the_barn(outsider, seen) }
   })
 }
 
@@ -49,17 +51,18 @@ test "nothing that a stranger can call tells them what's been done to the frame"
       shop.lead.post_call(Server.work.condemn(seen, 0, "Bo miscut it"))
     })
 
-    for outsider in outsiders { try_to_change(outsider, seen) }
+    for outsider in outsiders { try_the_barn(outsider, seen) }
   })
 }
 
 // two_worlds can't make up these calls' arguments by itself.
-fn try_to_change(outsider: TestClient, seen: Version) {
+fn try_the_barn(outsider: TestClient, seen: Version) {
   _ = outsider.post_call(Server.work.record(seen, 0, :laid_out(:mortise)))
   _ = outsider.post_call(Server.work.take_back(seen, 0, :laid_out(:mortise)))
   _ = outsider.post_call(Server.work.hand(seen, 0, none))
   _ = outsider.post_call(Server.work.condemn(seen, 0, "Rot"))
   _ = outsider.post_call(Server.work.move_lift(seen, 1, 0))
+  _ = outsider.post_call(Server.history.between(Moment.epoch(), Moment.epoch() + 1_000_000h))
   _ = outsider.post_call(Server.barns.set_out("Shed", none, 2, false))
 }
 
@@ -75,7 +78,7 @@ fn set_up_users(name: Str) -> Customer {
   expect signed_out.post("/_calls/sign_out", "").status() == 204
   (leaver, leaver_id) = invited("left-{name}", :lead)
   admin.send(Server.barns.set_out("Cider house", none, 2, false))
-  do_some_work(Shop { lead: admin, ann: user, bo: user })
+  do_some_work(Shop { lead: admin, ann: user, bo: admin })
   Customer {
     people: [user],
     staff: [copy admin],  // They may see every user's data.
@@ -92,9 +95,13 @@ fn set_up_users(name: Str) -> Customer {
 }
 
 fn do_some_work(shop: Shop) {
-  for joint in [0, 1] { shop.record(shop.ann, joint, :laid_out(:tenon)) }
-  shop.ann.send(Server.work.take_back(shop.version(), 0, :laid_out(:tenon)))
+  shop.advance([0, 1], all_steps.size)
+  for step in all_steps.reversed() {
+    shop.lead.send(Server.work.take_back(shop.version(), 0, step))
+  }
+
   shop.ann.send(Server.work.hand(shop.version(), 2, none))
+  shop.ann.send(Server.work.hand(shop.version(), 3, shop.ann.send(Server.account.me()).id))
   shop.lead.send(Server.work.condemn(shop.version(), 4, "Rot"))
   shop.lead.send(Server.work.move_lift(shop.version(), 1, 0))
 }

@@ -1,0 +1,75 @@
+#!/usr/bin/env python3
+"""Cuts the whole of the largest barn through the built server, and restarts it."""
+import http.client
+import json
+import os
+import re
+import subprocess
+import time
+
+PASSWORD = "a-long-password"
+SETTINGS = {"ADMIN_EMAIL": "lead@example.com", "ADMIN_PASSWORD": PASSWORD, "SMTP": "log"}
+
+
+class Person:
+    cookie = ""
+
+    def call(self, export, **arguments):
+        connection = http.client.HTTPConnection("127.0.0.1", int(os.environ["PORT"]), timeout=30)
+        headers = {"content-type": "application/json", "cookie": self.cookie}
+        connection.request("POST", f"/_calls/{export}", json.dumps(arguments), headers)
+        reply = connection.getresponse()
+        body = reply.read()
+        assert reply.status == 200, f"{export} got {reply.status}: {body}"
+        self.cookie = reply.getheader("set-cookie", self.cookie).split(";")[0]
+        return json.loads(body)
+
+
+def eventually(attempt):
+    for _ in range(300):
+        try:
+            return attempt()
+        except (ConnectionError, IndexError):
+            time.sleep(0.1)
+    return attempt()
+
+
+def with_server(work):
+    with open("server.log", "a") as log:
+        server = subprocess.Popen(os.environ["PROGRAM"], env=os.environ | SETTINGS, stdout=log, stderr=log)
+    try:
+        lead = Person()
+        eventually(lambda: lead.call("account/sign_in", email="lead@example.com", password=PASSWORD))
+        return work(lead)
+    finally:
+        server.kill()
+        server.wait()
+
+
+def invite_carpenter(lead):
+    lead.call("people/invite", name="Ann", email="ann@example.com", role="carpenter")
+    code = eventually(lambda: re.findall(r"/reset#([\w.-]+)", open("server.log").read())[0])
+    ann = Person()
+    ann.call("reset/set_password", code=code, password=PASSWORD)
+    ann.call("account/sign_in", email="ann@example.com", password=PASSWORD)
+    return ann
+
+
+def cut_everything(lead):
+    ann = invite_carpenter(lead)
+    lead.call("barns/set_out", name="Long barn", bent_count=8, has_doors=True)
+    board = lead.call("barns/board")
+    turns = [(ann, "laid_out"), (lead, "checked"), (ann, "cut")]
+    steps = [(who, {step: side}) for who, step in turns for side in ("mortise", "tenon")]
+    seen = {"barn_id": board["barn_id"], "revision": 0}
+    for joint in board["frame"]["joints"]:
+        for who, step in steps + [(ann, "fitted")]:
+            who.call("work/record", seen=seen, joint=joint["id"], step=step)
+            seen["revision"] += 1
+    return lead.call("barns/board")
+
+
+finished = with_server(cut_everything)
+assert sum("fitted" in joint for joint in finished["frame"]["joints"]) == 286
+assert finished["frame"]["revision"] == 286 * 7
+assert with_server(lambda lead: lead.call("barns/board")) == finished
