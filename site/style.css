@@ -1,6 +1,6 @@
 @import "stet/look";
 
-/* The build works out the page's colors from this one. `stet doc PAGE-PARTS.look` has the other settings, and the classes. */
+/* The build works out the page's colors from this one. */
 @palette { color: #a8551a; gray: warm }
 
 :root {
@@ -64,11 +64,17 @@ h2 { font-family: var(--font-heading); font-size: 1.3rem }
 h1 .mark { font: 700 0.65em var(--font-sans); vertical-align: 0.18em }
 
 /* The ground for a drawing on a page that may be light. */
-.slate { display: grid; gap: 0.75rem; padding: 1rem; border-radius: 0.75rem; background: var(--wall) }
+.slate {
+  display: grid;
+  gap: 0.75rem;
+  padding: 1rem;
+  border-radius: 0.75rem;
+  background: var(--wall);
+}
 
 .with-aside { display: grid; gap: 1.5rem 2rem; align-items: start }
 .holder-bar p { margin: 0 0.5rem 0 0; font-weight: 600 }
-.show-all { margin-top: 0.6rem }
+.show-all, .empty .row { margin-top: 0.6rem }
 .row-link .mark { margin-inline-end: 0.3em }
 dialog form p { margin: 0 }
 .joints { margin: 0; padding: 0 }
@@ -79,7 +85,17 @@ dialog form p { margin: 0 }
 
 .account-link { color: inherit; text-decoration: none }
 
-.porch { display: grid; gap: 1rem; align-content: center; max-width: 28rem; min-height: 100dvh; margin-inline: auto; padding: 1rem }
+.porch {
+  display: grid;
+  gap: 1rem;
+  align-content: center;
+  width: 100%;
+  max-width: 28rem;
+  min-height: 100dvh;
+  margin-inline: auto;
+  padding: 1rem;
+}
+.shell .porch { min-height: 0; padding-top: 2rem }
 .sign-in { width: 100% }
 .signed-out { visibility: hidden }
 .sign-in-again { width: 26rem; border: 0; background: none; box-shadow: none }

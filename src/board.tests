@@ -69,6 +69,19 @@ test "the lead loads the sample, and sees what's holding up Bent 3 and who has i
   })
 }
 
+test "each bay is drawn in the same place in its card" {
+  play(() => {
+    lead = signed_in("admin")
+    lead.send(Server.barns.set_out("Sugar house", none, 3, false))
+    tab = lead.open_tab("/")
+
+    // These are the west ends of Bay A's north plate and Bay B's.
+    for joint in [30, 67] {
+      expect tab.attribute(css("[data-joint='{joint}']"), "transform") == "translate(-18 -150)"
+    }
+  })
+}
+
 test "the wall follows the shop by itself, even through a restart" {
   play(() => {
     shop = open_shop()
@@ -95,6 +108,7 @@ test "the wall counts down to the crane overnight, and past its day" {
     lead.send(Server.barns.set_out("Cider house", time.Date.parse("2027-03-02"), 2, false))
     wall = lead.open_tab("/wall")
     expect wall.is_visible("10 pieces holding up Bent 1") and wall.is_visible("4 more not shown")
+    expect wall.texts(css(".holdups .mark")) == ["1-03", "1-04", "1-01", "1-02", "1-06", "1-09"]
     expect wall.is_visible("Crane tomorrow")
     for countdown in ["Crane today", "Crane was due 1 day ago"] {
       wait(24h)

@@ -1,7 +1,7 @@
-import test_tabs { BrowserTab, css }
+import test_tabs { BrowserTab, css, open_blank_tab }
 import server/scenarios { wait }
 import ../share/changes { north_brace }
-import ./account { signed_in }
+import ./account { sign_in_by_form, signed_in }
 import ./barns
 import ./main { play }
 import ./shop { open_shop }
@@ -75,5 +75,20 @@ test "only a lead can replay" {
     expect ann.open_tab("/replay").is_visible("Only a lead can do that.")
     expect ann.send(Server.history.between(Moment.epoch(), Clock.now())) fails e
       and e.kind is :forbidden
+  })
+}
+
+test "evening work counts toward the shop's own day, and not UTC's" {
+  play(() => {
+    shop = open_shop()
+    wait(17h)  // It's 2 on Tuesday morning in UTC, and 9 on Monday evening in New York.
+    shop.advance([0], 3)
+    wait(12h)
+    tab = open_blank_tab()
+    tab.set_time_zone("America/New_York")
+    tab.visit("/replay")
+    sign_in_by_form(tab, "admin", "a-password")
+    expect tab.texts(css(".day b"))[5..] == ["Mon 1", "Tue 2"]
+    expect tab.texts(css(".day small"))[5..] == ["3 steps", "0 steps"]
   })
 }

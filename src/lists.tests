@@ -1,7 +1,7 @@
 // These scenes read back the screens from which a carpenter finds a timber.
 import test_tabs { css }
 import server/scenarios { wait }
-import ../share/changes { brace_foot, brace_head, north_brace }
+import ../share/changes { brace_foot, brace_head, north_brace, north_post }
 import ./main { play }
 import ./shop { open_shop }
 import ./work
@@ -34,6 +34,20 @@ test "the cut list says what each timber needs, and finds one by its mark" {
     wait(1s)
     expect tab.texts(css("tbody tr > *"))
       == ["1-05 North brace", "Bent 1", "A check", "ann", "1 of 2"]
+  })
+}
+
+test "the cut list tells a finished timber from one that waits for its neighbor" {
+  play(() => {
+    shop = open_shop()
+    shop.advance([brace_foot, brace_head], 7)
+    tab = shop.bo.open_tab("/timbers")
+    tab.type(css("input[type=search]"), "1-05")
+    wait(1s)
+    expect tab.texts(css("tbody tr > *"))[2] == "Nothing"
+    shop.lead.send(Server.work.condemn(shop.version(), north_post, "Rot"))
+    wait(1s)
+    expect tab.texts(css("tbody tr > *"))[2] == "A neighbor's cut"
   })
 }
 

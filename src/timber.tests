@@ -5,6 +5,7 @@ import ../share/changes { brace_foot, north_brace, north_post }
 import ./main { play }
 import ./people { invited }
 import ./shop { open_shop }
+import ./work
 
 with scenarios, test_tabs
 
@@ -80,6 +81,19 @@ test "a checker sends a wrong layout back" {
     bo.click("Take it back")
     expect bo.is_visible("Mark Laid out: {foot}")
     expect bo.has_text(css(".log-list"), "bo rubbed out the layout of the tenon")
+  })
+}
+
+test "a layout that's redone while the question is open isn't sent back" {
+  play(() => {
+    shop = open_shop()
+    shop.record(shop.ann, brace_foot, :laid_out(:tenon))
+    bo = shop.bo.open_tab("/timbers/{north_brace}")
+    bo.click("Send back Laid out: {foot}")
+    shop.ann.send(Server.work.take_back(shop.version(), brace_foot, :laid_out(:tenon)))
+    shop.record(shop.ann, brace_foot, :laid_out(:tenon))
+    pause_and_click(bo, "Take it back")
+    expect bo.has_text(css("body"), "this changed first") and bo.texts(css(".by")) == ["ann"]
   })
 }
 

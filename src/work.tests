@@ -78,6 +78,17 @@ test "a timber isn't condemned twice, or with work on it that the lead hasn't se
   })
 }
 
+test "of two people who reach for one timber, the later is told who has it" {
+  play(() => {
+    shop = open_shop()
+    seen = shop.version()
+    (ann_id, bo_id) = (shop.ann.send(Server.account.me()).id, shop.bo.send(Server.account.me()).id)
+    shop.ann.send(Server.work.hand(seen, north_brace, ann_id))
+    expect shop.bo.send(Server.work.hand(seen, north_brace, bo_id)) fails e
+      and e.message.contains("ann picked up North brace 1-05.")
+  })
+}
+
 test "of two leads who reorder at once, the later is shown the other's move" {
   play(() => {
     (shop, (cy, _)) = (open_shop(), invited("cy", :lead))

@@ -1,8 +1,10 @@
 // The page. Each screen is a view with an address. To add one, write it in a file of its own and
 // import that file here.
 import calls { CallError }
+import router
 import site
-import ./layout { Porch }
+import ./layout { Layout }
+import ./porch { Porch }
 import ./account_screen
 import ./board_screens
 import ./lift_screen
@@ -20,15 +22,14 @@ const config = site.Config {}
 
 // This takes a screen's place if there's no such address, or if a query that the screen awaits is
 // refused.
-view ErrorPage(error: CallError) at else in Porch {
-  // If a session has just ended, the layout is already offering a sign-in.
-  if error.kind is :signed_out and not Server.session_ended {
-    <SignInForm/>
-  } else {
-    <h1>{error.message}</h1>
-    <div class="row">
-      <a class="button" href="/">"Go to the board"</a>
-      <button class="ghost" on.click={Server.sign_out("/")}>"Sign out"</button>
-    </div>
-  }
+view ErrorPage(error: CallError) at else in Layout {
+  <Porch>
+    // If a session has just ended, the layout is already offering a sign-in.
+    if error.kind is :signed_out and not Server.session_ended {
+      <SignInForm/>
+    } else {
+      <h1>{error.message}</h1>
+      if not router.segments().is_empty() { <a href="/">"Go to the board"</a> }
+    }
+  </Porch>
 }

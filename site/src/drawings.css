@@ -25,7 +25,13 @@
 .bulb.checked { fill: #f4f1ff }
 .bulb.cut { fill: #ffc21f }
 .bulb.fitted { fill: var(--lit) }
-.tick { fill: none; stroke: #06301a; stroke-width: 2; stroke-linecap: round; stroke-linejoin: round }
+.tick {
+  fill: none;
+  stroke: #06301a;
+  stroke-width: 2;
+  stroke-linecap: round;
+  stroke-linejoin: round;
+}
 .halo { fill: var(--lit); opacity: 0.22 }
 
 @media (prefers-reduced-motion: no-preference) {

@@ -17,7 +17,12 @@ h3 { margin: 0; font-size: 1.05rem }
 .cutting { --tone: #ffc21f }
 .fitting { --tone: #3fc877 }
 
-.step > div { display: grid; align-content: start; padding: 0.55rem 0.65rem; border-radius: var(--radius) }
+.step > div {
+  display: grid;
+  align-content: start;
+  padding: 0.55rem 0.65rem;
+  border-radius: var(--radius);
+}
 .step > button { height: auto; font-size: 1rem; white-space: normal }
 .done { position: relative; background: color-mix(in srgb, var(--tone) 22%, var(--card)) }
 .done b { display: flex; align-items: center; gap: 0.25rem }

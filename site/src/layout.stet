@@ -4,9 +4,7 @@ import icons { Icon }
 import router
 import widgets/dialog
 import widgets/toasts
-import ../../share/design
 import ../../src/account
-import ./drawings { BarnDrawing }
 import ./sign_in { SignInAgain }
 
 // Goes around every screen.
@@ -62,18 +60,6 @@ view NavLink(section: Str, children: view()) {
 
 fn current_in(section: Str) -> Literal? {
   if (router.segments().first() else "") == section { "page" } else { none }
-}
-
-// Goes around the screens for someone who may not be signed in.
-pub view Porch(children: view()) in Layout {
-  live emblem = design.king_post_barn(4, has_doors: true)
-
-  <main class="porch">
-    <div class="dark slate" aria-hidden="true">
-      <BarnDrawing frame={@emblem} raised={@emblem.order[..3]}/>
-    </div>
-    children()
-  </main>
 }
 
 // An input and its label. If what's typed is refused, Stet puts the reason after the label, inside

@@ -31,7 +31,12 @@
 
 @media (max-width: 63.99rem) {
   .days { gap: 0.25em }
-  .day { grid-template-columns: minmax(0, 1fr); padding: 0.5em 0.25em; font-size: 0.75em; white-space: nowrap }
+  .day {
+    grid-template-columns: minmax(0, 1fr);
+    padding: 0.5em 0.25em;
+    font-size: 0.75em;
+    white-space: nowrap;
+  }
   .day small { display: none }
   .lifts-up, .clock { text-align: start }
   .replay h1 { width: 100% }

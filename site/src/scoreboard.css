@@ -1,4 +1,10 @@
-.scoreboard { display: grid; flex: 1; grid-template-rows: auto minmax(0, 1fr) auto; gap: 0.9em; min-height: 0 }
+.scoreboard {
+  display: grid;
+  flex: 1;
+  grid-template-rows: auto minmax(0, 1fr) auto;
+  gap: 0.9em;
+  min-height: 0;
+}
 
 .headline {
   display: grid;
@@ -28,14 +34,25 @@
 
 .holdups { display: grid; gap: 0.6em }
 .holdups-heading { display: flex; flex-wrap: wrap; align-items: baseline; gap: 0 1em }
-.holdups h2 { margin-inline-end: auto; color: var(--stop); font-size: 1.6em; font-weight: 700; font-style: normal }
+.holdups h2 {
+  margin-inline-end: auto;
+  color: var(--stop);
+  font-size: 1.6em;
+  font-weight: 700;
+  font-style: normal;
+}
 .holdups p { color: var(--wall-muted) }
 .holdups .all-ready { margin-top: 0.8em; color: var(--lit); font-size: 3.4em }
 
 h2 { margin: 0; color: var(--wall-muted); font-size: 1.4em; font-weight: 400; font-style: italic }
 p { margin: 0 }
 .figure { display: flex; align-items: center; gap: 0.8em; font-family: var(--font-heading) }
-.figure b { color: var(--lit); font-size: 9em; line-height: 1; font-variant-numeric: lining-nums tabular-nums }
+.figure b {
+  color: var(--lit);
+  font-size: 9em;
+  line-height: 1;
+  font-variant-numeric: lining-nums tabular-nums;
+}
 .figure span { font-size: 2.6em; line-height: 1.05 }
 .figure small { display: block; color: inherit; font-size: 0.62em }
 .totals { display: grid; color: var(--wall-muted) }
