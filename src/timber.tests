@@ -166,3 +166,19 @@ test "work that's done while the lead is typing a reason is shown before it's lo
     expect tab.is_visible("Replacement stick")
   })
 }
+
+test "work that overtakes a condemning stops it just once" {
+  play(() => {
+    shop = open_shop()
+    tab = shop.lead.open_tab("/timbers/{north_brace}")
+    tab.click("Condemn this timber…")
+    tab.type("What's wrong with it?", "Shake")
+    tab.set_network(:late_request(1s))
+    tab.click("Condemn it")
+    shop.record(shop.ann, brace_foot, :laid_out(:tenon))
+    expect becomes_true(5s, () => tab.has_text(css("dialog"), "this changed first"))
+    tab.set_network(:ok)
+    pause_and_click(tab, "Condemn it")
+    expect tab.is_visible("Replacement stick")
+  })
+}

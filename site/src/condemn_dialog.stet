@@ -13,9 +13,12 @@ pub view CondemnDialog(board: Board, timber: Timber, on.close) {
   // Work that's recorded while the lead is typing stops their first press, and they're told of it.
   var seen = board.version()
 
+  // A function's `board` stays as it was when the call began, but this is up to date after a wait.
+  live shown = board.version()
+
   fn condemn(reason: Reason) {
     await Server.work.condemn(@seen, timber.id, reason) catch error {
-      if error.code == "clash" { @seen = board.version() }
+      if error.code == "clash" { @seen = @shown }
       fail error
     }
 
