@@ -12,13 +12,19 @@ import ./layout { Field }
 pub view CondemnDialog(board: Board, timber: Timber, on.close) {
   // Work that's recorded while the lead is typing stops their first press, and they're told of it.
   var seen = board.version()
-
-  // A function's `board` stays as it was when the call began, but this is up to date after a wait.
+  var was_told = false
   live shown = board.version()
+
+  // The refusal and the newer board can come in either order.
+  task catch_up {
+    run while @was_told and @shown != @seen
+
+    (@seen, @was_told) = (@shown, false)
+  }
 
   fn condemn(reason: Reason) {
     await Server.work.condemn(@seen, timber.id, reason) catch error {
-      if error.code == "clash" { @seen = @shown }
+      if error.code == "clash" { @was_told = true }
       fail error
     }
 
