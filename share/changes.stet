@@ -80,6 +80,15 @@ pub fn after(take frame: Frame, entry: Entry) -> Frame {
     }
   }
 
+  // No other action reorders the lifts, or gives a timber to someone else.
+  claim entry.action is :move_lift(_, _) or result.order == frame.order
+  claim every id, timber in result.timbers {
+    if timber.holder is some(holder) and holder != entry.stamp.by {
+      frame.timbers[id].holder == holder
+        or (entry.action is :hand(handed, to) and handed == id and to == holder)
+    }
+  }
+
   var next = frame
   match entry.action {
     :record(id, step) => next.joints[id] = next.joints[id].with_stamp(step, entry.stamp)
