@@ -1,7 +1,9 @@
+import calls { Edit }
 import server/access_test { Customer }
 import server/scenarios { TestClient, anonymous }
 import server/two_worlds
 import ../share/boards { Version }
+import ../share/joining { anyone_may_join }
 import ../share/joints { all_steps }
 import ./account { joined, signed_in }
 import ./history
@@ -34,8 +36,8 @@ test "only a lead can tell what a member's email address is" with scenarios {
     _ = worlds.secretly_either(
       owner: admin,
       outsiders: outsiders,
-      () => admin.post_call(Server.people.invite("Ann", "ann@example.com", :carpenter)),
-      () => admin.post_call(Server.people.invite("Ann", "amy@example.com", :carpenter)),
+      () => admin.post_call(Server.people.invite("Cy", "cy@example.com", :carpenter)),
+      () => admin.post_call(Server.people.invite("Cy", "cyrus@example.com", :carpenter)),
     )
 
     for outsider in outsiders { try_the_barn(outsider, seen) }
@@ -52,6 +54,21 @@ test "nothing that a stranger can call tells them what's been done to the frame"
     })
 
     for outsider in outsiders { try_the_barn(outsider, seen) }
+  })
+}
+
+test "nothing that a stranger can call tells them a carpenter's name" with scenarios {
+  set_time_limit(5m)
+  two_worlds.run(play, worlds => {
+    (shop, outsiders) = (open_shop(), [joined("mal"), anonymous()])
+    _ = worlds.secretly(owner: shop.ann, outsiders: outsiders, () => {
+      shop.ann.post_call(Server.account.rename(Edit.of("ann", "sawyer")))
+    })
+
+    // Asking for the name mustn't show that it's taken.
+    _ = outsiders[0].post_call(Server.account.rename(Edit.of("mal", "sawyer")))
+    if anyone_may_join { _ = joined("sawyer") }
+    for outsider in outsiders { try_the_barn(outsider, shop.version()) }
   })
 }
 

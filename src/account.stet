@@ -1,9 +1,9 @@
 // Joining, signing in, and a user's own account.
 import calls { Edit }
-import unicode
 import server/backend { Password, Session, User }
 import ../share/joining { anyone_may_join }
 import ./account_mail
+import ./naming
 import ./roles { Role }
 import ./state { database, State }
 
@@ -23,17 +23,11 @@ export query me(user: User, db: State) -> Me {
   }
 }
 
-// Work is shown under its author's name, so nobody may take another's. Someone who is waiting can't
-// use this, since a refusal would tell them who is in the crew.
+// Someone who is waiting can't use this, since a refusal would tell them who is in the crew.
 export mutation rename(user: User, edit db: State, name: Edit<UserName>) -> UserName {
   _ = state.viewer(user)
   new_name = name.over(db.names.get(user.id) else fail calls.not_found())
-  for row in db.names.all() {
-    if row.key() != user.id and unicode.name_key(row.value()) == unicode.name_key(new_name) {
-      fail calls.invalid("Someone else has that name. Add an initial or a nickname.")
-    }
-  }
-
+  naming.check_is_free(db.names, new_name, user.id)
   db.names.put(user.id, new_name)
   new_name
 }
@@ -52,6 +46,7 @@ export mutation join(
   safe to repeat
 
   if not anyone_may_join { fail calls.forbidden("You need an invitation to join.") }
+  naming.check_not_in_sample(name)
   account_mail.check_can_send()
   backend.sign_up_with_code(edit session, email, password, code, database, (draft, user) => {
     draft.state.names.insert(user.id, name)

@@ -1,8 +1,10 @@
 // Scenes get their users from `joined`, `signed_in` and `join_by_form`, and from people.tests.
+import tasks
 import test_tabs { BrowserTab, open_tab }
 import server/scenarios {
   Checkpoint, Reply, TestClient, anonymous, as_user, becomes_true, checkpoint, last_as_reply,
 }
+import ./barns
 import ./main { play }
 import ./people { invited }
 
@@ -85,9 +87,9 @@ test "someone changes the name that the crew sees" with scenarios, test_tabs {
   play(() => {
     lead = signed_in("admin")
     tab = lead.open_tab("/account")
-    tab.type("Your name", "Ruth Yoder")
+    tab.type("Your name", "Ada Stoltz")
     tab.click("Change name")
-    expect lead.send(Server.account.me()).name == "Ruth Yoder"
+    expect lead.send(Server.account.me()).name == "Ada Stoltz"
   })
 }
 
@@ -98,5 +100,44 @@ test "nobody can rename themselves as someone else" with scenarios {
       and e.message == "Someone else has that name. Add an initial or a nickname."
     expect joined("mal").send(Server.account.rename(Edit.of("mal", "ann"))) fails e
       and e.kind is :forbidden
+  })
+}
+
+test "a name isn't made new by spaces or characters that don't show" with scenarios {
+  play(() => {
+    (ann, _) = invited("ann")
+    for name in ["Lead  framer", "Lead\u{a0}framer", "Lead\nframer", "Lead fra\u{200b}mer"] {
+      expect ann.send(Server.account.rename(Edit.of("ann", name))) fails e and e.kind is :invalid
+    }
+
+    // Her own name isn't in her way.
+    expect ann.send(Server.account.rename(Edit.of("ann", "Ann"))) == "Ann"
+  })
+}
+
+test "nobody gets a name of the sample's crew, before or after it's loaded" with scenarios {
+  play(() => {
+    (lead, (ann, _)) = (signed_in("admin"), invited("ann"))
+    if each(true, false) { lead.send(Server.barns.load_sample(0)) }
+    refusal = "Someone in the sample barn has that name. Add an initial or a nickname."
+    expect ann.send(Server.account.rename(Edit.of("ann", "Ruth Yoder"))) fails e
+      and e.message == refusal
+    expect lead.send(Server.people.invite("eli okafor", "eli@example.com", :carpenter)) fails e
+      and e.message == refusal
+    joining = Server.account.join("June Whitlock", "june@example.com", "a-password", none)
+    expect anonymous().send(joining) fails e and (e.message == refusal or not anyone_may_join)
+  })
+}
+
+test "of two people who ask for one name at once, one gets it" with scenarios {
+  play(() => {
+    names: List<UserName> = ["ann", "bo"]
+    crew = names.map(name => invited(name).0)
+    renamings = names.map(name => Server.account.rename(Edit.of(name, "Sawyer")))
+    simulate(only: [], () => {
+      replies = tasks.map_index(2, i => crew[i].post_call(renamings[i]))
+      expect replies.count(reply => reply.status() == 200) == 1
+      expect replies.count(reply => reply.contains("Someone else has that name.")) == 1
+    })
   })
 }

@@ -9,6 +9,7 @@ import server/password_reset
 import ./account
 import ./account { UserName }
 import ./account_mail
+import ./naming
 import ./roles
 import ./roles { Role }
 import ./state { database, State }
@@ -16,12 +17,14 @@ import ./state { database, State }
 // If the role went to whoever joined first, a stranger could take over a new server. If no lead
 // can sign in, a new ADMIN_EMAIL adds another, who can then disable the old ones.
 pub fn add_first_lead() {
+  name = "Lead framer"
+  naming.check_not_in_sample(name)
   members.add_admin_from_env_with(
     "ADMIN_EMAIL",
     "ADMIN_PASSWORD",
     database,
     Role.lead.rank(),
-    (draft, lead) => { draft.state.names.insert(lead.id, "Lead framer") },
+    (draft, lead) => { draft.state.names.insert(lead.id, name) },
   )
 }
 
@@ -61,6 +64,7 @@ Invitation is backend.Change {
   fn save(self, staff: Staff, edit db: State, edit tx: Tx) {
     member = password_reset.invite(edit tx, @email, members.as_staff(staff), database)
     members.set_role(edit tx, member.id, @role.rank(), members.as_staff(staff), database)
+    naming.check_is_free(db.names, @name, member.id)
     db.names.put(member.id, @name)
   }
 }

@@ -70,3 +70,16 @@ test "a lead can disable another, even the first, but not themselves" with scena
     expect ann.send(Server.people.set_disabled(ann_id, true)) fails e and e.kind is :forbidden
   })
 }
+
+test "a lead can invite someone again, but not a second person by the same name" with scenarios {
+  play(() => {
+    lead = signed_in("admin")
+    for _ in 0..2 {
+      lead.send(Server.people.invite("Ann", "ann@example.com", :carpenter))
+    }
+
+    expect lead.send(Server.people.invite("ANN", "amy@example.com", :carpenter)) fails e
+      and e.message == "Someone else has that name. Add an initial or a nickname."
+    expect lead.send(Server.people.list()).size == 2
+  })
+}

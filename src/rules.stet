@@ -14,6 +14,17 @@ pub State is saved_state.Stored {
     only_own_name = names.all_changes(before.names, (member_id, _, _) => member_id == tx.user_id)
     tx.guard_rule("only a lead can set someone else's name", only_own_name or is_lead)
 
+    is_distinct = names.all_changes(before.names, (member_id, old_name, new_name) => {
+      name = new_name else return true
+
+      // Refusing a newcomer's name would tell a stranger who is in the crew.
+      is_joining = old_name is none and member_id == tx.user_id
+      not naming.is_in_sample(name) and (is_joining or not naming.is_taken(names, name, member_id))
+    })
+
+    kept_distinct = tx.keeps_rule("nobody takes a name that someone else has", is_distinct)
+    proved require kept_distinct
+
     same_barns = current_barn == before.current_barn
       and barns.all_changes(before.barns, (_, _, _) => false)
       and frames.all_changes(before.frames, (_, old_frame, _) => old_frame is not none)

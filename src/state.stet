@@ -14,6 +14,7 @@ import ../share/frames { Frame }
 import ../share/joints { Stamp, all_steps }
 import ../share/words
 import ./clashes { clashes }
+import ./naming
 import ./roles { Role }
 import ./sample
 

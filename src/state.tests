@@ -5,6 +5,8 @@ import ../share/changes { brace_foot, entry_by, north_brace, small_barn }
 // Whether the rules let someone make this edit to a barn in which Ann has laid out one tenon.
 fn is_allowed(user_id: Str, role: Role, make_edit: fn(edit State)) -> Bool {
   var before = State { current_barn: "barn" }
+  before.names.insert("bo", "Bo")
+  before.names.insert("cy", "Cy")
   before.barns.insert("barn", Barn { name: "Barn", crane_day: none })
   before.frames.insert("barn", small_barn())
   force(edit before, "ann", :record(brace_foot, :laid_out(:tenon)))
@@ -28,6 +30,14 @@ test "only a lead can set someone else's name" {
   expect is_allowed("ann", :waiting, db => db.names.put("ann", "Ann"))
   expect not is_allowed("bo", :carpenter, db => db.names.put("ann", "Ann"))
   expect is_allowed("bo", :lead, db => db.names.put("ann", "Ann"))
+}
+
+test "nobody takes a name that someone else has" {
+  expect is_allowed("bo", :carpenter, db => db.names.put("bo", "Bo B."))
+  expect not is_allowed("bo", :carpenter, db => db.names.put("bo", each("cy", "Ruth Yoder")))
+  expect not is_allowed("bo", :lead, db => db.names.put("invited", "Cy"))
+  expect is_allowed("newcomer", :waiting, db => db.names.put("newcomer", "Cy"))
+  expect not is_allowed("newcomer", :waiting, db => db.names.put("newcomer", "Ruth Yoder"))
 }
 
 test "only a lead sets out or changes a barn" {
