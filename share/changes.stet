@@ -56,20 +56,26 @@ pub fn move_refusal(frame: Frame, lift: LiftId, place: Size) -> Refusal? {
 }
 
 pub fn moved(order: [LiftId], lift: LiftId, place: Size) -> List<LiftId> {
-  // No lift is lost or raised twice.
+  // No lift is lost or raised twice, and the others stay in their order.
   claim is_permutation(result, order) and result[place] == lift
+  claim all_but(lift, result) == all_but(lift, order)
 
   var reordered: List<LiftId> = order
   _ = reordered.remove(order.find(lift) else panic("every lift is in the order"))
+  prove all_but(lift, reordered) == all_but(lift, order)
   reordered.insert(place, lift)
   reordered
 }
 
+spec fn all_but(lift: LiftId, order: [LiftId]) -> [LiftId] { order.filter(other => other != lift) }
+
 // The frame once an entry that wasn't refused has been made.
 pub fn after(take frame: Frame, entry: Entry) -> Frame {
   claim result.revision == frame.revision + 1
+  claim has_same_design(frame, result)
   claim result.joints.size == frame.joints.size and is_permutation(result.order, frame.order)
   claim if entry.action is :record(id, step) { result.joints[id].stamp(step) == entry.stamp }
+  claim if entry.action is :take_back(id, step) { result.joints[id].stamp(step) is none }
   claim every id, joint in frame.joints {
     match entry.action {
       :condemn(timber, _) => loses_just_its_work(joint, result.joints[id], timber)
@@ -78,6 +84,16 @@ pub fn after(take frame: Frame, entry: Entry) -> Frame {
       }
       else => result.joints[id] == joint
     }
+  }
+
+  claim if entry.action is :move_lift(lift, place) {
+    result.order[place] == lift and all_but(lift, result.order) == all_but(lift, frame.order)
+  }
+
+  claim every id, timber in result.timbers {
+    timber.holder == holder_after(frame, entry, id)
+      and timber.is_replacement
+        == (frame.timbers[id].is_replacement or (entry.action is :condemn(it, _) and it == id))
   }
 
   // No other action reorders the lifts, or gives a timber to someone else.
@@ -112,6 +128,38 @@ fn condemn(edit frame: Frame, timber: TimberId) {
   frame.joints = frame.joints.map(joint => joint.without_work_on(timber))
   frame.timbers[timber].holder = none
   frame.timbers[timber].is_replacement = true
+}
+
+// The lifts, timbers and joints are the same, and each joint is in the same lift and joins the same
+// timbers. Only the work, the order and who has what may differ.
+pub spec fn has_same_design(was: Frame, now: Frame) -> Bool {
+  same_timbers = now.timbers.size == was.timbers.size and every id, timber in was.timbers {
+    timber
+      == Timber { ..now.timbers[id], holder: timber.holder, is_replacement: timber.is_replacement }
+  }
+
+  same_joints = now.joints.size == was.joints.size and every id, joint in was.joints {
+    it = now.joints[id]
+    it.id == joint.id
+      and it.lift == joint.lift
+      and it.at == joint.at
+      and it.mortise.timber == joint.mortise.timber
+      and it.tenon.timber == joint.tenon.timber
+  }
+
+  now.lifts == was.lifts and same_timbers and same_joints
+}
+
+spec fn holder_after(frame: Frame, entry: Entry, timber: TimberId) -> Text? {
+  holder = frame.timbers[timber].holder
+  match entry.action {
+    :hand(id, to) if id == timber => to
+    :condemn(id, _) if id == timber => none
+    :record(id, :laid_out(side) | :cut(side)) if holder is none => {
+      if frame.joints.get(id)?.half(side).timber == timber { entry.stamp.by } else { none }
+    }
+    else => holder
+  }
 }
 
 // The condemned timber's own work and the fits it shared are cleared. Everything else is kept.

@@ -71,6 +71,12 @@ test "bents can swap places, but no bay goes before its bents" {
   expect refusal(small_barn(), :move_lift(0, 2), "lead", is_lead: true) == :would_not_stand
 }
 
+test "a moved lift lands where it was put, and the others close up" {
+  barn = king_post_barn(4, has_doors: false)
+  expect after(barn, entry_by("lead", :move_lift(5, 1))).order == [0, 5, 1, 2, 3, 4, 6]
+  expect after(barn, entry_by("lead", :move_lift(2, 6))).order == [0, 1, 3, 4, 5, 6, 2]
+}
+
 test "no action with any numbers in it can crash the server" (action: Action, is_lead: Bool) {
   if refusal(small_barn(), action, "ann", is_lead) is none {
     expect after(small_barn(), entry_by("ann", action)).revision == 1

@@ -1,4 +1,5 @@
 // How far the raising could go, and what's in its way.
+import ./changes { Entry }
 import ./frames { Frame, Timber }
 import ./joints { Joint, LiftId, Side, Step, TimberId }
 
@@ -23,6 +24,20 @@ pub fn lifts_up(frame: Frame) -> Size {
   }
 
   frame.order.find_where(lift => not is_ready(frame, lift)) else frame.order.size
+}
+
+// The crane is never sent on the strength of anything but a test fit, so the score can't be raised
+// by taking work back, condemning a timber or handing one over.
+pub proof fn only_a_fit_or_a_new_order_gains_a_lift(frame: Frame, entry: Entry) {
+  claim if changes.after(frame, entry) returns next {
+    entry.action is :record(_, :fitted) | :move_lift(_, _) or lifts_up(next) <= lifts_up(frame)
+  }
+}
+
+pub proof fn recording_work_never_loses_a_lift(frame: Frame, entry: Entry) {
+  claim if changes.after(frame, entry) returns next {
+    if entry.action is :record(_, _) | :hand(_, _) { lifts_up(next) >= lifts_up(frame) }
+  }
 }
 
 // The lift at which the raising would stop, or none if the whole frame could go up.
