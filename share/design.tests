@@ -22,7 +22,9 @@ fn is_near(point: Point, timber: Timber) -> Bool {
 
 test "every barn that can be set out hangs together" {
   frame = king_post_barn(each(2..=8), each(false, true))
-  expect frame.can_stand(frame.order) and not frame.can_stand(frame.order.reversed())
+  expect frame.is_sound()
+    and frame.can_stand(frame.order)
+    and not frame.can_stand(frame.order.reversed())
   expect frame.order == frame.lifts.map(lift => lift.id)
   expect Set.of(frame.timbers.map(timber => timber.mark)).size == frame.timbers.size
   for id, timber in frame.timbers { expect timber.id == id and frame.joints_of(id).size >= 2 }

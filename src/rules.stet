@@ -70,4 +70,10 @@ pub State is saved_state.Stored {
 
     tx.guard_rule("nothing is logged that wasn't done", is_made)
   }
+
+  // Unlike `rules`, this is also tested on the rows that another release saved.
+  fn invariants(before: State, after: State, edit checks: saved_state.Checks) {
+    are_sound = after.frames.all_changes(before.frames, (_, _, frame) => frame?.is_sound() != false)
+    checks.guard_rule("a frame raises each lift once, and each bay after its bents", are_sound)
+  }
 }

@@ -88,3 +88,15 @@ test "a new frame has no work but what's in its log" {
 test "nothing is logged that wasn't done" {
   expect not is_allowed("bo", :lead, db => db.log.insert(("barn", 1), entry_by("bo", checking)))
 }
+
+test "a frame raises each lift once, and each bay after its bents" {
+  // No other rule looks at the moves in a new barn's log.
+  lift = each(1, 2)
+  entry = entry_by("sample-ruth", :move_lift(lift, 0))
+  is_saved = is_allowed("bo", :lead, db => {
+    db.log.insert(("new", 0), entry)
+    db.frames.insert("new", changes.after(small_barn(), entry))
+  })
+
+  expect is_saved == small_barn().lifts[lift].is_bent()
+}
