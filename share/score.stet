@@ -4,6 +4,10 @@ import ./frames { Frame, Timber }
 import ./joints { Joint, LiftId, Side, Step, TimberId }
 
 pub fn is_ready(frame: Frame, lift: LiftId) -> Bool {
+  claim result == every joint in frame.joints {
+    if joint.lift == lift { joint.fitted is not none }
+  }
+
   frame.joints.all(joint => joint.lift != lift or joint.fitted is not none)
 }
 
@@ -41,10 +45,19 @@ pub proof fn recording_work_never_loses_a_lift(frame: Frame, entry: Entry) {
 }
 
 // The lift at which the raising would stop, or none if the whole frame could go up.
-pub fn next_lift(frame: Frame) -> LiftId? { frame.order.get(lifts_up(frame)) }
+pub fn next_lift(frame: Frame) -> LiftId? {
+  claim result == frame.order.first_where(lift => not is_ready(frame, lift))
+
+  frame.order.get(lifts_up(frame))
+}
 
 // What the score will be once the next lift is ready, since those behind it may be ready already.
 pub fn lifts_up_after_next(frame: Frame) -> Size {
+  claim every lift in frame.order[..result] { lift == next_lift(frame) or is_ready(frame, lift) }
+  claim if frame.order.get(result) is some(lift) {
+    lift != next_lift(frame) and not is_ready(frame, lift)
+  }
+
   next = next_lift(frame)
   frame.order.find_where(lift => lift != next and not is_ready(frame, lift)) else frame.order.size
 }
@@ -52,6 +65,12 @@ pub fn lifts_up_after_next(frame: Frame) -> Size {
 // What's to be done next to one side of a joint. It's none if the joint is finished, or if this
 // side is only waiting for the other to be cut.
 pub fn next_step(joint: Joint, side: Side) -> Step? {
+  // Nobody is sent to do what's been done, or what can't be done yet.
+  claim if result is some(step) {
+    step.side() != side.other()
+      and every by: Text { joint.record_refusal(step, by) is none | some(:own_layout) }
+  }
+
   half = joint.half(side)
   if half.laid_out is none { return :laid_out(side) }
   if half.checked is none { return :checked(side) }
@@ -69,12 +88,37 @@ pub proof fn an_open_joint_has_a_next_step(joint: Joint) {
 pub data Piece { timber: Timber, steps: List<Step> }
 
 pub fn piece(frame: Frame, timber: TimberId, joints: [Joint]) -> Piece {
+  claim result.timber == frame.timbers[timber]
+  claim every step: Step {
+    result.steps.count(it => it == step) == joints.count(
+      joint => joint.side_of(timber) is some(side) and next_step(joint, side) == step
+    )
+  }
+
   steps = joints.filter_map(joint => next_step(joint, try joint.side_of(timber)))
   Piece { timber: frame.timbers[timber], steps }
 }
 
 // The pieces that hold up a lift, beginning with those that are furthest behind.
 pub fn holdups(frame: Frame, lift: LiftId) -> List<Piece> {
+  // Just those that are to blame are listed, as the frame has them, and so with who has them.
+  claim every it in result { frame.timbers.has(it.timber) }
+  claim if frame.is_well_numbered() {
+    every timber in frame.timbers {
+      is_to_blame(frame, timber.id, lift) == any it in result { it.timber == timber }
+    }
+  }
+
+  // Each is listed once, with the work that it needs for this lift.
+  claim if frame.is_well_numbered() {
+    every i, it in result {
+      it == piece(frame, it.timber.id, frame.joints.filter(joint => joint.lift == lift))
+        and every j in 0..i { result[j].timber.id != it.timber.id }
+    }
+  }
+
+  claim every i in 1..result.size { Int(result[i - 1].need()) <= Int(result[i].need()) }
+
   joints = frame.joints_in(lift)
   frame.timbers
     .map(timber => piece(frame, timber.id, joints))
@@ -83,7 +127,33 @@ pub fn holdups(frame: Frame, lift: LiftId) -> List<Piece> {
 }
 
 pub fn holds_up(frame: Frame, timber: TimberId, lift: LiftId) -> Bool {
+  claim if frame.is_well_numbered() { result == is_to_blame(frame, timber, lift) }
+
   not piece(frame, timber, frame.joints_in(lift)).steps.is_empty()
+}
+
+// In this lift, the timber has an uncut mortise or tenon, or is half of a cut pair that hasn't been
+// test-fitted.
+spec fn is_to_blame(frame: Frame, timber: TimberId, lift: LiftId) -> Bool {
+  any joint in frame.joints { joint.lift == lift and is_to_blame_at(joint, timber) }
+}
+
+spec fn is_to_blame_at(joint: Joint, timber: TimberId) -> Bool {
+  awaits_fit =
+    joint.mortise.cut is not none and joint.tenon.cut is not none and joint.fitted is none
+  (joint.mortise.timber == timber and (joint.mortise.cut is none or awaits_fit))
+    or (joint.tenon.timber == timber and (joint.tenon.cut is none or awaits_fit))
+}
+
+// The board never stops at a lift with nothing listed, or lists a piece for one that could go up.
+pub proof fn only_a_ready_lift_has_no_holdups(frame: Frame, lift: LiftId) {
+  require frame.is_well_numbered()
+  claim if holdups(frame, lift) returns pieces { pieces.is_empty() == is_ready(frame, lift) }
+
+  if frame.joints.first_where(joint => joint.lift == lift and joint.fitted is none) is some(open) {
+    uncut = if open.mortise.cut is none { open.mortise } else { open.tenon }
+    prove is_to_blame(frame, frame.timbers[uncut.timber].id, lift)
+  }
 }
 
 // The kinds of step, in the order in which they're done.
@@ -98,6 +168,13 @@ pub table need_for(step: Step) -> Need {
 
 // What the joint that's furthest behind needs.
 pub fn Piece.need(self) -> Need {
+  claim every step in @steps { Int(result) <= Int(need_for(step)) }
+  claim if @steps.is_empty() {
+    result is :nothing
+  } else {
+    any step in @steps { result == need_for(step) }
+  }
+
   @steps.map(step => need_for(step)).min_by(need => Int(need)) else :nothing
 }
 
