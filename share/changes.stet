@@ -1,6 +1,7 @@
 // Every way in which a frame can change. The server saves what `after` gives, and the replay runs
 // the same function over the log, so the two can't disagree.
 import json { Json }
+import ./allowed { is_allowed }
 import ./frames { Frame, Timber }
 import ./joints { Half, Joint, JointId, LiftId, Side, Stamp, Step, TimberId }
 import ./refusals { Refusal }
@@ -24,6 +25,7 @@ pub Entry is Json
 
 // Why the carpenter `by` may not do this, or none if they may.
 pub fn refusal(frame: Frame, action: Action, by: Str, is_lead: Bool) -> Refusal? {
+  claim (result is none) == is_allowed(frame, action, by, is_lead)
   claim if action is :condemn(_, _) | :move_lift(_, _) and not is_lead { result is not none }
   claim if action is :hand(_, some(to)) and to != by and not is_lead { result is not none }
 
@@ -128,6 +130,13 @@ pub fn after(take frame: Frame, entry: Entry) -> Frame {
 pub proof fn an_allowed_action_keeps_a_frame_sound(frame: Frame, entry: Entry, is_lead: Bool) {
   require frame.is_sound() and refusal(frame, entry.action, entry.stamp.by, is_lead) is none
   claim if after(frame, entry) returns next { next.is_sound() }
+}
+
+// A panic would refuse it just as surely. The limit only keeps the revision from overflowing.
+pub proof fn an_allowed_action_can_be_made(frame: Frame, entry: Entry, is_lead: Bool) {
+  require frame.is_sound() and is_allowed(frame, entry.action, entry.stamp.by, is_lead)
+  require frame.revision < 1 << 40
+  claim after(frame, entry) returns _
 }
 
 fn condemn(edit frame: Frame, timber: TimberId) {
