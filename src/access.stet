@@ -103,13 +103,59 @@ pub fn State.act(edit self, tx: saved_state.Tx, seen: Version, action: Action) {
       and @log.row((seen.barn_id, was.revision))?.action == action
   }
 
+  // A refusal saves nothing.
+  claim if fails { identical(self, old self) }
+
+  spec may_work = tx.role >= Role.carpenter.rank() and old @current_barn == seen.barn_id
+  spec saved = (old @frames).row(seen.barn_id)
+
+  // Allowed work is accepted, unless the caller has missed something that bears on it.
+  claim if saved is some(was) {
+    knows_enough =
+      seen.revision <= was.revision and (old self).unseen(was, seen, action, tx.user_id).is_empty()
+    succeeds == (may_work and may_do(tx, was, action) and knows_enough)
+  }
+
+  // So it's always accepted from an up-to-date screen.
+  claim if may_work and saved is some(was) and seen.revision == was.revision {
+    succeeds == may_do(tx, was, action)
+  }
+
+  // Nobody changes a joint without having seen what others have done to it.
+  claim if saved is some(was) and action is :record(joint, _) | :take_back(joint, _) {
+    every number in seen.revision..was.revision {
+      if (old @log).row((seen.barn_id, number)) is some(first) and first.stamp.by != tx.user_id {
+        if first.action is :record(id, _) | :take_back(id, _) and id == joint { fails }
+      }
+    }
+  }
+
+  // And they're told what it was.
+  claim if may_work and saved is some(was) {
+    if (old self).missed(was, seen, action, tx.user_id) returns entries and not entries.is_empty() {
+      fails error
+        and error.code == "clash"
+        and error.message == news(was, (old self).names_in(Viewer {}, was, entries), entries)
+    }
+  }
+
   if tx.role < Role.carpenter.rank() { fail calls.forbidden("Only a carpenter can do that.") }
   if @current_barn != seen.barn_id {
     fail calls.invalid("A different barn is on the board now, so nothing was saved.")
   }
 
   frame = @frames.get(seen.barn_id) else panic("every barn has a frame")
-  @check_nothing_missed(frame, seen, action, tx.user_id)
+
+  // This can happen after the server has been restored from a backup.
+  if seen.revision > frame.revision {
+    fail calls.invalid("Your screen was ahead of the server. Look again, and then try again.")
+  }
+
+  missed = @missed(frame, seen, action, tx.user_id)
+  if not missed.is_empty() {
+    fail calls.invalid(news(frame, @names_in(Viewer {}, frame, missed), missed)).with_code("clash")
+  }
+
   if changes.refusal(frame, action, tx.user_id, tx.role >= Role.lead.rank()) is some(refusal) {
     fail calls.forbidden(refusal.message)
   }
@@ -123,23 +169,31 @@ pub fn State.act(edit self, tx: saved_state.Tx, seen: Version, action: Action) {
   @frames.put(seen.barn_id, changes.after(frame, entry))
 }
 
-// A screen that has been asleep may have missed many changes, and the latest matter most.
-const most_missed_shown = 7
+spec fn may_do(tx: saved_state.Tx, frame: Frame, action: Action) -> Bool {
+  allowed.is_allowed(frame, action, tx.user_id, tx.role >= Role.lead.rank())
+    and if action is :hand(_, some(taker)) {
+      tx.members.get(taker) is some(it) and it.role >= Role.carpenter.rank() and not it.disabled
+    }
+}
 
-fn State.check_nothing_missed(self, frame: Frame, seen: Version, action: Action, by: Str) {
-  // This can happen after the server has been restored from a backup.
-  if seen.revision > frame.revision {
-    fail calls.invalid("Your screen was ahead of the server. Look again, and then try again.")
+// The changes that `by` hadn't seen, and that bear on what they want to do, oldest first.
+fn State.missed(self, frame: Frame, seen: Version, action: Action, by: Str) -> List<Entry> {
+  claim result == @unseen(frame, seen, action, by)
+
+  var missed = List<Entry>()
+  for number in seen.revision..frame.revision {
+    if @log.get((seen.barn_id, number)) is some(entry) and clashes(frame, entry, action, by) {
+      missed.push(entry)
+    }
   }
 
-  since = @log_from(Viewer {}, seen.barn_id, seen.revision)
-  missed = since.filter(entry => clashes(frame, entry, action, by))
-  if missed.is_empty() { return }
+  missed
+}
 
-  names = @names_in(Viewer {}, frame, missed)
-  latest = missed[max(0, missed.size - most_missed_shown)..]
-  news = latest.map(entry => words.sentence(frame, names, entry)).join(" ")
-  fail calls.invalid("Yours wasn't saved, because this changed first: {news}").with_code("clash")
+spec fn State.unseen(self, frame: Frame, seen: Version, action: Action, by: Str) -> [Entry] {
+  range_list(seen.revision, frame.revision)
+    .filter_map(number => @log.row((seen.barn_id, number)))
+    .filter(entry => should_have_seen(frame, entry, action, by))
 }
 
 fn can_hold_timbers(tx: saved_state.Tx, id: Str) -> Bool {

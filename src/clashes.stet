@@ -1,10 +1,14 @@
 // Which changes someone should have seen before they acted.
+import ../share/boards { Names }
 import ../share/changes { Action, Entry }
 import ../share/frames { Frame }
-import ../share/joints { JointId, TimberId }
+import ../share/joints { JointId, Side, TimberId }
+import ../share/words
 
 // Whether `missed`, which was saved after `by` last saw the frame, bears on what they want to do.
 pub fn clashes(frame: Frame, missed: Entry, action: Action, by: Str) -> Bool {
+  claim result == should_have_seen(frame, missed, action, by)
+
   // People can tap faster than their own replies come. A repeat of a step is refused anyway, but
   // a second condemning would go through.
   if missed.stamp.by == by and missed.action is not :condemn(_, _) { return false }
@@ -13,6 +17,29 @@ pub fn clashes(frame: Frame, missed: Entry, action: Action, by: Str) -> Bool {
     :record(joint, _) | :take_back(joint, _) => touches_joint(frame, missed.action, joint)
     :hand(timber, _) | :condemn(timber, _) => touches_timber(frame, missed.action, timber)
     :move_lift(_, _) => missed.action is :move_lift(_, _)
+  }
+}
+
+pub spec fn should_have_seen(frame: Frame, missed: Entry, action: Action, by: Str) -> Bool {
+  is_about_the_same(frame, missed.action, action)
+    and (missed.stamp.by != by or missed.action is :condemn(_, _))
+}
+
+// Whether both are about one joint, one timber or the raising order.
+spec fn is_about_the_same(frame: Frame, first: Action, second: Action) -> Bool {
+  match (first, second) {
+    (:record(one, _) | :take_back(one, _), :record(other, _) | :take_back(other, _)) => one == other
+    (:condemn(timber, _), :record(id, _) | :take_back(id, _)) => {
+      frame.joints.get(id) is some(joint) and any side: Side { joint.half(side).timber == timber }
+    }
+    (:record(id, step) | :take_back(id, step), :hand(timber, _) | :condemn(timber, _)) => {
+      frame.joints.get(id) is some(joint) and any side: Side {
+        joint.half(side).timber == timber and step.side() != side.other()
+      }
+    }
+    (:hand(one, _) | :condemn(one, _), :hand(other, _) | :condemn(other, _)) => one == other
+    (:move_lift(_, _), :move_lift(_, _)) => true
+    else => false
   }
 }
 
@@ -27,10 +54,24 @@ fn touches_joint(frame: Frame, action: Action, joint: JointId) -> Bool {
 pub fn touches_timber(frame: Frame, action: Action, timber: TimberId) -> Bool {
   match action {
     :record(id, step) | :take_back(id, step) => {
-      side = frame.joints[id].side_of(timber) else return false
-      step is :fitted or step.side() == side
+      side = step.side() else return frame.joints[id].joins(timber)
+      frame.joints[id].half(side).timber == timber
     }
     :hand(id, _) | :condemn(id, _) => id == timber
     :move_lift(_, _) => false
   }
+}
+
+// A screen that has been asleep may have missed many changes, and the latest matter most.
+const most_missed_shown = 7
+
+// What the later person is shown.
+pub fn news(frame: Frame, names: Names, missed: [Entry]) -> Text {
+  claim every i, entry in missed {
+    if i >= missed.size - 7 { result.contains(words.sentence(frame, names, entry)) }
+  }
+
+  latest = missed[max(0, missed.size - most_missed_shown)..]
+  sentences = latest.map(entry => words.sentence(frame, names, entry)).join(" ")
+  "Yours wasn't saved, because this changed first: {sentences}"
 }

@@ -7,13 +7,13 @@ import server/backend { User }
 import server/members
 import server/saved_state
 import server/store
+import ../share/allowed
 import ../share/barn { Barn }
 import ../share/boards { Names, Version }
 import ../share/changes { Action, Entry }
 import ../share/frames { Frame }
 import ../share/joints { Stamp, all_steps }
-import ../share/words
-import ./clashes { clashes }
+import ./clashes { clashes, news, should_have_seen }
 import ./naming
 import ./roles { Role }
 import ./sample

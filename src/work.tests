@@ -54,6 +54,38 @@ test "an old screen is refused at a joint that someone else has changed, and at 
   })
 }
 
+test "a screen that slept through nine changes is shown the last seven, in order" {
+  play(() => {
+    shop = open_shop()
+    seen = shop.version()
+    shop.advance([brace_foot, brace_head], 7)
+    shop.lead.send(Server.work.take_back(shop.version(), brace_foot, :fitted))
+    shop.lead.send(Server.work.condemn(shop.version(), north_post, "Rot"))
+    mortise = "the mortise in North post 1-01 for North brace 1-05"
+    tenon = "the tenon of North brace 1-05 for North post 1-01"
+    lines: List<Text> = [
+      "Yours wasn't saved, because this changed first:",
+      "bo checked {mortise}. bo checked {tenon}. ann cut {mortise}. ann cut {tenon}.",
+      "ann test-fitted North brace 1-05 into North post 1-01.",
+      "Lead framer took back the test fit of North brace 1-05 into North post 1-01.",
+      "Lead framer condemned North post 1-01 (“Rot”).",
+    ]
+    expect shop.bo.send(Server.work.record(seen, brace_foot, :fitted)) fails e and e.code == "clash"
+    expect invited("cy").0.send(Server.work.record(seen, brace_foot, :laid_out(:mortise))) fails e
+      and e.message == lines.join(" ")
+  })
+}
+
+test "a screen that says it's ahead of the server can't skip what it missed" {
+  play(() => {
+    shop = open_shop()
+    var seen = shop.version()
+    seen.revision += 1
+    expect shop.ann.send(Server.work.record(seen, brace_foot, :laid_out(:tenon))) fails e
+      and e.message == "Your screen was ahead of the server. Look again, and then try again."
+  })
+}
+
 test "a check of a condemned stick's layout doesn't pass its replacement's" {
   play(() => {
     shop = open_shop()
