@@ -191,8 +191,17 @@ spec fn loses_just_its_work(was: Joint, now: Joint, timber: TimberId) -> Bool {
 }
 
 // The frame as it was set out, and then changed by just these entries.
-pub fn replayed(frame: Frame, entries: [Entry]) -> Frame {
-  as_set_out = Frame {
+pub fn replayed(frame: Frame, entries: [Entry]) -> Frame { after_all(as_set_out(frame), entries) }
+
+pub fn as_set_out(frame: Frame) -> Frame {
+  claim has_same_design(frame, result) and result.revision == 0
+  claim every joint in result.joints {
+    every step: Step { not joint.has(step) }
+  }
+
+  claim every timber in result.timbers { timber.holder is none and not timber.is_replacement }
+
+  Frame {
     lifts: frame.lifts,
     timbers: frame.timbers.map(timber => Timber { ..timber, holder: none, is_replacement: false }),
     joints: frame.joints.map(joint => {
@@ -200,12 +209,24 @@ pub fn replayed(frame: Frame, entries: [Entry]) -> Frame {
     }),
     order: frame.lifts.map(lift => lift.id),
   }
-
-  after_all(as_set_out, entries)
 }
 
 pub fn after_all(take frame: Frame, entries: [Entry]) -> Frame {
+  claim has_same_design(frame, result) and result.revision == frame.revision + entries.size
+
+  spec start = frame
   var current = frame
-  for entry in entries { current = after(current, entry) }
+  for done, entry in entries {
+    invariant has_same_design(start, current) and current.revision == start.revision + done
+
+    current = after(current, entry)
+  }
+
   current
+}
+
+// No action changes the design, so no later work can change what a replay shows of earlier days.
+pub proof fn a_replay_depends_only_on_the_design(was: Frame, now: Frame) {
+  require has_same_design(was, now)
+  claim identical(as_set_out(was), as_set_out(now))
 }

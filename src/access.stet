@@ -72,7 +72,12 @@ pub fn State.add_barn(
 ) {
   check_is_lead(tx.role)
   id = tx.new_id()
+  spec earlier = @log
   for number, entry in log {
+    invariant every key: (Text, Int) {
+      identical(@log.row(key), earlier.row(key)) or (key.0 == id and 0 <= key.1 < number)
+    }
+
     if not sample.is_crew(entry.stamp.by) { panic("only the sample's crew has made-up work") }
     @log.insert((id, number), entry)
   }

@@ -12,7 +12,8 @@ pub State is saved_state.Stored {
     is_lead = tx.role >= Role.lead.rank()
 
     only_own_name = names.all_changes(before.names, (member_id, _, _) => member_id == tx.user_id)
-    tx.guard_rule("only a lead can set someone else's name", only_own_name or is_lead)
+    kept_names = tx.keeps_rule("only a lead can set someone else's name", only_own_name or is_lead)
+    proved require kept_names
 
     is_distinct = names.all_changes(before.names, (member_id, old_name, new_name) => {
       name = new_name else return true
@@ -65,10 +66,11 @@ pub State is saved_state.Stored {
     tx.guard_rule("a new frame has no work but what's in its log", starts_from_log)
 
     is_made = log.all_changes(before.log, ((id, number), _, _) => {
-      frames.read(id, frame => number < frame.revision) == true
+      frames.read(id, frame => 0 <= number < frame.revision) == true
     })
 
-    tx.guard_rule("nothing is logged that wasn't done", is_made)
+    kept_is_made = tx.keeps_rule("nothing is logged that wasn't done", is_made)
+    proved require kept_is_made
   }
 
   // Unlike `rules`, this is also tested on the rows that another release saved.

@@ -86,7 +86,8 @@ test "a new frame has no work but what's in its log" {
 }
 
 test "nothing is logged that wasn't done" {
-  expect not is_allowed("bo", :lead, db => db.log.insert(("barn", 1), entry_by("bo", checking)))
+  key: (Text, Int) = each(("barn", 1), ("barn", -1), ("no such barn", 0))
+  expect not is_allowed("bo", :lead, db => db.log.insert(key, entry_by("bo", checking)))
 }
 
 test "a frame raises each lift once, and each bay after its bents" {
