@@ -78,12 +78,16 @@ pub fn State.add_barn(
       identical(@log.row(key), earlier.row(key)) or (key.0 == id and 0 <= key.1 < number)
     }
 
+    invariant every done in 0..number { identical(@log.row((id, done)), some(log[done])) }
+
     if not sample.is_crew(entry.stamp.by) { panic("only the sample's crew has made-up work") }
     @log.insert((id, number), entry)
   }
 
   @barns.insert(id, barn)
-  @frames.insert(id, changes.after_all(frame, log))
+  worked = changes.replayed(frame, log)
+  proof changes.a_replay_depends_only_on_the_design(frame, worked)
+  @frames.insert(id, worked)
   @current_barn = id
 }
 

@@ -60,10 +60,11 @@ pub State is saved_state.Stored {
 
     starts_from_log = frames.all_changes(before.frames, (id, old_frame, new_frame) => {
       (none, some(frame)) = (old_frame, new_frame) else return true
-      frame == changes.replayed(frame, log.all().under(id).values())
+      frame == changes.replayed(frame, after.first_entries(id, frame.revision) else return false)
     })
 
-    tx.guard_rule("a new frame has no work but what's in its log", starts_from_log)
+    kept_start = tx.keeps_rule("a new frame has no work but what's in its log", starts_from_log)
+    proved require kept_start
 
     is_made = log.all_changes(before.log, ((id, number), _, _) => {
       frames.read(id, frame => 0 <= number < frame.revision) == true
@@ -78,4 +79,17 @@ pub State is saved_state.Stored {
     are_sound = after.frames.all_changes(before.frames, (_, _, frame) => frame?.is_sound() != false)
     checks.guard_rule("a frame raises each lift once, and each bay after its bents", are_sound)
   }
+}
+
+// The start of a barn's log, or none if it has a gap.
+fn State.first_entries(self, id: Str, count: Size) -> List<Entry>? {
+  claim (result is none) == any number in 0..count { @log.row((id, number)) is none }
+  claim if result is some(found) {
+    found.size == count
+      and every number, entry in found { identical(@log.row((id, number)), some(entry)) }
+  }
+
+  var entries = List<Entry>()
+  for number in 0..count { entries.push(try @log.get((id, number))) }
+  entries
 }

@@ -83,6 +83,16 @@ test "a frame changes only by a logged, allowed action" {
 
 test "a new frame has no work but what's in its log" {
   expect not is_allowed("bo", :lead, db => db.frames.insert("new", changes.finished([0])))
+
+  logged = entry_by("sample-eli", :record(brace_foot, :laid_out(:tenon)))
+  other = entry_by("sample-eli", :record(brace_foot, :laid_out(:mortise)))
+  made: List<Entry> = each([], [logged], [other], [logged, other])
+  is_saved = is_allowed("bo", :lead, db => {
+    db.log.insert(("new", 0), logged)
+    db.frames.insert("new", changes.after_all(small_barn(), made))
+  })
+
+  expect is_saved == (made == [logged])
 }
 
 test "nothing is logged that wasn't done" {
