@@ -1,0 +1,165 @@
+// Plays made-up days at the north brace on the real server, beside a plain model of the brief. This
+// covers what the proofs stop short of: the exports, the saved data and the replay.
+import calls { ExportCall }
+import server/scenarios { kill, start, wait }
+import ../share/boards { Board, Version }
+import ../share/changes { brace_foot, brace_head, north_brace, north_post, tie_beam }
+import ../share/frames { Frame }
+import ../share/joints { JointId, Step, TimberId, all_steps }
+import ./history
+import ./main { play }
+import ./shop { open_shop }
+import ./work
+
+table Person | shown_as: Str {
+  lead       | "Lead framer"
+  ann        | "ann"
+  bo         | "bo"
+}
+
+table Stick | id: TimberId {
+  post      | north_post
+  tie       | tie_beam
+  brace     | north_brace
+}
+
+table End | id: JointId | mortised: Stick {
+  foot    | brace_foot  | :post
+  head    | brace_head  | :tie
+}
+
+// Few steps that are picked at random are allowed, so `carry_on` and `undo` pick likely ones.
+type Deed = record(End, Step) | take_back(End, Step) | carry_on(End) | undo(End) | condemn(Stick)
+data Turn { who: Person, looks_first: Bool, deed: Deed }
+type Day = List<Turn> where it.size <= 24
+type Start = Int where 0 <= it <= 7
+
+data Model {
+  done: Map<(End, Step), Person> = Map(),
+  behind: Set<(Person, End)> = Set(),  // Whose screen is out of date at which joint.
+}
+
+type Outcome = saved | refused | clashed
+
+fn needs(step: Step) -> List<Step> {
+  match step {
+    :laid_out(_) => []
+    :checked(side) => [:laid_out(side)]
+    :cut(side) => [:checked(side)]
+    :fitted => [:cut(:mortise), :cut(:tenon)]
+  }
+}
+
+fn Model.record(edit self, who: Person, end: End, step: Step) -> Outcome {
+  if @behind.has((who, end)) { return :clashed }
+  if @done.has((end, step)) or not needs(step).all(it => @done.has((end, it))) { return :refused }
+  if step is :checked(side) and @done.get((end, Step.laid_out(side))) == who { return :refused }
+  @done[(end, step)] = who
+  for other in Person.all.filter(it => it != who) { @behind.add((other, end)) }
+  :saved
+}
+
+fn Model.take_back(edit self, who: Person, end: End, step: Step) -> Outcome {
+  if @behind.has((who, end)) { return :clashed }
+  author = @done.get((end, step)) else return :refused
+  if author != who and who is not :lead and step is not :laid_out(_) { return :refused }
+  if all_steps.any(it => @done.has((end, it)) and needs(it).has(step)) { return :refused }
+  _ = @done.swap_remove((end, step))
+  for other in Person.all.filter(it => it != who) { @behind.add((other, end)) }
+  :saved
+}
+
+fn Model.condemn(edit self, who: Person, stick: Stick) -> Outcome {
+  if who is not :lead { return :refused }
+  side = if stick is :brace { joints.Side.tenon } else { :mortise }
+  for end in End.all.filter(it => stick is :brace or it.mortised == stick) {
+    for step in [Step.laid_out(side), :checked(side), :cut(side), :fitted] {
+      _ = @done.swap_remove((end, step))
+    }
+
+    for person in Person.all { @behind.add((person, end)) }
+  }
+
+  :saved
+}
+
+// Takes a turn in the model, and gives the call that should do the same. A condemning is sent with
+// the `latest` version, since work.tests has those that come late.
+fn Model.take_turn(
+  edit self,
+  who: Person,
+  deed: Deed,
+  seen: Version,
+  latest: Version,
+) -> (Outcome, ExportCall<()>) {
+  match deed {
+    :record(end, step) => (@record(who, end, step), Server.work.record(seen, end.id, step))
+    :take_back(end, step) => (@take_back(who, end, step), Server.work.take_back(seen, end.id, step))
+    :condemn(stick) => (@condemn(who, stick), Server.work.condemn(latest, stick.id, "Rot"))
+    :carry_on(end) => {
+      step = all_steps.first_where(it => not @done.has((end, it))) else :fitted
+      @take_turn(who, :record(end, step), seen, latest)
+    }
+    :undo(end) => {
+      step = all_steps.last_where(it => @done.has((end, it))) else :fitted
+      @take_turn(who, :take_back(end, step), seen, latest)
+    }
+  }
+}
+
+fn Model.expect_on(self, board: Board) {
+  for end in End.all {
+    for step in all_steps {
+      shown = board.frame.joints[end.id].stamp(step).map(stamp => board.names.name(stamp.by))
+      expect shown == @done.get((end, step)).map(who => Text(who.shown_as))
+    }
+  }
+}
+
+test "the server follows the model, and replays each moment" (start_at: Start, day: Day)
+    with scenarios {
+  set_time_limit(5m)
+  play(() => {
+    shop = open_shop()
+    shop.advance([brace_foot, brace_head], start_at)
+    var model = Model {}
+    var screens = List.filled(3, shop.version())
+    var moments = List<(Moment, Frame)>()
+    for step in all_steps[..start_at] {
+      for end in End.all {
+        model.done[(end, step)] = if step is :checked(_) { :bo } else { :ann }
+      }
+    }
+
+    for Turn { who, looks_first, deed } in day {
+      latest = shop.version()
+      if looks_first {
+        screens[Int(who)] = latest
+        for end in End.all { _ = model.behind.swap_remove((who, end)) }
+      }
+
+      (outcome, call) = model.take_turn(who, deed, screens[Int(who)], latest)
+      client = [shop.lead, shop.ann, shop.bo][Int(who)]
+      match outcome {
+        :saved => client.send(call)
+        :refused => { expect client.send(call) fails e and e.kind is :forbidden }
+        :clashed => { expect client.send(call) fails e and e.code == "clash" }
+      }
+
+      board = shop.board()
+      model.expect_on(board)
+      expect board.frame.revision == latest.revision + if outcome is :saved { 1 } else { 0 }
+      wait(1s)
+      moments.push((Clock.now(), board.frame))
+      wait(1s)
+    }
+
+    kill()
+    start([])
+    for (moment, frame) in moments {
+      stretch = shop.lead.send(Server.history.between(moment, Clock.now()))
+      expect stretch.start == frame
+      expect changes.after_all(frame, stretch.entries) == shop.board().frame
+    }
+  })
+}
