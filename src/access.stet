@@ -17,6 +17,8 @@ pub fn viewer(user: User) -> Viewer {
 
 // A viewer who is also a lead.
 pub fn lead(user: User) -> Viewer {
+  claim succeeds == (user.role >= Role.lead.rank())
+
   check_is_lead(user.role)
   Viewer {}
 }
@@ -29,6 +31,10 @@ fn check_is_lead(rank: Int) {
 
 // The barn that's on the board, with its id and its frame.
 pub fn State.on_board(self, _: Viewer) -> (Text, Barn, Frame)? {
+  claim if result is some((id, barn, frame)) {
+    @current_barn == id and @barns.row(id) == barn and @frames.row(id) == frame
+  }
+
   id = try @current_barn
   (id, try @barns.get(id), try @frames.get(id))
 }

@@ -5,12 +5,15 @@ import server/backend { Tx, User }
 import ../share/barn { Barn, BarnName }
 import ../share/boards { Board }
 import ../share/design { BentCount }
+import ./roles { Role }
 import ./sample
 import ./state { State, lead, viewer }
 
 const latest_count = 6
 
 export query board(user: User, db: State) -> Board? {
+  claim succeeds == (user.role >= Role.viewer.rank())
+
   reader = viewer(user)
   (barn_id, barn, frame) = try db.on_board(reader)
   latest = db.log_from(reader, barn_id, max(0, frame.revision - latest_count)).reversed()
@@ -20,6 +23,8 @@ export query board(user: User, db: State) -> Board? {
 pub data Shelved { key id: Text, name: Text }
 
 export query shelved(user: User, db: State) -> List<Shelved> {
+  claim succeeds == (user.role >= Role.lead.rank())
+
   db.shelved(lead(user)).map(((id, barn)) => Shelved { id, name: barn.name })
 }
 

@@ -6,12 +6,15 @@ import ../share/changes { Entry }
 import ../share/frames { Frame }
 import ../share/joints { TimberId }
 import ./clashes { touches_timber }
+import ./roles { Role }
 import ./state { State, lead, viewer }
 
 const most_for_a_timber = 60
 
 // The board, with only this timber's entries as its latest.
 export query of_timber(user: User, db: State, timber: TimberId) -> Board {
+  claim if succeeds { user.role >= Role.viewer.rank() }
+
   reader = viewer(user)
   (barn_id, barn, frame) = db.on_board(reader) else fail calls.not_found("No barn is on the board.")
   if timber >= frame.timbers.size { fail calls.not_found("This barn has no such timber.") }
@@ -29,6 +32,8 @@ export query barn_to_replay(user: User, db: State) -> Text? { db.on_board(lead(u
 pub data Stretch { start: Frame, entries: List<Entry>, names: Names }
 
 export query between(user: User, db: State, from: Moment, until: Moment) -> Stretch {
+  claim if succeeds { user.role >= Role.lead.rank() }
+
   reader = lead(user)
   (barn_id, _, frame) = db.on_board(reader) else fail calls.not_found("No barn is on the board.")
   log = db.log_from(reader, barn_id, 0)
