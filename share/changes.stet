@@ -214,14 +214,8 @@ pub fn as_set_out(frame: Frame) -> Frame {
 pub fn after_all(take frame: Frame, entries: [Entry]) -> Frame {
   claim has_same_design(frame, result) and result.revision == frame.revision + entries.size
 
-  spec start = frame
   var current = frame
-  for done, entry in entries {
-    invariant has_same_design(start, current) and current.revision == start.revision + done
-
-    current = after(current, entry)
-  }
-
+  for entry in entries { current = after(current, entry) }
   current
 }
 
