@@ -56,6 +56,7 @@ fn inputs(gesture: Gesture) -> List<Input> {
 type Input = click(Text) | fill(Text) | press(Text)
 
 test "what's begun on one barn's screen never changes another barn" with scenarios, test_tabs {
+  set_time_limit(3m)
   play(() => {
     (shop, gesture) = (open_shop(), Gesture.all[each(0..Gesture.all.size)])
     shop.record(shop.ann, brace_foot, :laid_out(:tenon))

@@ -1,8 +1,9 @@
 // One timber, as a carpenter sees it at the sawhorses.
 import icons { Icon }
+import ../../share/boards { Board }
 import ../../share/joints { TimberId }
 import ../../share/score
-import ../../src/account
+import ../../src/account { Me }
 import ../../src/history
 import ./condemn_dialog { CondemnDialog }
 import ./drawings { LiftDrawing }
@@ -14,7 +15,23 @@ import ./log_list { LogList }
 view TimberScreen(id: TimberId) at "/timbers/{id}" in Shell {
   live board = await Server.history.of_timber(id)
   live me = await Server.account.me()
-  live frame = @board.frame
+
+  // Every barn uses the same marks, so a timber of the next one would look just like this one.
+  var barn_id = @board.barn_id
+
+  if @board.barn_id == @barn_id {
+    <TimberDetails board={@board} me={@me} id={id}/>
+  } else {
+    <main class="flow narrow">
+      <h1>"{@board.barn.name} is on the board now"</h1>
+      <p role="status">"The timber that you had open is in another barn, which keeps its work."</p>
+      <a href="/timbers">"See this barn's timbers"</a>
+    </main>
+  }
+}
+
+view TimberDetails(board: Board, me: Me, id: TimberId) {
+  live frame = board.frame
   live timber = @frame.timbers[id]
   live lift = @frame.lifts[@timber.lift]
   var is_condemning = false
@@ -25,6 +42,7 @@ view TimberScreen(id: TimberId) at "/timbers/{id}" in Shell {
       <hgroup>
         <h1><span class="mark">{@timber.mark}</span>" {@timber.name}"</h1>
         <p class="row">
+          <span>{board.barn.name}</span>
           <a href="/lifts/{@lift.id}">{@lift.name}</a>
           <span>"{@timber.section.width} × {@timber.section.depth}"</span>
           if @timber.is_replacement { <span class="badge warning">"Replacement stick"</span> }
@@ -33,28 +51,28 @@ view TimberScreen(id: TimberId) at "/timbers/{id}" in Shell {
           }
         </p>
       </hgroup>
-      <HolderBar board={@board} me={@me} timber={@timber}/>
+      <HolderBar board={board} me={me} timber={@timber}/>
     </header>
     <div class="with-aside">
       <ul class="stack joints">
         for joint in @frame.joints_of(id) {
           side = joint.side_of(id) else continue
-          <JointCard board={@board} me={@me} joint={joint} side={side}/>
+          <JointCard board={board} me={me} joint={joint} side={side}/>
         }
       </ul>
       <aside class="stack">
         <div class="dark slate"><LiftDrawing frame={@frame} lift={@lift} chosen={id}/></div>
-        if @me.may_lead {
+        if me.may_lead {
           <button on.click={@is_condemning = true}>
             <Icon name={icons.ban}/>"Condemn this timber…"
           </button>
         }
         <h2>"History"</h2>
-        <LogList entries={@board.latest} frame={@frame} names={@board.names}/>
+        <LogList entries={board.latest} frame={@frame} names={board.names}/>
       </aside>
     </div>
   </main>
   if @is_condemning {
-    <CondemnDialog board={@board} timber={@timber} on.close={@is_condemning = false}/>
+    <CondemnDialog board={board} timber={@timber} on.close={@is_condemning = false}/>
   }
 }
