@@ -198,3 +198,22 @@ test "a phone that's left on a timber doesn't turn to the next barn's timber of 
     expect shop.version().revision == 1 and tab.is_visible("Cider house")
   })
 }
+
+test "a cut that's recorded while a refusal is on its way stops the condemning again" {
+  play(() => {
+    shop = open_shop()
+    tab = shop.lead.open_tab("/timbers/{north_brace}")
+    tab.click("Condemn this timber…")
+    tab.type("What's wrong with it?", "Shake")
+    shop.advance([brace_foot], 4)
+    tab.set_network(:late_reply(5s), only: "/_calls/work/condemn")
+    pause_and_click(tab, "Condemn it")
+    wait(1s)
+    shop.record(shop.ann, brace_foot, :cut(:tenon))
+    wait(5s)
+    tab.set_network(:ok)
+    pause_and_click(tab, "Condemn it")
+    expect not shop.board().frame.timbers[north_brace].is_replacement
+    expect tab.has_text(css("dialog"), "this changed first: ann cut the tenon")
+  })
+}
