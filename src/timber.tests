@@ -217,3 +217,28 @@ test "a cut that's recorded while a refusal is on its way stops the condemning a
     expect tab.has_text(css("dialog"), "this changed first: ann cut the tenon")
   })
 }
+
+test "whenever work comes, the lead is told of it just once before it's condemned" {
+  set_time_limit(3m)
+  play(() => {
+    shop = open_shop()
+    tab = shop.lead.open_tab("/timbers/{north_brace}")
+    tab.click("Condemn this timber…")
+    tab.type("What's wrong with it?", "Shake")
+    shop.record(shop.ann, brace_foot, :laid_out(:tenon))
+    tab.set_network(each(:late_request(3s), :late_reply(3s)), only: "/_calls/work/condemn")
+    checked_after = each(1s, 4s)
+    var told = ""
+    for press in 0..3 {
+      if not tab.is_visible("Condemn it") { break }
+      pause_and_click(tab, "Condemn it")
+      wait(checked_after)
+      if press == 0 { shop.record(shop.bo, brace_foot, :checked(:tenon)) }
+      wait(5s)
+      told += tab.texts(css("dialog")).join(" ")
+    }
+
+    for news in ["ann laid out", "bo checked"] { expect told.split_text(news).list().size == 2 }
+    expect shop.board().frame.timbers[north_brace].is_replacement
+  })
+}
