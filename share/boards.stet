@@ -16,3 +16,11 @@ pub data Board { barn_id: Text, barn: Barn, frame: Frame, latest: List<Entry>, n
 pub data Version { barn_id: Text, revision: Size }
 
 pub fn Board.version(self) -> Version { Version { barn_id: @barn_id, revision: @frame.revision } }
+
+// The code of a refusal that tells someone what they missed, up to this revision.
+pub fn clash_code(revision: Size) -> Text { "clash-{revision}" }
+
+// The revision in such a code, or none for any other refusal.
+pub fn told_up_to(code: Text?) -> Size? {
+  Size.of(try (try (try code).strip_prefix("clash-")).to_int())
+}

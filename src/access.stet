@@ -149,7 +149,7 @@ pub fn State.act(edit self, tx: saved_state.Tx, seen: Version, action: Action) {
   claim if may_work and saved is some(was) {
     if (old self).missed(was, seen, action, tx.user_id) returns entries and not entries.is_empty() {
       fails error
-        and error.code == "clash"
+        and error.code == clash_code(was.revision)
         and error.message == news(was, (old self).names_in(Viewer {}, was, entries), entries)
     }
   }
@@ -168,7 +168,8 @@ pub fn State.act(edit self, tx: saved_state.Tx, seen: Version, action: Action) {
 
   missed = @missed(frame, seen, action, tx.user_id)
   if not missed.is_empty() {
-    fail calls.invalid(news(frame, @names_in(Viewer {}, frame, missed), missed)).with_code("clash")
+    message = news(frame, @names_in(Viewer {}, frame, missed), missed)
+    fail calls.invalid(message).with_code(clash_code(frame.revision))
   }
 
   if changes.refusal(frame, action, tx.user_id, tx.role >= Role.lead.rank()) is some(refusal) {

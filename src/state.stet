@@ -9,7 +9,7 @@ import server/saved_state
 import server/store
 import ../share/allowed
 import ../share/barn { Barn }
-import ../share/boards { Names, Version }
+import ../share/boards { Names, Version, clash_code }
 import ../share/changes { Action, Entry }
 import ../share/frames { Frame }
 import ../share/joints { Stamp, all_steps }

@@ -2,6 +2,7 @@
 import calls { ExportCall }
 import tasks
 import server/scenarios { anonymous, kill, start }
+import ../share/boards { clash_code }
 import ../share/changes { brace_foot, brace_head, north_brace, north_post }
 import ./account { joined }
 import ./barns
@@ -70,7 +71,8 @@ test "a screen that slept through nine changes is shown the last seven, in order
       "Lead framer took back the test fit of North brace 1-05 into North post 1-01.",
       "Lead framer condemned North post 1-01 (“Rot”).",
     ]
-    expect shop.bo.send(Server.work.record(seen, brace_foot, :fitted)) fails e and e.code == "clash"
+    expect shop.bo.send(Server.work.record(seen, brace_foot, :fitted)) fails e
+      and e.code == clash_code(16)
     expect invited("cy").0.send(Server.work.record(seen, brace_foot, :laid_out(:mortise))) fails e
       and e.message == lines.join(" ")
   })
@@ -105,7 +107,8 @@ test "a timber isn't condemned twice, or with work on it that the lead hasn't se
     shop.record(shop.ann, brace_foot, :laid_out(:tenon))
     shop.lead.send(Server.work.condemn(seen, north_post, "Rot"))
     for timber in [north_brace, north_post] {
-      expect shop.lead.send(Server.work.condemn(seen, timber, "Rot")) fails e and e.code == "clash"
+      expect shop.lead.send(Server.work.condemn(seen, timber, "Rot")) fails e
+        and e.code == clash_code(2)
     }
   })
 }

@@ -2,7 +2,7 @@
 // covers what the proofs stop short of: the exports, the saved data and the replay.
 import calls { ExportCall }
 import server/scenarios { kill, start, wait }
-import ../share/boards { Board, Version }
+import ../share/boards { Board, Version, clash_code }
 import ../share/changes { brace_foot, brace_head, north_brace, north_post, tie_beam }
 import ../share/frames { Frame }
 import ../share/joints { JointId, Step, TimberId, all_steps }
@@ -143,7 +143,9 @@ test "the server follows the model, and replays each moment" (start_at: Start, d
       match outcome {
         :saved => client.send(call)
         :refused => { expect client.send(call) fails e and e.kind is :forbidden }
-        :clashed => { expect client.send(call) fails e and e.code == "clash" }
+        :clashed => {
+          expect client.send(call) fails e and e.code == clash_code(latest.revision)
+        }
       }
 
       board = shop.board()

@@ -1,7 +1,7 @@
 // Asks a lead why they're condemning a timber, and tells them what it will cost.
 import widgets/dialog
 import widgets/toasts
-import ../../share/boards { Board }
+import ../../share/boards { Board, told_up_to }
 import ../../share/changes { Reason }
 import ../../share/frames { Frame, Timber }
 import ../../share/joints { Joint, TimberId, all_steps }
@@ -10,21 +10,12 @@ import ../../src/work
 import ./layout { Field }
 
 pub view CondemnDialog(board: Board, timber: Timber, on.close) {
-  // Work that's recorded while the lead is typing stops their first press, and they're told of it.
+  // Work that's recorded while the lead is typing stops their next press, and they're told of it.
   var seen = board.version()
-  var was_told = false
-  live shown = board.version()
-
-  // The refusal and the newer board can come in either order.
-  task catch_up {
-    run while @was_told and @shown != @seen
-
-    (@seen, @was_told) = (@shown, false)
-  }
 
   fn condemn(reason: Reason) {
     await Server.work.condemn(@seen, timber.id, reason) catch error {
-      if error.code == "clash" { @was_told = true }
+      if told_up_to(error.code) is some(revision) { @seen.revision = revision }
       fail error
     }
 

@@ -3,7 +3,7 @@
 import icons { Icon }
 import widgets/dialog
 import widgets/relative_time { RelativeTime }
-import ../../share/boards { Board }
+import ../../share/boards { Board, told_up_to }
 import ../../share/changes { Action }
 import ../../share/joints { Joint, Side, Step }
 import ../../share/refusals { Refusal }
@@ -20,7 +20,7 @@ pub view JointCard(board: Board, me: Me, joint: Joint, side: Side) {
   fn record(step: Step) {
     @clash = none
     await Server.work.record(board.version(), joint.id, step) catch error {
-      if error.code != "clash" { fail error }
+      if told_up_to(error.code) is none { fail error }
       @clash = error.message
     }
   }
