@@ -185,3 +185,20 @@ test "a step counts once, even if the server crashes or its disk fails" {
     expect saved.frame.revision == 1 and shop.board() == saved
   })
 }
+
+test "someone who checked a stick that has since been condemned is told so" {
+  play(() => {
+    shop = open_shop()
+    shop.record(shop.ann, brace_foot, :laid_out(:tenon))
+    seen = shop.version()
+    shop.lead.send(Server.work.condemn(seen, north_brace, "Shake"))
+    for _ in 0..3 {
+      shop.record(shop.ann, brace_foot, :laid_out(:tenon))
+      shop.lead.send(Server.work.take_back(shop.version(), brace_foot, :laid_out(:tenon)))
+    }
+
+    shop.record(shop.ann, brace_foot, :laid_out(:tenon))
+    expect shop.bo.send(Server.work.record(seen, brace_foot, :checked(:tenon))) fails e
+      and e.message.contains("Lead framer condemned North brace 1-05 (“Shake”).")
+  })
+}
