@@ -71,6 +71,11 @@ pub fn news(frame: Frame, names: Names, missed: [Entry]) -> Text {
     if i >= missed.size - 7 { result.contains(words.sentence(frame, names, entry)) }
   }
 
+  // Nobody is left to think that a replacement is the stick that they worked on.
+  claim every entry in missed {
+    if entry.action is :condemn(_, _) { result.contains(words.sentence(frame, names, entry)) }
+  }
+
   latest = missed[max(0, missed.size - most_missed_shown)..]
   sentences = latest.map(entry => words.sentence(frame, names, entry)).join(" ")
   "Yours wasn't saved, because this changed first: {sentences}"
