@@ -38,7 +38,7 @@
 - A condemned timber's replacement keeps its mark, and nobody has it at first. Condemning takes a reason, and can't be undone.
 - You can take back a step that you recorded, until another step rests on it. A lead can take back anyone's. Any carpenter can send back a layout that hasn't been checked, which is how a check fails.
 - Taking over, handing over, condemning and reordering are also refused if someone else has changed that timber or the order since you saw it.
-- Someone who is too late is shown the last seven changes that they missed there. Your own changes don't count as missed, unless one condemned the timber.
+- Someone who is too late is shown the last seven changes that they missed there, and any condemning before those. Your own changes don't count as missed, unless one condemned the timber.
 - One barn is on the board at a time. The others keep their work, and a lead can put one back. A timber's screen names its barn, and takes no work while another is on the board.
 - The sample barn comes with a week of work by a made-up crew, who have no accounts.
 - A week in the replay is seven days that end with today, by the device's calendar. The lead can step back to earlier ones.

@@ -76,7 +76,9 @@ pub fn news(frame: Frame, names: Names, missed: [Entry]) -> Text {
     if entry.action is :condemn(_, _) { result.contains(words.sentence(frame, names, entry)) }
   }
 
-  latest = missed[max(0, missed.size - most_missed_shown)..]
-  sentences = latest.map(entry => words.sentence(frame, names, entry)).join(" ")
+  first_shown = max(0, missed.size - most_missed_shown)
+  condemnings = missed[..first_shown].filter(entry => entry.action is :condemn(_, _))
+  shown = condemnings + missed[first_shown..]
+  sentences = shown.map(entry => words.sentence(frame, names, entry)).join(" ")
   "Yours wasn't saved, because this changed first: {sentences}"
 }
