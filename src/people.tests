@@ -1,6 +1,6 @@
 import test_tabs { open_tab }
-import server/scenarios { TestClient, anonymous, becomes_true, checkpoint }
-import ./account { join_by_form, mailed_code, signed_in }
+import server/scenarios { TestClient, anonymous, becomes_true, checkpoint, start }
+import ./account { join_by_form, joined, mailed_code, signed_in }
 import ./main { play }
 import ./people
 import ./reset
@@ -81,5 +81,29 @@ test "a lead can invite someone again, but not a second person by the same name"
     expect lead.send(Server.people.invite("ANN", "amy@example.com", :carpenter)) fails e
       and e.message == "Someone else has that name. Add an initial or a nickname."
     expect lead.send(Server.people.list()).size == 2
+  })
+}
+
+test "a newcomer who joined under a carpenter's name isn't let in under it" with scenarios {
+  play(() => {
+    (lead, (ann, _)) = (signed_in("admin"), invited("ann"))
+    mal = joined("mal", called: "ann")
+    lead.send(Server.people.set_role(id_of(lead, "mal"), :carpenter))
+    expect [ann, mal].map(who => who.send(Server.account.me()).name) == ["ann", "ann 2"]
+  })
+}
+
+test "a second ADMIN_EMAIL doesn't add a second Lead framer" with scenarios {
+  play(() => {
+    start(["ADMIN_EMAIL=other@example.com"])
+    expect signed_in("other").send(Server.people.list()).map(it => it.name)
+      == ["Lead framer", "Lead framer 2"]
+  })
+}
+
+test "a stranger can't keep a name from the crew by joining under it" with scenarios {
+  play(() => {
+    _ = joined("mal", called: "cy")
+    expect invited("cy").0.send(Server.account.me()).name == "cy"
   })
 }
