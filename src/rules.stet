@@ -19,12 +19,19 @@ pub State is saved_state.Stored {
       name = new_name else return true
 
       // Refusing a newcomer's name would tell a stranger who is in the crew.
-      is_joining = old_name is none and member_id == tx.user_id
+      is_joining = old_name is none and member_id == tx.user_id and tx.role == Role.waiting.rank()
       not naming.is_in_sample(name) and (is_joining or not naming.is_taken(names, name, member_id))
     })
 
     kept_distinct = tx.keeps_rule("nobody takes a name that someone else has", is_distinct)
     proved require kept_distinct
+
+    are_told_apart = tx.members.new_roles().all(given => {
+      names.get(given.id) is some(name) and not naming.is_taken(names, name, given.id)
+    })
+
+    // This is guarded and not proved, since a proof doesn't know which roles a change has set.
+    tx.guard_rule("nobody is let in under someone else's name", are_told_apart)
 
     same_barns = current_barn == before.current_barn
       and barns.all_changes(before.barns, (_, _, _) => false)

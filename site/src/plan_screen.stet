@@ -12,7 +12,9 @@ view PlanScreen() at "/plan" in Shell {
   if @board is some(board) {
     <main class="flow">
       <div class="with-aside">
-        <div class="stack"><h1>"Raising order"</h1><RaisingOrder key={board.barn_id} board={board}/></div>
+        <div class="stack">
+          <h1>"Raising order"</h1><RaisingOrder key={board.barn_id} board={board}/>
+        </div>
         <aside class="stack">
           <div class="card stack">
             <h2>"This barn"</h2>
