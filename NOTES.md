@@ -5,7 +5,6 @@
 - **How should a shop enter a frame of its own?** The brief only asks for a sample. Today the lead can set out a king post barn of 2 to 8 bents, but can't add or redraw single timbers.
 - **Are the mortise and the tenon "the same joint" when two people act at once?** Today they are. The later person is shown what changed, and presses again.
 - **May a real Ruth Yoder use her name in a shop that hasn't loaded the sample?** Today she adds an initial. The sample's five names are always kept free, since a lead can load it at any time. An account that had one before this rule keeps it.
-- **Should a newcomer be able to join under a carpenter's name?** Today they can, since a refusal would tell a stranger who is in the crew. A lead should look at a newcomer's name before letting them in.
 
 ## Rules that always hold
 
@@ -15,7 +14,7 @@
 - A carpenter also records work, and picks timbers up and puts them down.
 - Only a lead reorders the lifts, condemns a timber, hands one to someone else, replays a week, sets out or changes a barn, and gives roles. A lead is a carpenter too, and the rules of the work bind them as well.
 - Only a lead sees anyone's email address.
-- Nobody changes their name to one that someone else has, or is invited under one. Nobody gets a name of the sample's crew, even by joining.
+- Nobody is let in, invited or renamed under a name that someone else in the crew has. Nobody gets a name of the sample's crew, even by joining.
 
 ### The work
 - Nobody checks their own layout.
@@ -43,4 +42,5 @@
 - The sample barn comes with a week of work by a made-up crew, who have no accounts.
 - A week in the replay is seven days that end with today, by the device's calendar. The lead can step back to earlier ones.
 - The crane's day may be left blank, or be in the past. It never affects the score.
+- A newcomer can join under a carpenter's name, since a refusal would tell a stranger who is in the crew. If it's taken when they're let in, they get a number, as in “Ann 2”. So does a second “Lead framer”. Nobody goes back to waiting.
 - You can change your name once you've been let in. Names that differ only in case, spacing or invisible characters count as the same.

@@ -1,6 +1,6 @@
 // Joining, signing in, and a user's own account.
 import calls { Edit }
-import server/backend { Password, Session, User }
+import server/backend { Password, Session, Tx, User }
 import ../share/joining { anyone_may_join }
 import ./account_mail
 import ./naming
@@ -24,10 +24,10 @@ export query me(user: User, db: State) -> Me {
 }
 
 // Someone who is waiting can't use this, since a refusal would tell them who is in the crew.
-export mutation rename(user: User, edit db: State, name: Edit<UserName>) -> UserName {
+export mutation rename(user: User, edit db: State, edit tx: Tx, name: Edit<UserName>) -> UserName {
   _ = state.viewer(user)
   new_name = name.over(db.names.get(user.id) else fail calls.not_found())
-  naming.check_is_free(db.names, new_name, user.id)
+  naming.check_is_free(db.names, tx.members, new_name, user.id)
   db.names.put(user.id, new_name)
   new_name
 }
@@ -49,6 +49,7 @@ export mutation join(
   naming.check_not_in_sample(name)
   account_mail.check_can_send()
   backend.sign_up_with_code(edit session, email, password, code, database, (draft, user) => {
+    if draft.tx.role != Role.waiting.rank() { panic("whoever joins starts out waiting") }
     draft.state.names.insert(user.id, name)
   })
 }

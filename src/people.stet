@@ -3,6 +3,7 @@
 //
 // Nothing here sets a password or an address, since whoever can do that can sign in as anyone, and
 // read what's private to them. People choose their own passwords, by a link that's mailed to them.
+import calls
 import server/backend { After, Staff, Tx }
 import server/members
 import server/password_reset
@@ -14,17 +15,18 @@ import ./roles
 import ./roles { Role }
 import ./state { database, State }
 
-// If the role went to whoever joined first, a stranger could take over a new server. If no lead
-// can sign in, a new ADMIN_EMAIL adds another, who can then disable the old ones.
+// If the role went to whoever joined first, a stranger could take over a new server. A new
+// ADMIN_EMAIL adds another lead, who can then disable the old ones.
 pub fn add_first_lead() {
-  name = "Lead framer"
-  naming.check_not_in_sample(name)
   members.add_admin_from_env_with(
     "ADMIN_EMAIL",
     "ADMIN_PASSWORD",
     database,
     Role.lead.rank(),
-    (draft, lead) => { draft.state.names.insert(lead.id, name) },
+    (draft, lead) => {
+      name = naming.free_name(draft.state.names, draft.tx.members, "Lead framer", lead.id)
+      draft.state.names.insert(lead.id, name)
+    },
   )
 }
 
@@ -63,8 +65,8 @@ data Invitation { name: UserName, email: Text, role: Role }
 Invitation is backend.Change {
   fn save(self, staff: Staff, edit db: State, edit tx: Tx) {
     member = password_reset.invite(edit tx, @email, members.as_staff(staff), database)
-    members.set_role(edit tx, member.id, @role.rank(), members.as_staff(staff), database)
-    naming.check_is_free(db.names, @name, member.id)
+    members.set_role(edit tx, member.id, crew_rank(@role), members.as_staff(staff), database)
+    naming.check_is_free(db.names, tx.members, @name, member.id)
     db.names.put(member.id, @name)
   }
 }
@@ -75,8 +77,15 @@ export mutation withdraw(staff: Staff, edit db: State, edit tx: Tx, id: Text) {
   db.names.remove(id)
 }
 
-export mutation set_role(staff: Staff, edit _db: State, edit tx: Tx, id: Text, role: Role) {
-  members.set_role(edit tx, id, role.rank(), members.as_staff(staff), database)
+export mutation set_role(staff: Staff, edit db: State, edit tx: Tx, id: Text, role: Role) {
+  members.set_role(edit tx, id, crew_rank(role), members.as_staff(staff), database)
+  name = db.names.get(id) else panic("every account is saved with a name")
+  db.names.put(id, naming.free_name(db.names, tx.members, name, id))
+}
+
+fn crew_rank(role: Role) -> Int {
+  if role is :waiting { fail calls.invalid("Only a newcomer can be waiting.") }
+  role.rank()
 }
 
 // For someone who has left. They're signed out and can't sign in, and their rows stay.

@@ -107,3 +107,26 @@ test "a stranger can't keep a name from the crew by joining under it" with scena
     expect invited("cy").0.send(Server.account.me()).name == "cy"
   })
 }
+
+test "a carpenter keeps their name through a change of role, and can't be sent back to wait"
+    with scenarios {
+  play(() => {
+    (lead, (ann, ann_id), _) = (signed_in("admin"), invited("ann"), joined("mal", called: "ann"))
+    lead.send(Server.people.set_role(ann_id, :lead))
+    expect ann.send(Server.account.me()).name == "ann"
+    expect lead.send(Server.people.set_role(ann_id, :waiting)) fails e and e.kind is :invalid
+  })
+}
+
+test "newcomers who share the longest name are each let in under their own" with scenarios {
+  play(() => {
+    lead = signed_in("admin")
+    for who in ["cy", "dee", "eve"] {
+      _ = joined(who, called: "a".repeat(100))
+      lead.send(Server.people.set_role(id_of(lead, who), :viewer))
+    }
+
+    expect lead.send(Server.people.list())[1..].map(it => it.name)
+      == ["a".repeat(100), "{"a".repeat(90)} 2", "{"a".repeat(90)} 3"]
+  })
+}

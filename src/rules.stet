@@ -20,14 +20,18 @@ pub State is saved_state.Stored {
 
       // Refusing a newcomer's name would tell a stranger who is in the crew.
       is_joining = old_name is none and member_id == tx.user_id and tx.role == Role.waiting.rank()
-      not naming.is_in_sample(name) and (is_joining or not naming.is_taken(names, name, member_id))
+      not naming.is_in_sample(name)
+        and (is_joining or not naming.is_taken(names, tx.members, name, member_id))
     })
 
     kept_distinct = tx.keeps_rule("nobody takes a name that someone else has", is_distinct)
     proved require kept_distinct
 
     are_told_apart = tx.members.new_roles().all(given => {
-      names.get(given.id) is some(name) and not naming.is_taken(names, name, given.id)
+      // Whoever went back to waiting would give up their name, though their work still has it.
+      given.role > Role.waiting.rank()
+        and names.get(given.id) is some(name)
+        and not naming.is_taken(names, tx.members, name, given.id)
     })
 
     // This is guarded and not proved, since a proof doesn't know which roles a change has set.

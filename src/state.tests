@@ -37,6 +37,7 @@ test "nobody takes a name that someone else has" {
   expect not is_allowed("bo", :carpenter, db => db.names.put("bo", each("cy", "Ruth Yoder")))
   expect not is_allowed("bo", :lead, db => db.names.put("invited", "Cy"))
   expect is_allowed("newcomer", :waiting, db => db.names.put("newcomer", "Cy"))
+  expect not is_allowed("second lead", :lead, db => db.names.put("second lead", "Cy"))
   expect not is_allowed("newcomer", :waiting, db => db.names.put("newcomer", "Ruth Yoder"))
 }
 
