@@ -142,3 +142,11 @@ test "of two people who ask for one name at once, one gets it" with scenarios {
     })
   })
 }
+
+test "nobody passes as the lead by writing the name backwards or in fancy letters" with scenarios {
+  play(() => {
+    name = each("\u{202e}remarf daeL\u{202c}", "\u{1d5ab}ead framer", "Lead\u{2800}framer")
+    expect invited("ann").0.send(Server.account.rename(Edit.of("ann", name))) fails e
+      and e.kind is :invalid
+  })
+}
