@@ -21,7 +21,10 @@ pub fn is_in_sample(name: Str) -> Bool { sample.crew.any(member => key(member.1)
 // Anyone can join under any name, so those who are still waiting don't count.
 pub fn is_taken(names: NameTable, accounts: Members, name: Str, asker: Str) -> Bool {
   claim result == any id: Text {
-    id != asker and not is_waiting(accounts, id) and names.row(id) is some(theirs) and key(theirs) == key(name)
+    id != asker
+      and not is_waiting(accounts, id)
+      and names.row(id) is some(theirs)
+      and key(theirs) == key(name)
   }
 
   wanted = key(name)
