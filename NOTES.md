@@ -43,4 +43,4 @@
 - A week in the replay is seven days that end with today, by the device's calendar. The lead can step back to earlier ones.
 - The crane's day may be left blank, or be in the past. It never affects the score.
 - A newcomer can join under a carpenter's name, since a refusal would tell a stranger who is in the crew. If it's taken when they're let in, they get a number, as in “Ann 2”. So does a second “Lead framer”. Nobody goes back to waiting.
-- You can change your name once you've been let in. Names that differ only in case, spacing or invisible characters count as the same.
+- You can change your name once you've been let in. Names that differ only in case, spacing, the style of their letters or invisible characters count as the same. A name is refused if nothing in it shows, or if it has a control character or one that turns text round. A newcomer who already has such a name is let in as “Newcomer”.

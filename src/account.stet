@@ -46,7 +46,7 @@ export mutation join(
   safe to repeat
 
   if not anyone_may_join { fail calls.forbidden("You need an invitation to join.") }
-  naming.check_not_in_sample(name)
+  naming.check_not_barred(name)
   account_mail.check_can_send()
   backend.sign_up_with_code(edit session, email, password, code, database, (draft, user) => {
     if draft.tx.role != Role.waiting.rank() { panic("whoever joins starts out waiting") }

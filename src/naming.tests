@@ -47,3 +47,9 @@ test "real names are free" {
     each("Anne Lee", "Ann Lée", "Ann Lee 2", "O'Neil", "李安", "Анна", "דוד", "علی\u{200c}رضا")
   )
 }
+
+test "a newcomer whose saved name is barred can still be let in" {
+  (names, accounts) = (NameTable(), saved_state.fake_tx("lead", Moment.epoch()).members)
+  expect free_name(names, accounts, each("\u{202e}nnA", "\u{3164}"), "bo") == "Newcomer"
+  expect free_name(names, accounts, "Ruth Yoder", "bo") == "Ruth Yoder 2"
+}

@@ -20,7 +20,7 @@ pub State is saved_state.Stored {
 
       // Refusing a newcomer's name would tell a stranger who is in the crew.
       is_joining = old_name is none and member_id == tx.user_id and tx.role == Role.waiting.rank()
-      not naming.is_in_sample(name)
+      not naming.is_barred(name)
         and (is_joining or not naming.is_taken(names, tx.members, name, member_id))
     })
 
