@@ -1,6 +1,6 @@
 import test_tabs { BrowserTab, css, open_blank_tab }
 import server/scenarios { wait }
-import ../share/changes { north_brace }
+import ../share/changes { brace_foot, north_brace }
 import ./account { sign_in_by_form, signed_in }
 import ./barns
 import ./main { play }
@@ -90,5 +90,15 @@ test "evening work counts toward the shop's own day, and not UTC's" {
     sign_in_by_form(tab, "admin", "a-password")
     expect tab.texts(css(".day b"))[5..] == ["Mon 1", "Tue 2"]
     expect tab.texts(css(".day small"))[5..] == ["3 steps", "0 steps"]
+  })
+}
+
+test "a step that's taken back and recorded again counts once in its day" {
+  play(() => {
+    shop = open_shop()
+    shop.record(shop.ann, brace_foot, :laid_out(:tenon))
+    shop.ann.send(Server.work.take_back(shop.version(), brace_foot, :laid_out(:tenon)))
+    shop.record(shop.ann, brace_foot, :laid_out(:tenon))
+    expect shop.lead.open_tab("/replay").texts(css(".day small"))[6] == "1 step"
   })
 }
