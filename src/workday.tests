@@ -1,6 +1,7 @@
 // Plays made-up days at the north brace on the real server, beside a plain model of the brief. This
 // covers what the proofs stop short of: the exports, the saved data and the replay.
 import calls { ExportCall }
+import test_tabs { css }
 import server/scenarios { kill, start, wait }
 import ../share/boards { Board, Version, clash_code }
 import ../share/changes { brace_foot, brace_head, north_brace, north_post, tie_beam }
@@ -117,7 +118,7 @@ fn Model.expect_on(self, board: Board) {
 }
 
 test "the server follows the model, and replays each moment" (start_at: Start, day: Day)
-    with scenarios {
+    with scenarios, test_tabs {
   set_time_limit(5m)
   play(() => {
     shop = open_shop()
@@ -163,5 +164,9 @@ test "the server follows the model, and replays each moment" (start_at: Start, d
       expect stretch.start == frame
       expect changes.after_all(frame, stretch.entries) == shop.board().frame
     }
+
+    // The day's progress is the work that's left standing, however it came about.
+    expect shop.lead.open_tab("/replay").texts(css(".day small"))[6]
+      == model.done.size.with_noun("step", "steps")
   })
 }
