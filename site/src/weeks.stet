@@ -2,6 +2,8 @@
 import locale
 import time
 import ../../share/changes
+import ../../share/frames { Frame }
+import ../../share/joints { all_steps }
 import ../../share/score
 import ../../src/history { Stretch }
 
@@ -23,11 +25,17 @@ pub fn days_of(week: Stretch, first_day: time.Date) -> List<Day> {
     day_end = midnight(days_after(date, 1))
     end = week.entries.find_where(entry => entry.stamp.at >= day_end) else week.entries.size
     entries = week.entries[start..end]
-    frame = changes.after_all(frame, entries)
-    steps = entries.count(entry => entry.action is :record(_, _))
-    days.push(Day { date, steps, end, lifts_up: score.lifts_up(frame) })
-    start = end
+    evening = changes.after_all(frame, entries)
+    days.push(Day { date, steps: new_steps(frame, evening), end, lifts_up: score.lifts_up(evening) })
+    (frame, start) = (evening, end)
   }
 
   days
+}
+
+// The log would count a step twice if it had been taken back and recorded again.
+fn new_steps(was: Frame, now: Frame) -> Int {
+  now.joints.sum(joint => {
+    all_steps.count(step => joint.has(step) and joint.stamp(step) != was.joints[joint.id].stamp(step))
+  })
 }
