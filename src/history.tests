@@ -1,5 +1,5 @@
 import test_tabs { BrowserTab, css, open_blank_tab }
-import server/scenarios { wait }
+import server/scenarios { move_clock, wait }
 import ../share/changes { brace_foot, north_brace }
 import ./account { sign_in_by_form, signed_in }
 import ./barns
@@ -100,5 +100,17 @@ test "a step that's taken back and recorded again counts once in its day" {
     shop.ann.send(Server.work.take_back(shop.version(), brace_foot, :laid_out(:tenon)))
     shop.record(shop.ann, brace_foot, :laid_out(:tenon))
     expect shop.lead.open_tab("/replay").texts(css(".day small"))[6] == "1 step"
+  })
+}
+
+test "a step that was stamped by a fast clock doesn't hide the work after it" {
+  play(() => {
+    shop = open_shop()
+    move_clock(240h)
+    shop.advance([0], 1)
+    move_clock(-240h)
+    shop.advance([1], 7)
+    tab = shop.lead.open_tab("/replay")
+    expect tab.texts(css(".day small"))[6] == "8 steps"
   })
 }
