@@ -114,3 +114,29 @@ test "a step that was stamped by a fast clock doesn't hide the work after it" {
     expect tab.texts(css(".day small"))[6] == "8 steps"
   })
 }
+
+test "wherever a stamp is wrong, the rest of the work is replayed in its own day" {
+  play(() => {
+    (shop, began) = (open_shop(), Clock.now())
+    (wrong_one, error) = (each(0..9), each(240h, -240h))
+    for joint in 0..9 {
+      if joint == wrong_one { move_clock(error) }
+      shop.advance([joint], 1)
+      if joint == wrong_one { move_clock(error * -1) }
+      if joint % 3 == 2 { move_clock(24h) }
+    }
+
+    var misplaced = List<Int>()
+    for day in 0..3 {
+      from = began + 24h * day - 1h
+      stretch = shop.lead.send(Server.history.between(from, from + 24h))
+      for joint in 3 * day..3 * day + 3 {
+        is_there = stretch.entries.any(entry => entry.action == :record(joint, :laid_out(:mortise)))
+        if joint != wrong_one and not is_there { misplaced.push(joint) }
+      }
+    }
+
+    // A slow stamp can't always be told from a fast one just before it.
+    expect misplaced.is_empty() or (error < 0s and misplaced == [wrong_one - 1])
+  })
+}
