@@ -41,6 +41,7 @@
 - One barn is on the board at a time. The others keep their work, and a lead can put one back. A timber's screen names its barn, and takes no work while another is on the board.
 - The sample barn comes with a week of work by a made-up crew, who have no accounts.
 - A week in the replay is seven days that end with today, by the device's calendar. The lead can step back to earlier ones. A day's steps are those that were recorded in it and still stood at its end.
+- If the server's clock was wrong for a while, the replay keeps the log's order, and ends each day where the fewest times disagree.
 - The crane's day may be left blank, or be in the past. It never affects the score.
 - A newcomer can join under a carpenter's name, since a refusal would tell a stranger who is in the crew. If it's taken when they're let in, they get a number, as in “Ann 2”. So does a second “Lead framer”. Nobody goes back to waiting.
 - You can change your name once you've been let in. Names that differ only in case, spacing, the style of their letters or invisible characters count as the same. A name is refused if nothing in it shows, or if it has a control character or one that turns text round. A newcomer who already has such a name is let in as “Newcomer”.

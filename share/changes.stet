@@ -224,3 +224,26 @@ pub proof fn a_replay_depends_only_on_the_design(was: Frame, now: Frame) {
   require has_same_design(was, now)
   claim identical(as_set_out(was), as_set_out(now))
 }
+
+// How many of these entries had been made before this moment. A clock may have been wrong for a
+// while, so this is the cut that leaves the fewest stamps on the wrong side of it.
+pub fn made_before(entries: [Entry], moment: Moment) -> Size {
+  // So it's exact if the stamps are in order.
+  claim result == 0 or entries[result - 1].stamp.at < moment
+  claim result == entries.size or entries[result].stamp.at >= moment
+
+  var cut = 0
+  var surplus = 0  // Past the cut, how many more stamps are later than are earlier.
+  for position, entry in entries {
+    invariant if cut == position {
+      surplus == 0
+    } else {
+      cut < position and entries[cut].stamp.at >= moment
+    }
+
+    surplus += if entry.stamp.at < moment { -1 } else { 1 }
+    if surplus <= 0 { (cut, surplus) = (position + 1, 0) }
+  }
+
+  cut
+}

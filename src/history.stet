@@ -39,8 +39,7 @@ export query between(user: User, db: State, from: Moment, until: Moment) -> Stre
   log = db.log_from(reader, barn_id, 0)
 
   // The log is cut and not filtered, so that no entry is skipped if the clock was ever set back.
-  first = log.find_where(entry => entry.stamp.at >= from) else log.size
-  end = log.find_where(entry => entry.stamp.at >= until) else log.size
+  (first, end) = (changes.made_before(log, from), changes.made_before(log, until))
   (start, entries) = (changes.replayed(frame, log[..first]), log[first..max(first, end)])
   Stretch { names: db.names_in(reader, start, entries), start, entries }
 }

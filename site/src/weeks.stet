@@ -22,11 +22,16 @@ pub fn midnight(date: time.Date) -> Moment {
 pub fn days_of(week: Stretch, first_day: time.Date) -> List<Day> {
   var frame = week.start, start = 0, days = List<Day>()
   for date in first_day.through(days_after(first_day, 6)) {
-    day_end = midnight(days_after(date, 1))
-    end = week.entries.find_where(entry => entry.stamp.at >= day_end) else week.entries.size
+    end = start + changes.made_before(week.entries[start..], midnight(days_after(date, 1)))
     entries = week.entries[start..end]
     evening = changes.after_all(frame, entries)
-    days.push(Day { date, steps: new_steps(frame, evening), end, lifts_up: score.lifts_up(evening) })
+    days.push(Day {
+      date,
+      steps: new_steps(frame, evening),
+      end,
+      lifts_up: score.lifts_up(evening),
+    })
+
     (frame, start) = (evening, end)
   }
 
@@ -36,6 +41,8 @@ pub fn days_of(week: Stretch, first_day: time.Date) -> List<Day> {
 // The log would count a step twice if it had been taken back and recorded again.
 fn new_steps(was: Frame, now: Frame) -> Int {
   now.joints.sum(joint => {
-    all_steps.count(step => joint.has(step) and joint.stamp(step) != was.joints[joint.id].stamp(step))
+    all_steps.count(
+      step => joint.has(step) and joint.stamp(step) != was.joints[joint.id].stamp(step)
+    )
   })
 }
