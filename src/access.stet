@@ -31,12 +31,14 @@ fn check_is_lead(rank: Int) {
 
 // The barn that's on the board, with its id and its frame.
 pub fn State.on_board(self, _: Viewer) -> (Text, Barn, Frame)? {
+  claim (result is none) == (@current_barn is none)
   claim if result is some((id, barn, frame)) {
     @current_barn == id and @barns.row(id) == barn and @frames.row(id) == frame
   }
 
   id = try @current_barn
-  (id, try @barns.get(id), try @frames.get(id))
+  barn = @barns.get(id) else panic("the barn on the board is saved")
+  (id, barn, @frames.get(id) else panic("every barn has a frame"))
 }
 
 // The barns that aren't on the board, with their ids, newest first.

@@ -26,7 +26,11 @@ export query of_timber(user: User, db: State, timber: TimberId) -> Board {
 }
 
 // The replay's screen awaits this, since only the browser knows when its week begins.
-export query barn_to_replay(user: User, db: State) -> Text? { db.on_board(lead(user))?.0 }
+export query barn_to_replay(user: User, db: State) -> Text? {
+  claim succeeds == (user.role >= Role.lead.rank())
+
+  db.on_board(lead(user))?.0
+}
 
 // The frame as it was at one moment, and the entries that followed.
 pub data Stretch { start: Frame, entries: List<Entry>, names: Names }

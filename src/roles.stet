@@ -11,6 +11,10 @@ pub table Role.rank(self) -> Int {
   :lead      => 5
 }
 
+// Every claim about who may do what goes by these ranks, and whoever joins is given 0.
+claim 0 == Role.waiting.rank()
+claim 0 < Role.viewer.rank() < Role.carpenter.rank() < Role.lead.rank()
+
 pub fn with_rank(rank: Int) -> Role {
   Role.all.filter(role => role.rank() <= rank).max_by(role => role.rank()) else :waiting
 }

@@ -6,6 +6,7 @@ import ../share/boards { clash_code }
 import ../share/changes { brace_foot, brace_head, north_brace, north_post }
 import ./account { joined }
 import ./barns
+import ./history
 import ./main { play }
 import ./people { invited }
 import ./shop { open_shop }
@@ -200,5 +201,18 @@ test "someone who checked a stick that has since been condemned is told so" {
     shop.record(shop.ann, brace_foot, :laid_out(:tenon))
     expect shop.bo.send(Server.work.record(seen, brace_foot, :checked(:tenon))) fails e
       and e.message.contains("Lead framer condemned North brace 1-05 (“Shake”).")
+  })
+}
+
+test "someone who has been disabled can no longer see the barn or work on it" {
+  play(() => {
+    shop = open_shop()
+    shop.record(shop.ann, brace_foot, :laid_out(:tenon))
+    shop.lead.send(Server.people.set_disabled(shop.ann.send(Server.account.me()).id, true))
+    expect shop.ann.send(Server.barns.board()) fails e and e.kind is :signed_out
+    expect shop.ann.send(Server.history.of_timber(north_brace)) fails e and e.kind is :signed_out
+    expect shop.record(shop.ann, brace_head, :laid_out(:tenon)) fails e and e.kind is :signed_out
+    expect anonymous().post_call(Server.account.sign_in("ann@example.com", "a-password")).status()
+      == 403
   })
 }
