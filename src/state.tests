@@ -112,3 +112,14 @@ test "a frame raises each lift once, and each bay after its bents" {
 
   expect is_saved == small_barn().lifts[lift].is_bent()
 }
+
+test "nobody is let in under someone else's name" {
+  (name, role) = (each("Ann", "Dee"), each(Role.waiting, Role.viewer))
+  var db = State {}, tx = saved_state.fake_tx("ann", Moment.epoch(), Role.lead.rank())
+  newcomer = members.add_account(edit tx, "dee", members.no_password(), database)
+  db.names.insert("ann", "Ann")
+  db.names.insert(newcomer.id, name)
+  members.set_role(edit tx, newcomer.id, role.rank(), members.allowed_by_app(), database)
+  saved_state.run_rules(db, db, edit tx)
+  expect (tx.broken_rule is none) == (name == "Dee" and role is :viewer)
+}
