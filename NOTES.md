@@ -1,10 +1,16 @@
 # Notes
 
 ## Open questions
-- **Does a bent wait for the mortises that a later bay will use?** Today it doesn't. A joint belongs to the lift that closes it, so a post's wall mortises hold up the bay, and not the bent.
+- **Does a bent wait for the mortises that a later bay will use?** Today it doesn't. A joint belongs to the lift that closes it, so a post's wall mortises hold up the bay, and not the bent. So the wall can say that Bent 1 goes up while half of the joints in its wall posts are uncut, which would leave them to be cut in the air. Waiting for them would lower the score.
 - **How should a shop enter a frame of its own?** The brief only asks for a sample. Today the lead can set out a king post barn of 2 to 8 bents, but can't add or redraw single timbers.
 - **Are the mortise and the tenon "the same joint" when two people act at once?** Today they are. The later person is shown what changed, and presses again.
 - **May a real Ruth Yoder use her name in a shop that hasn't loaded the sample?** Today she adds an initial. The sample's five names are always kept free, since a lead can load it at any time. An account that had one before this rule keeps it.
+- **Should a lead's invitations end when that lead is disabled or demoted?** Today they don't, so a lead who leaves can come back as one within the week, by an invitation to a spare address. It shows under Crew, where another lead can withdraw it. Ending them means saving who invited whom.
+- **Is one account for each person enough?** The rules go by account, so a lead can invite a second address of their own and check their own layout. The alternative is to have a second lead approve each account.
+- **Should lookalike letters count as the same name?** Today “Ann” with a Cyrillic A is free beside Ann. Refusing mixed alphabets would stop most such names, and a few real ones.
+- **Should the wall show every holdup?** Today it has the six that are furthest behind, and says how many more there are. It could page through them.
+- **Should a timber's history say that a neighbor was condemned?** Today it doesn't, so its last line can be a test fit that has since been cleared.
+- **Should your own work on another device count as missed?** Today it doesn't, so a lead's stale screen can condemn a timber that they have since cut. Counting it would also refuse quick taps.
 
 ## Rules that always hold
 
