@@ -38,7 +38,7 @@ pub fn is_barred(name: Str) -> Bool { is_in_sample(name) or not is_legible(name)
 pub fn is_taken(names: NameTable, accounts: Members, name: Str, asker: Str) -> Bool {
   claim result == any id: Text {
     id != asker
-      and not is_waiting(accounts, id)
+      and accounts.get(id)?.role != 0
       and names.row(id) is some(theirs)
       and key(theirs) == key(name)
   }
