@@ -2,15 +2,9 @@
 
 ## Open questions
 - **Does a bent wait for the mortises that a later bay will use?** Today it doesn't. A joint belongs to the lift that closes it, so a post's wall mortises hold up the bay, and not the bent. So the wall can say that Bent 1 goes up while half of the joints in its wall posts are uncut, which would leave them to be cut in the air. Waiting for them would lower the score.
-- **How should a shop enter a frame of its own?** The brief only asks for a sample. Today the lead can set out a king post barn of 2 to 8 bents, but can't add or redraw single timbers.
-- **Are the mortise and the tenon "the same joint" when two people act at once?** Today they are. The later person is shown what changed, and presses again.
-- **May a real Ruth Yoder use her name in a shop that hasn't loaded the sample?** Today she adds an initial. The sample's five names are always kept free, since a lead can load it at any time. An account that had one before this rule keeps it.
 - **Should a lead's invitations end when that lead is disabled or demoted?** Today they don't, so a lead who leaves can come back as one within the week, by an invitation to a spare address. It shows under Crew, where another lead can withdraw it. Ending them means saving who invited whom.
-- **Is one account for each person enough?** The rules go by account, so a lead can invite a second address of their own and check their own layout. The alternative is to have a second lead approve each account.
-- **Should lookalike letters count as the same name?** Today “Ann” with a Cyrillic A is free beside Ann. Refusing mixed alphabets would stop most such names, and a few real ones.
 - **Should the wall show every holdup?** Today it has the six that are furthest behind, and says how many more there are. It could page through them.
 - **Should a timber's history say that a neighbor was condemned?** Today it doesn't, so its last line can be a test fit that has since been cleared.
-- **Should your own work on another device count as missed?** Today it doesn't, so a lead's stale screen can condemn a timber that they have since cut. Counting it would also refuse quick taps.
 
 ## Rules that always hold
 
@@ -42,12 +36,15 @@
 - Laying out or cutting a timber that nobody has puts it on your sawhorses. Any carpenter may work on a timber that someone else has, or take it over.
 - A condemned timber's replacement keeps its mark, and nobody has it at first. Condemning takes a reason, and can't be undone.
 - You can take back a step that you recorded, until another step rests on it. A lead can take back anyone's. Any carpenter can send back a layout that hasn't been checked, which is how a check fails.
+- A mortise and its tenon are the same joint when two people act at once. The later one presses again.
 - Taking over, handing over, condemning and reordering are also refused if someone else has changed that timber or the order since you saw it.
-- Someone who is too late is shown the last seven changes that they missed there, and any condemning before those. Your own changes don't count as missed, unless one condemned the timber.
+- Someone who is too late is shown the last seven changes that they missed there, and any condemning before those. Your own changes don't count as missed, even from another device, unless one condemned the timber.
+- A lead can set out a king post barn of 2 to 8 bents. A shop can't enter a frame of its own, or add or redraw single timbers.
 - One barn is on the board at a time. The others keep their work, and a lead can put one back. A timber's screen names its barn, and takes no work while another is on the board.
-- The sample barn comes with a week of work by a made-up crew, who have no accounts.
+- The sample barn comes with a week of work by a made-up crew, who have no accounts. Their five names are always reserved, since a lead can load it at any time, so a real Ruth Yoder adds an initial. An account that already had one keeps it.
 - A week in the replay is seven days that end with today, by the device's calendar. The lead can step back to earlier ones. A day's steps are those that were recorded in it and still stood at its end.
 - If the server's clock was wrong for a while, the replay keeps the log's order, and ends each day where the fewest times disagree.
 - The crane's day may be left blank, or be in the past. It never affects the score.
-- A newcomer can join under a carpenter's name, since a refusal would tell a stranger who is in the crew. If it's taken when they're let in, they get a number, as in “Ann 2”. So does a second “Lead framer”. Nobody goes back to waiting.
-- You can change your name once you've been let in. Names that differ only in case, spacing, the style of their letters or invisible characters count as the same. A name is refused if nothing in it shows, or if it has a control character or one that turns text round. A newcomer who already has such a name is let in as “Newcomer”.
+- The rules go by account, and leads are trusted to give each person just one.
+- A waiting newcomer holds no name. They can join under a carpenter's, since a refusal would tell a stranger who is in the crew. If it's taken when they're let in, they get a number, as in “Ann 2”. So does a second “Lead framer”. Nobody goes back to waiting.
+- You can change your name once you've been let in. Names that differ only in case, spacing, the style of their letters or invisible characters count as the same. Lookalike letters, such as a Cyrillic A, count as different. A name is refused if nothing in it shows, or if it has a control character or one that turns text round. A newcomer who already has such a name is let in as “Newcomer”.
