@@ -41,3 +41,7 @@ test "a bent's post holds up the bay whose mortises it lacks" {
   expect holdups(finished([0, 1]), 0).is_empty()
   expect holdups(finished([0, 1]), 2).any(it => it.timber.id == north_post and it.steps.size == 3)
 }
+
+test "two fitted bents don't go up while their posts lack the bay's mortises" {
+  expect lifts_up(finished([0, 1])) == 0
+}
