@@ -22,12 +22,24 @@ pub fn lifts_up(frame: Frame) -> Size {
     }
   }
 
-  // And the count stops only at a lift that has one.
-  claim if result < frame.order.size {
-    any joint in frame.joints { joint.lift == frame.order[result] and joint.fitted is none }
+  // Nobody is left to cut a timber that's standing.
+  claim every place in 0..result { not has_uncut_timber(frame, frame.order[place]) }
+
+  // And the count stops for nothing else.
+  claim if frame.order.get(result) is some(lift) {
+    has_uncut_timber(frame, lift)
+      or any joint in frame.joints { joint.lift == lift and joint.fitted is none }
   }
 
   frame.order.find_where(lift => not is_ready(frame, lift)) else frame.order.size
+}
+
+// One of the lift's own timbers has an uncut mortise or tenon, whichever lift that joint is in.
+spec fn has_uncut_timber(frame: Frame, lift: LiftId) -> Bool {
+  any joint in frame.joints {
+    (joint.mortise.cut is none and frame.timbers.get(joint.mortise.timber)?.lift == lift)
+      or (joint.tenon.cut is none and frame.timbers.get(joint.tenon.timber)?.lift == lift)
+  }
 }
 
 // The crane is never sent on the strength of anything but a test fit, so the score can't be raised
