@@ -1,7 +1,6 @@
 # Notes
 
 ## Open questions
-- **Does a bent wait for the mortises that a later bay will use?** Today it doesn't. A joint belongs to the lift that closes it, so a post's wall mortises hold up the bay, and not the bent. So the wall can say that Bent 1 goes up while half of the joints in its wall posts are uncut, which would leave them to be cut in the air. Waiting for them would lower the score.
 - **Should a lead's invitations end when that lead is disabled or demoted?** Today they don't, so a lead who leaves can come back as one within the week, by an invitation to a spare address. It shows under Crew, where another lead can withdraw it. Ending them means saving who invited whom.
 - **Should the wall show every holdup?** Today it has the six that are furthest behind, and says how many more there are. It could page through them.
 - **Should a timber's history say that a neighbor was condemned?** Today it doesn't, so its last line can be a test fit that has since been cleared.
@@ -27,12 +26,13 @@
 - Every change to the frame is in the log, and the log is never rewritten.
 
 ### The score
-- A lift is ready when every one of its joints has been test-fitted.
+- A lift is ready when its own joints are all test-fitted, and every mortise and tenon on its own timbers is cut, including those that another lift uses. Their other halves and their test fits don't hold it up.
+- A lift has no holdups exactly when it's ready.
 - The score is how many lifts are ready, counting from the first in the raising order and stopping at one that isn't.
 - The raising order has every lift once, and no bay comes before a bent that it hangs on.
 
 ## Other rules that you'd notice
-- A piece holds up a lift if it has an uncut mortise or tenon there, or is half of a cut pair that hasn't been test-fitted. A piece that only waits for its neighbor to be cut isn't listed.
+- A piece holds up a lift if it has an uncut mortise or tenon there, or is half of a cut pair that hasn't been test-fitted. It also holds up its own lift while any mortise or tenon on it is uncut. It's listed once in each, with the steps that that lift waits for. A piece that only waits for its neighbor to be cut isn't listed.
 - Laying out or cutting a timber that nobody has puts it on your sawhorses. Any carpenter may work on a timber that someone else has, or take it over.
 - A condemned timber's replacement keeps its mark, and nobody has it at first. Condemning takes a reason, and can't be undone.
 - You can take back a step that you recorded, until another step rests on it. A lead can take back anyone's. Any carpenter can send back a layout that hasn't been checked, which is how a check fails.

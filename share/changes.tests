@@ -13,20 +13,36 @@ pub const north_brace = 4
 pub const brace_foot = 3
 pub const brace_head = 4
 
+// Bay A's north plate has a tenon into that post at its west end.
+pub const north_plate = 20
+pub const plate_west = 30
+
 pub fn entry_by(by: Str, action: Action) -> Entry {
   Entry { stamp: Stamp { by, at: Moment.epoch() }, action }
 }
 
-// Bo has done the checks in these lifts, and Ann everything else.
+// The steps still to do before a lift can go up. Only mortises serve another lift in these barns.
+pub fn steps_to_finish(frame: Frame, lift: LiftId) -> List<(JointId, Step)> {
+  frame.joints.flat_map(joint => {
+    is_mortised_here = frame.timbers[joint.mortise.timber].lift == lift
+    all_steps
+      .filter(step => joint.lift == lift or (is_mortised_here and step.side() == :mortise))
+      .filter(step => not joint.has(step))
+      .map(step => (joint.id, step))
+  })
+}
+
+// Bo does the checks, and Ann everything else.
+pub fn with_steps(take frame: Frame, steps: [(JointId, Step)]) -> Frame {
+  after_all(frame, steps.map(((joint, step)) => {
+    entry_by(if step is :checked(_) { "bo" } else { "ann" }, :record(joint, step))
+  }))
+}
+
+// The small barn, with these lifts ready to go up.
 pub fn finished(lifts: [LiftId]) -> Frame {
   var frame = small_barn()
-  for joint in lifts.flat_map(lift => frame.joints_in(lift)) {
-    for step in all_steps {
-      by = if step is :checked(_) { "bo" } else { "ann" }
-      frame = after(frame, entry_by(by, :record(joint.id, step)))
-    }
-  }
-
+  for lift in lifts { frame = with_steps(frame, steps_to_finish(frame, lift)) }
   frame
 }
 

@@ -4,11 +4,23 @@ import ./frames { Frame, Timber }
 import ./joints { Joint, LiftId, Side, Step, TimberId }
 
 pub fn is_ready(frame: Frame, lift: LiftId) -> Bool {
-  claim result == every joint in frame.joints {
+  spec is_fitted = every joint in frame.joints {
     if joint.lift == lift { joint.fitted is not none }
   }
 
-  frame.joints.all(joint => joint.lift != lift or joint.fitted is not none)
+  claim result == (is_fitted and not has_uncut_timber(frame, lift))
+
+  not frame.joints.any(joint => {
+    waits_for(frame, lift, joint, :mortise) or waits_for(frame, lift, joint, :tenon)
+  })
+}
+
+// Whether a lift waits for work on this side of a joint. Nobody mortises a standing post, so a bent
+// also waits for the cuts on its timbers that a bay will use.
+pub fn waits_for(frame: Frame, lift: LiftId, joint: Joint, side: Side) -> Bool {
+  if joint.lift == lift { return joint.fitted is none }
+  half = joint.half(side)
+  half.cut is none and frame.timbers.get(half.timber)?.lift == lift
 }
 
 // How many lifts could go up, one after another, if the crane came now.
@@ -42,17 +54,30 @@ spec fn has_uncut_timber(frame: Frame, lift: LiftId) -> Bool {
   }
 }
 
-// The crane is never sent on the strength of anything but a test fit, so the score can't be raised
-// by taking work back, condemning a timber or handing one over.
-pub proof fn only_a_fit_or_a_new_order_gains_a_lift(frame: Frame, entry: Entry) {
+// The crane is never sent on the strength of anything but a cut or a test fit, so the score can't
+// be raised by taking work back, condemning a timber or handing one over.
+pub proof fn only_a_cut_a_fit_or_a_new_order_gains_a_lift(frame: Frame, entry: Entry) {
   claim if changes.after(frame, entry) returns next {
-    entry.action is :record(_, :fitted) | :move_lift(_, _) or lifts_up(next) <= lifts_up(frame)
+    entry.action is :record(_, :cut(_) | :fitted) | :move_lift(_, _)
+      or lifts_up(next) <= lifts_up(frame)
+  }
+
+  if changes.after(frame, entry) returns next and entry.action is not :record(_, :cut(_)) {
+    prove every lift: LiftId {
+      if has_uncut_timber(frame, lift) { has_uncut_timber(next, lift) }
+    }
   }
 }
 
 pub proof fn recording_work_never_loses_a_lift(frame: Frame, entry: Entry) {
   claim if changes.after(frame, entry) returns next {
     if entry.action is :record(_, _) | :hand(_, _) { lifts_up(next) >= lifts_up(frame) }
+  }
+
+  if changes.after(frame, entry) returns next and entry.action is :record(_, _) | :hand(_, _) {
+    prove every lift: LiftId {
+      if has_uncut_timber(next, lift) { has_uncut_timber(frame, lift) }
+    }
   }
 }
 
@@ -111,6 +136,19 @@ pub fn piece(frame: Frame, timber: TimberId, joints: [Joint]) -> Piece {
   Piece { timber: frame.timbers[timber], steps }
 }
 
+// A timber, and just those of its steps that this lift waits for.
+pub fn piece_for(frame: Frame, timber: TimberId, lift: LiftId) -> Piece {
+  claim if frame.is_well_numbered() { result.steps.is_empty() != is_to_blame(frame, timber, lift) }
+  claim if frame.is_well_numbered() {
+    result
+      == piece(frame, timber, frame.joints.filter(it => is_to_blame_at(frame, it, timber, lift)))
+  }
+
+  piece(frame, timber, frame.joints.filter(joint => {
+    joint.side_of(timber) is some(side) and waits_for(frame, lift, joint, side)
+  }))
+}
+
 // The pieces that hold up a lift, beginning with those that are furthest behind.
 pub fn holdups(frame: Frame, lift: LiftId) -> List<Piece> {
   // Just those that are to blame are listed, as the frame has them, and so with who has them.
@@ -124,16 +162,15 @@ pub fn holdups(frame: Frame, lift: LiftId) -> List<Piece> {
   // Each is listed once, with the work that it needs for this lift.
   claim if frame.is_well_numbered() {
     every i, it in result {
-      it == piece(frame, it.timber.id, frame.joints.filter(joint => joint.lift == lift))
+      it == piece_for(frame, it.timber.id, lift)
         and every j in 0..i { result[j].timber.id != it.timber.id }
     }
   }
 
   claim every i in 1..result.size { Int(result[i - 1].need()) <= Int(result[i].need()) }
 
-  joints = frame.joints_in(lift)
   frame.timbers
-    .map(timber => piece(frame, timber.id, joints))
+    .map(timber => piece_for(frame, timber.id, lift))
     .filter(it => not it.steps.is_empty())
     .sorted_by(it => (Int(it.need()), -it.steps.size))
 }
@@ -141,20 +178,22 @@ pub fn holdups(frame: Frame, lift: LiftId) -> List<Piece> {
 pub fn holds_up(frame: Frame, timber: TimberId, lift: LiftId) -> Bool {
   claim if frame.is_well_numbered() { result == is_to_blame(frame, timber, lift) }
 
-  not piece(frame, timber, frame.joints_in(lift)).steps.is_empty()
+  not piece_for(frame, timber, lift).steps.is_empty()
 }
 
 // In this lift, the timber has an uncut mortise or tenon, or is half of a cut pair that hasn't been
-// test-fitted.
+// test-fitted. Or it goes up in this lift, and has an uncut mortise or tenon anywhere.
 spec fn is_to_blame(frame: Frame, timber: TimberId, lift: LiftId) -> Bool {
-  any joint in frame.joints { joint.lift == lift and is_to_blame_at(joint, timber) }
+  any joint in frame.joints { is_to_blame_at(frame, joint, timber, lift) }
 }
 
-spec fn is_to_blame_at(joint: Joint, timber: TimberId) -> Bool {
+spec fn is_to_blame_at(frame: Frame, joint: Joint, timber: TimberId, lift: LiftId) -> Bool {
+  is_uncut = (joint.mortise.timber == timber and joint.mortise.cut is none)
+    or (joint.tenon.timber == timber and joint.tenon.cut is none)
   awaits_fit =
     joint.mortise.cut is not none and joint.tenon.cut is not none and joint.fitted is none
-  (joint.mortise.timber == timber and (joint.mortise.cut is none or awaits_fit))
-    or (joint.tenon.timber == timber and (joint.tenon.cut is none or awaits_fit))
+  (is_uncut and (joint.lift == lift or frame.timbers.get(timber)?.lift == lift))
+    or (awaits_fit and joint.lift == lift and joint.joins(timber))
 }
 
 // The board never stops at a lift with nothing listed, or lists a piece for one that could go up.

@@ -1,8 +1,10 @@
 // These scenes read the scoreboard back from the page.
-import test_tabs { css }
+import test_tabs { BrowserTab, css }
 import time
 import server/scenarios { becomes_true, kill, start, wait }
-import ../share/changes { brace_foot, brace_head, north_brace }
+import ../share/changes {
+  brace_foot, brace_head, north_brace, north_plate, north_post, plate_west, steps_to_finish,
+}
 import ./account { signed_in }
 import ./barns
 import ./people { invited }
@@ -26,6 +28,51 @@ test "the board counts lifts in sequence, and not those that are ready further o
     expect tab.texts(css(".lift strong")) == ["Goes up", "Stops here", "Ready, waiting"]
     expect tab.texts(css(".tally")) == ["15 of 15 fitted", "1 of 15 fitted", "22 of 22 fitted"]
     expect tab.count(css(".whole-barn .done")) == 10
+  })
+}
+
+fn figure(tab: BrowserTab) -> Text {
+  wait(2s)
+  tab.texts(css(".figure b"))[0]
+}
+
+fn holdups(tab: BrowserTab) -> List<Text> { tab.texts(css(".holdups .mark, .holdups small")) }
+
+test "a fitted bent is held up by its posts until the bay's mortises are cut" {
+  set_time_limit(3m)
+  play(() => {
+    shop = open_shop()
+    for bent in 0..2 { shop.fit(bent) }
+    tab = shop.ann.open_tab("/")
+    expect figure(tab) == "0" and tab.is_visible("Finish it and the score is 1")
+    expect tab.texts(css(".tally")) == ["15 of 15 fitted", "15 of 15 fitted", "0 of 22 fitted"]
+    expect tab.texts(css(".lift strong")) == ["Stops here", "Not ready", "Not ready"]
+    expect holdups(tab) == ["1-01", "3 to lay out", "1-02", "3 to lay out", "1-04", "2 to lay out"]
+
+    // Three timbers of each bent are drawn as uncut, and Bent 1's are red.
+    expect tab.count(css(".lift .done")) == 14 and tab.count(css(".flagged")) == 3
+
+    mortising = steps_to_finish(shop.board().frame, 0)
+    expect mortising.size == 8 * 3
+    for step in mortising {
+      expect figure(tab) == "0"
+      shop.do_steps([step])
+    }
+
+    expect figure(tab) == "1"
+    shop.finish(1)
+    expect figure(tab) == "2" and tab.is_visible("11 pieces holding up Bay A")
+
+    shop.ann.send(Server.work.take_back(shop.version(), plate_west, :cut(:mortise)))
+    expect figure(tab) == "0" and tab.is_visible("Finish it and the score is 2")
+    expect holdups(tab) == ["1-01", "1 to cut"]
+    expect shop.bo.open_tab("/lifts/2").texts(css("#holdups .mark")).count(it => it == "1-01") == 1
+    expect shop.bo.open_tab("/timbers/{north_post}").is_visible("Holding up Bent 1")
+
+    shop.finish(2)
+    expect figure(tab) == "3"
+    shop.lead.send(Server.work.condemn(shop.version(), north_plate, "Rot"))
+    expect figure(tab) == "2"
   })
 }
 
@@ -58,14 +105,25 @@ test "the lead loads the sample, and sees what's holding up Bent 3 and who has i
     tab = signed_in("admin").open_tab("/")
     tab.click("Load the sample barn")
     expect tab.texts(css(".figure")) == ["3 of 7 lifts could go up"]
-    expect tab.is_visible("5 pieces holding up Bent 3") and tab.is_visible("Crane in 9 days")
+    expect tab.is_visible("7 pieces holding up Bent 3") and tab.is_visible("Crane in 9 days")
     expect tab.texts(css(".holdups b"))
-      == ["North brace", "South strut", "South rafter", "Tie beam", "King post"]
-    expect tab.texts(css(".holdups small"))
-      == ["2 to lay out", "2 to check", "3 to cut", "1 to test-fit", "1 to test-fit"]
-    expect tab.texts(css(".holdups .holder"))
-      == ["Nobody has it", "June Whitlock", "Eli Okafor", "Tomás Reyes", "Eli Okafor"]
-    expect tab.count(css(".flagged")) == 5 and tab.count(css(".flagged[data-mark='3-05']")) == 1
+      == ["King post", "North brace", "South post", "South strut", "North post", "South rafter"]
+    expect tab.texts(css(".holdups small")) == [
+      "2 to lay out, 1 to test-fit",
+      "2 to lay out",
+      "3 to check",
+      "2 to check",
+      "3 to cut",
+      "3 to cut",
+    ]
+    expect tab.texts(css(".holdups .holder")) == [
+      "Eli Okafor", "Nobody has it", "Mara Lindqvist", "June Whitlock", "Ruth Yoder", "Eli Okafor",
+    ]
+    expect tab.count(css(".flagged")) == 7 and tab.count(css(".flagged[data-mark='3-05']")) == 1
+    wait(1s)
+    tab.click("1 more not shown")
+    expect tab.texts(css("#holdups li:last-child :is(.mark, small, .holder)"))
+      == ["3-03", "1 to test-fit", "Tomás Reyes"]
   })
 }
 
@@ -108,7 +166,7 @@ test "the wall counts down to the crane overnight, and past its day" {
     lead.send(Server.barns.set_out("Cider house", time.Date.parse("2027-03-02"), 2, false))
     wall = lead.open_tab("/wall")
     expect wall.is_visible("10 pieces holding up Bent 1") and wall.is_visible("4 more not shown")
-    expect wall.texts(css(".holdups .mark")) == ["1-03", "1-04", "1-01", "1-02", "1-06", "1-09"]
+    expect wall.texts(css(".holdups .mark")) == ["1-04", "1-01", "1-02", "1-03", "1-06", "1-09"]
     expect wall.is_visible("Crane tomorrow")
     for countdown in ["Crane today", "Crane was due 1 day ago"] {
       wait(24h)

@@ -26,7 +26,7 @@ test "the replay shows each day as it ended, with work that was later condemned"
     expect tab.is_visible("Feb 26 to Mar 4") and tab.is_visible("0 of 52 joints fitted")
     expect tab.texts(css(".day b"))[2..] == ["Sun 28", "Mon 1", "Tue 2", "Wed 3", "Thu 4"]
     expect tab.texts(css(".day .lifts-up"))[3..] == ["0 lifts", "1 lift", "2 lifts", "1 lift"]
-    expect tab.texts(css(".day small"))[3..] == ["105 steps", "0 steps", "105 steps", "0 steps"]
+    expect tab.texts(css(".day small"))[3..] == ["129 steps", "0 steps", "129 steps", "0 steps"]
 
     tab.click(css(".day b", text: "Mon 1"))
     expect tab.texts(css(".lift h3")) == ["1 Bent 1", "2 Bent 2", "3 Bay A"] and figure(tab) == "0"
@@ -34,6 +34,19 @@ test "the replay shows each day as it ended, with work that was later condemned"
     expect tab.texts(css(".lift h3")) == ["1 Bent 2", "2 Bent 1", "3 Bay A"] and figure(tab) == "2"
     tab.type("Point in the week", "13")
     expect tab.is_visible("1 of 52 joints fitted")
+  })
+}
+
+test "the replay counts a fitted bent from the day that its last mortise was cut" {
+  play(() => {
+    shop = open_shop()
+    shop.fit(0)
+    wait(24h)
+    shop.finish(0)
+    tab = shop.lead.open_tab("/replay")
+    expect tab.texts(css(".day .lifts-up"))[5..] == ["0 lifts", "1 lift"]
+    tab.click(css(".day b", text: "Mon 1"))
+    expect figure(tab) == "0" and tab.is_visible("3 pieces holding up Bent 1")
   })
 }
 

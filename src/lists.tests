@@ -13,6 +13,7 @@ test "a lift's screen parts the holdups from what's cut, and a mark leads to its
     shop = open_shop()
     shop.advance([0, 1, 2, 5, 6, 7, 8, 9, 10, 11, 12, 13, 14, brace_head], 7)
     shop.advance([brace_foot], 5)
+    shop.advance([30, 32, 36, 38, 40, 44, 46, 48], 5)  // That cuts its mortises for Bay A.
     tab = shop.ann.open_tab("/lifts/0")
     expect tab.texts(css("hgroup p")) == ["Lift 1 of 3 · 14 of 15 joints fitted"]
     expect tab.texts(css("#holdups b")) == ["North brace"] and tab.count(css("#cut li")) == 9

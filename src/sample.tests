@@ -5,13 +5,15 @@ const midnight = Moment.epoch() + 240h
 test "the sample stops at Bent 3, which has every kind of work left" {
   barn = changes.after_all(frame(), log(midnight))
   expect barn.order.map(lift => score.is_ready(barn, lift))
-    == [true, true, true, false, false, true, false]
+    == [true, true, true, false, false, false, false]
   expect score.holdups(barn, 3).map(it => (it.timber.mark, it.need())) == [
+    ("3-04", Need.layout),
     ("3-05", Need.layout),
+    ("3-02", Need.checking),
     ("3-10", Need.checking),
+    ("3-01", Need.cutting),
     ("3-09", Need.cutting),
     ("3-03", Need.fitting),
-    ("3-04", Need.fitting),
   ]
 }
 

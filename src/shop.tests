@@ -1,6 +1,7 @@
 // A small shop for scenes: a lead, the carpenters Ann and Bo, and the smallest barn.
 import server/scenarios { TestClient }
 import ../share/boards { Board, Version }
+import ../share/changes { steps_to_finish }
 import ../share/joints { JointId, LiftId, Step, all_steps }
 import ./account { signed_in }
 import ./barns
@@ -27,16 +28,21 @@ pub fn Shop.record(self, who: TestClient, joint: JointId, step: Step) {
 
 // Does the first `count` steps of each joint. Bo does the checks, and Ann the rest.
 pub fn Shop.advance(self, joints: [JointId], count: Int) {
-  var seen = @version()
-  for joint in joints {
-    for step in all_steps[..count] {
-      who = if step is :checked(_) { @bo } else { @ann }
-      who.send(Server.work.record(seen, joint, step))
-      seen.revision += 1
-    }
-  }
+  @do_steps(joints.flat_map(joint => all_steps[..count].map(step => (joint, step))))
 }
 
-pub fn Shop.finish(self, lift: LiftId) {
+// Fits a lift's own joints, which leaves a bent without the mortises for its bay.
+pub fn Shop.fit(self, lift: LiftId) {
   @advance(@board().frame.joints_in(lift).map(joint => joint.id), all_steps.size)
+}
+
+pub fn Shop.finish(self, lift: LiftId) { @do_steps(steps_to_finish(@board().frame, lift)) }
+
+pub fn Shop.do_steps(self, steps: [(JointId, Step)]) {
+  var seen = @version()
+  for (joint, step) in steps {
+    who = if step is :checked(_) { @bo } else { @ann }
+    who.send(Server.work.record(seen, joint, step))
+    seen.revision += 1
+  }
 }

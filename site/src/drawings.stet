@@ -28,7 +28,7 @@ pub view LiftDrawing(
     for timber in @timbers {
       <g
         class="timber"
-        class.done={score.piece(frame, timber.id, @joints).need() is :fitting | :nothing}
+        class.done={score.piece_for(frame, timber.id, lift.id).need() is :fitting | :nothing}
         class.borrowed={timber.lift != lift.id}
         class.flagged={flagged.has(timber.id)}
         class.chosen={timber.id == chosen}

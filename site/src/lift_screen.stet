@@ -29,7 +29,7 @@ view LiftDetails(board: Board, lift: Lift) {
   live flagged = @holdups.map(piece => piece.timber.id)
   live others = @frame.timbers
     .filter(timber => timber.lift == lift.id and not @flagged.has(timber.id))
-    .map(timber => score.piece(@frame, timber.id, @joints))
+    .map(timber => score.piece_for(@frame, timber.id, lift.id))
 
   <title>{lift.name}</title>
   <header>
