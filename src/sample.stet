@@ -73,6 +73,14 @@ fn is_left_undone(barn: Frame, action: Action) -> Bool {
 fn plan_week(barn: Frame) -> List<Planned> {
   var plan = barn.lifts.flat_map(lift => plan_joints(barn.joints_in(lift.id), lift_starts[lift.id]))
 
+  // Bent 4's posts are mortised for Bay C before the rest of that bay is begun.
+  (bent_4, bay_c) = (barn.timbers[marked(barn, "4-01")].lift, barn.lifts.size - 1)
+  plan.append(plan_joints(barn.joints_in(bay_c), lift_starts[bent_4]).filter(planned => {
+    planned.action is :record(id, step)
+      and step.side() is some(side)
+      and barn.timbers[barn.joints[id].half(side).timber].lift == bent_4
+  }))
+
   // One brace is condemned and recut in midweek, and another is lost on the last afternoon.
   (recut, lost, lead) = (marked(barn, "2-08"), marked(barn, "3-05"), crew[0].0)
   plan.push(Planned { minute: 1700, by: lead, action: :condemn(recut, "Shake through the tenon") })
