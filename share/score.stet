@@ -1,7 +1,7 @@
 // How far the raising could go, and what's in its way.
 import ./changes { Entry }
 import ./frames { Frame, Timber }
-import ./joints { Joint, LiftId, Side, Step, TimberId }
+import ./joints { Half, Joint, LiftId, Side, Step, TimberId }
 
 pub fn is_ready(frame: Frame, lift: LiftId) -> Bool {
   spec is_fitted = every joint in frame.joints {
@@ -18,8 +18,10 @@ pub fn is_ready(frame: Frame, lift: LiftId) -> Bool {
 // Whether a lift waits for work on this side of a joint. Nobody mortises a standing post, so a bent
 // also waits for the cuts on its timbers that a bay will use.
 pub fn waits_for(frame: Frame, lift: LiftId, joint: Joint, side: Side) -> Bool {
-  if joint.lift == lift { return joint.fitted is none }
-  half = joint.half(side)
+  if joint.lift == lift { joint.fitted is none } else { is_uncut_in(frame, lift, joint.half(side)) }
+}
+
+fn is_uncut_in(frame: Frame, lift: LiftId, half: Half) -> Bool {
   half.cut is none and frame.timbers.get(half.timber)?.lift == lift
 }
 
@@ -231,6 +233,14 @@ pub fn Piece.need(self) -> Need {
 
 pub fn is_cut(frame: Frame, timber: TimberId) -> Bool {
   frame.joints.all(joint => joint.half(joint.side_of(timber) else return true).cut is not none)
+}
+
+// How many mortises and tenons on a lift's own timbers are still to be cut.
+pub fn left_to_cut(frame: Frame, lift: LiftId) -> Int {
+  claim (result > 0) == has_uncut_timber(frame, lift)
+
+  frame.joints.count(joint => is_uncut_in(frame, lift, joint.mortise))
+    + frame.joints.count(joint => is_uncut_in(frame, lift, joint.tenon))
 }
 
 pub fn fitted_count(joints: [Joint]) -> Int { joints.count(joint => joint.fitted is not none) }

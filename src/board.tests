@@ -47,6 +47,7 @@ test "a fitted bent is held up by its posts until the bay's mortises are cut" {
     expect figure(tab) == "0" and tab.is_visible("Finish it and the score is 1")
     expect tab.texts(css(".tally")) == ["15 of 15 fitted", "15 of 15 fitted", "0 of 22 fitted"]
     expect tab.texts(css(".lift strong")) == ["Stops here", "Not ready", "Not ready"]
+    expect tab.texts(css(".why")) == ["8 left to cut", "8 left to cut"]
     expect holdups(tab) == ["1-01", "3 to lay out", "1-02", "3 to lay out", "1-04", "2 to lay out"]
 
     // Three timbers of each bent are drawn as uncut, and Bent 1's are red.
@@ -62,10 +63,11 @@ test "a fitted bent is held up by its posts until the bay's mortises are cut" {
     expect figure(tab) == "1"
     shop.finish(1)
     expect figure(tab) == "2" and tab.is_visible("11 pieces holding up Bay A")
+    expect tab.count(css(".why")) == 0
 
     shop.ann.send(Server.work.take_back(shop.version(), plate_west, :cut(:mortise)))
     expect figure(tab) == "0" and tab.is_visible("Finish it and the score is 2")
-    expect holdups(tab) == ["1-01", "1 to cut"]
+    expect holdups(tab) == ["1-01", "1 to cut"] and tab.texts(css(".why")) == ["1 left to cut"]
     expect shop.bo.open_tab("/lifts/2").texts(css("#holdups .mark")).count(it => it == "1-01") == 1
     expect shop.bo.open_tab("/timbers/{north_post}").is_visible("Holding up Bent 1")
 

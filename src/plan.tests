@@ -27,6 +27,18 @@ test "moving a ready bent ahead raises the score on the wall" {
   })
 }
 
+test "a bent that's fitted but not ready says what's left to cut" {
+  play(() => {
+    shop = open_shop()
+    shop.fit(0)
+    tab = shop.lead.open_tab("/plan")
+    expect tab.texts(css(".about small"))[..2]
+      == ["15 of 15 fitted · 8 left to cut", "0 of 15 fitted"]
+    shop.finish(0)
+    expect becomes_true(5s, () => tab.texts(css(".about small"))[0] == "15 of 15 fitted")
+  })
+}
+
 test "a bay that's moved ahead of its bent goes back, and the lead is told why" {
   play(() => {
     tab = open_shop().lead.open_tab("/plan")

@@ -21,6 +21,7 @@ h3 { margin: 0; font-size: 1.25em; white-space: nowrap }
 p { display: grid; margin: 0; font-size: 0.85em; line-height: 1.3; text-align: end }
 strong { color: var(--tone) }
 .tally { color: var(--wall-muted) }
+.why { color: var(--stop) }
 
 .place {
   display: inline-grid;

@@ -1,5 +1,6 @@
 // Every lift, drawn in raising order.
 import ../../share/frames { Frame, Lift }
+import ../../share/joints { LiftId }
 import ../../share/score
 import ./drawings { LiftDrawing }
 
@@ -15,6 +16,13 @@ pub fn standing_at(frame: Frame, place: Int) -> Standing {
   if place < lifts_up { return :up }
   if place == lifts_up { return :next }
   if score.is_ready(frame, frame.order[place]) { :waiting } else { :unfinished }
+}
+
+// Why a lift isn't ready, if its count of fitted joints doesn't show that.
+pub fn why_not_ready(frame: Frame, lift: LiftId) -> Text? {
+  if frame.joints_in(lift).any(joint => joint.fitted is none) { return none }
+  count = score.left_to_cut(frame, lift)
+  if count > 0 { "{count} left to cut" } else { none }
 }
 
 pub view LiftCards(frame: Frame) {
@@ -34,6 +42,7 @@ view LiftCard(frame: Frame, lift: Lift, place: Int) {
       <p>
         <strong>{@standing.label}</strong>
         <span class="tally">"{score.fitted_count(@joints)} of {@joints.size} fitted"</span>
+        if why_not_ready(frame, lift.id) is some(why) { <b class="why">{why}</b> }
       </p>
     </div>
     <LiftDrawing frame={frame} lift={lift} flagged={@holdups.map(piece => piece.timber.id)}/>

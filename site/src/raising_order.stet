@@ -6,7 +6,7 @@ import ../../share/frames { Frame }
 import ../../share/score
 import ../../src/work
 import ./drawings { LiftDrawing }
-import ./lift_cards { standing_at }
+import ./lift_cards { standing_at, why_not_ready }
 
 pub view RaisingOrder(board: Board) {
   // A dropped lift stays where it was put while the server answers.
@@ -37,6 +37,7 @@ pub view RaisingOrder(board: Board) {
           <b>"{place + 1}. {lift.name}"</b>
           <small>
             "{score.fitted_count(joints)} of {joints.size} fitted"
+            if why_not_ready(@frame, lift.id) is some(why) { " · {why}" }
             if not lift.is_bent() {
               " · hangs on {lift.hangs_on.map(id => @frame.lifts[id].name).join(" and ")}"
             }
