@@ -1,7 +1,8 @@
 // These scenes read back the screens from which a carpenter finds a timber.
 import test_tabs { css }
 import server/scenarios { wait }
-import ../share/changes { brace_foot, brace_head, north_brace, north_post }
+import ../share/changes { brace_foot, brace_head, north_brace, north_post, plate_west }
+import ../share/joints { all_steps }
 import ./main { play }
 import ./shop { open_shop }
 import ./work
@@ -75,5 +76,18 @@ test "the stack follows the raising order" {
     shop.lead.send(Server.work.move_lift(shop.version(), 1, 0))
     tab = shop.ann.open_tab("/my-work")
     expect tab.texts(css("#unclaimed .mark")) == ["2-01", "2-03", "2-02", "2-04", "2-05", "2-06"]
+  })
+}
+
+test "a post's bay mortise is wanted with its bent, but its test fit only with the bay" {
+  play(() => {
+    (shop, in_bent_2) = (open_shop(), 17)
+    shop.advance([in_bent_2, plate_west], 2)
+    tab = shop.bo.open_tab("/my-work")
+    expect tab.texts(css("#to-check .mark")) == ["1-01", "2-03", "2-04", "A-01"]
+    expect tab.texts(css("#to-check small")) == List.filled(4, Text("1 to check"))
+    for step in all_steps[2..6] { shop.do_steps([(in_bent_2, step), (plate_west, step)]) }
+    wait(2s)
+    expect tab.texts(css("#to-fit .mark")) == ["2-04", "A-01"]
   })
 }
