@@ -57,3 +57,76 @@ test "a lead's unused invitations leave with them, and don't come back" {
     expect gets_in(invite(first, "eve"))
   })
 }
+
+// ## Generated comings and goings, beside a plain model
+
+// Cy and Dee begin as leads. The first lead makes the changes to their accounts.
+type Sender = admin | cy | dee
+type Guest = eve | flo | gus
+type CrewRole = Role where it is not :waiting
+
+type Event =
+  | invite(Sender, Guest, CrewRole)
+  | accept(Guest)
+  | withdraw(Guest)
+  | set_role(Sender, CrewRole)
+  | set_disabled(Sender, Bool)
+
+type Events = List<Event> where it.size <= 12
+
+data Model {
+  demoted: Set<Sender> = Set(),
+  disabled: Set<Sender> = Set(),
+  unused: Map<Guest, Sender> = Map(),
+  accepted: Set<Guest> = Set(),
+  codes: Map<Guest, Text> = Map(),  // The newest that each was sent, which may have ended.
+}
+
+// Makes it happen on the server and in the model, unless it's one that would be refused.
+fn Model.follow(edit self, first: TestClient, event: Event) {
+  match event {
+    :invite(sender, guest, role) => {
+      if @demoted.has(sender) or @disabled.has(sender) or @accepted.has(guest) { return }
+      @codes[guest] = invite(signed_in(sender.name), guest.name, role)
+      @unused[guest] = sender
+    }
+    :accept(guest) => {
+      is_open = @unused.swap_remove(guest) is not none
+      expect gets_in(@codes.get(guest) else never) == is_open
+      if is_open { @accepted.add(guest) }
+    }
+    :withdraw(guest) => if @unused.swap_remove(guest) is not none {
+      first.send(Server.people.withdraw(id_of(first, guest.name)))
+    }
+    :set_role(:admin, _) | :set_disabled(:admin, _) => {}
+    :set_role(sender, role) => {
+      first.send(Server.people.set_role(id_of(first, sender.name), role))
+      if role is :lead { _ = @demoted.swap_remove(sender) } else { @demoted.add(sender) }
+    }
+    :set_disabled(sender, is_disabled) => {
+      first.send(Server.people.set_disabled(id_of(first, sender.name), is_disabled))
+      if is_disabled { @disabled.add(sender) } else { _ = @disabled.swap_remove(sender) }
+    }
+  }
+
+  @unused.retain((_, sender) => not @demoted.has(sender) and not @disabled.has(sender))
+}
+
+test "a link works just if its last sender has been a lead ever since" (events: Events) {
+  set_time_limit(5m)
+  play(() => {
+    (first, _, _) = (signed_in("admin"), invited("cy", :lead), invited("dee", :lead))
+    opening: List<Event> = [
+      :invite(:cy, :eve, :lead), :invite(:dee, :flo, :viewer), :invite(:admin, :gus, :carpenter),
+    ]
+
+    var model = Model {}
+    for event in opening + events + Guest.all.map(guest => Event.accept(guest)) {
+      model.follow(first, event)
+      listed = crew_names(first)
+      for guest in Guest.all {
+        expect listed.has(guest.name) == (model.unused.has(guest) or model.accepted.has(guest))
+      }
+    }
+  })
+}
