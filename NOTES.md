@@ -1,7 +1,7 @@
 # Notes
 
 ## Open questions
-- **Should a lead's invitations end when that lead is disabled or demoted?** Today they don't, so a lead who leaves can come back as one within the week, by an invitation to a spare address. It shows under Crew, where another lead can withdraw it. Ending them means saving who invited whom.
+- **Should invitations with no known sender end at once?** Today they last until the next lead is disabled or demoted. So if their sender left before senders were saved, the link works for the rest of its week. Look through Crew once after that release, and withdraw any that you don't know.
 - **Should the wall show every holdup?** Today it has the six that are furthest behind, and says how many more there are. It could page through them.
 - **Should a timber's history say that a neighbor was condemned?** Today it doesn't, so its last line can be a test fit that has since been cleared.
 
@@ -13,6 +13,7 @@
 - A carpenter also records work, and picks timbers up and puts them down.
 - Only a lead reorders the lifts, condemns a timber, hands one to someone else, replays a week, sets out or changes a barn, and gives roles. A lead is a carpenter too, and the rules of the work bind them as well.
 - Only a lead sees anyone's email address.
+- Nobody gets in by an invitation whose sender has since been disabled or demoted.
 - Nobody is let in, invited or renamed under a name that someone else in the crew has. Nobody gets a name of the sample's crew, even by joining.
 
 ### The work
@@ -47,6 +48,8 @@
 - A week in the replay is seven days that end with today, by the device's calendar. The lead can step back to earlier ones. A day's steps are those that were recorded in it and still stood at its end.
 - If the server's clock was wrong for a while, the replay keeps the log's order, and ends each day where the fewest times disagree.
 - The crane's day may be left blank, or be in the past. It never affects the score.
+- An invitation belongs to the lead who last sent it. When they're disabled or demoted, it ends as if it were withdrawn, whatever its role, and restoring them doesn't bring it back. People who have accepted stay. Changing an invited person's role, or their asking for a new link, doesn't change its sender.
+- An invitation from before senders were saved ends when any lead is disabled or demoted. Someone who was invited as a lead, and hasn't accepted, doesn't count as one.
 - The rules go by account, and leads are trusted to give each person just one.
 - A waiting newcomer holds no name. They can join under a carpenter's, since a refusal would tell a stranger who is in the crew. If it's taken when they're let in, they get a number, as in “Ann 2”. So does a second “Lead framer”. Nobody goes back to waiting.
 - You can change your name once you've been let in. Names that differ only in case, spacing, the style of their letters or invisible characters count as the same. Lookalike letters, such as a Cyrillic A, count as different. A name is refused if nothing in it shows, or if it has a control character or one that turns text round. A newcomer who already has such a name is let in as “Newcomer”.

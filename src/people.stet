@@ -68,16 +68,36 @@ Invitation is backend.Change {
     members.set_role(edit tx, member.id, crew_rank(@role), members.as_staff(staff), database)
     naming.check_is_free(db.names, tx.members, @name, member.id)
     db.names.put(member.id, @name)
+    db.senders.put(member.id, tx.user_id)
   }
 }
 
-// Removes someone who hasn't accepted, which ends their link and frees their address.
 export mutation withdraw(staff: Staff, edit db: State, edit tx: Tx, id: Text) {
+  end_invitation(staff, edit db, edit tx, id)
+}
+
+// Removes someone who hasn't accepted, which ends their link and frees their address.
+fn end_invitation(staff: Staff, edit db: State, edit tx: Tx, id: Str) {
   members.withdraw_invitation(edit tx, id, members.as_staff(staff), database)
   db.names.remove(id)
+  db.senders.remove(id)
+}
+
+// Keeps a lead who is being disabled or demoted from coming back by a link to a spare address. An
+// invitation with no known sender may be theirs, so that ends too.
+fn end_invitations_from(staff: Staff, edit db: State, edit tx: Tx, leaver: Str) {
+  is_lead = tx.members.get(leaver) is some(it) and it.role >= Role.lead.rank() and not it.invited
+  if not is_lead { return }
+
+  everyone = tx.members.list().items
+  for member in everyone {
+    may_be_theirs = if db.senders.get(member.id) is some(sender) { sender == leaver } else { true }
+    if member.invited and may_be_theirs { end_invitation(staff, edit db, edit tx, member.id) }
+  }
 }
 
 export mutation set_role(staff: Staff, edit db: State, edit tx: Tx, id: Text, role: Role) {
+  if role is not :lead { end_invitations_from(staff, edit db, edit tx, id) }
   members.set_role(edit tx, id, crew_rank(role), members.as_staff(staff), database)
   name = db.names.get(id) else panic("every account is saved with a name")
   db.names.put(id, naming.free_name(db.names, tx.members, name, id))
@@ -91,12 +111,13 @@ fn crew_rank(role: Role) -> Int {
 // For someone who has left. They're signed out and can't sign in, and their rows stay.
 export mutation set_disabled(
   staff: Staff,
-  edit _db: State,
+  edit db: State,
   edit tx: Tx,
   id: Text,
   is_disabled: Bool,
 ) {
   if is_disabled {
+    end_invitations_from(staff, edit db, edit tx, id)
     members.disable(edit tx, id, members.as_staff(staff), database)
   } else {
     members.enable(edit tx, id, members.as_staff(staff), database)

@@ -8,7 +8,7 @@ pub State is saved_state.Stored {
   staff_role = Role.lead.rank()  // The lowest rank for an export that takes `Staff`.
 
   fn rules(before: State, after: State, edit tx: saved_state.Tx) {
-    State { names, barns, frames, log, current_barn } = after
+    State { names, senders, barns, frames, log, current_barn } = after
     is_lead = tx.role >= Role.lead.rank()
 
     only_own_name = names.all_changes(before.names, (member_id, _, _) => member_id == tx.user_id)
@@ -36,6 +36,20 @@ pub State is saved_state.Stored {
 
     // This is guarded and not proved, since a proof doesn't know which roles a change has set.
     tx.guard_rule("nobody is let in under someone else's name", are_told_apart)
+
+    is_sender = senders.all_changes(before.senders, (_, _, sender) => {
+      sender is none or (is_lead and sender == tx.user_id)
+    })
+
+    kept_sender = tx.keeps_rule("an invitation belongs to the lead who sends it", is_sender)
+    proved require kept_sender
+
+    // This reads every row, since it's an account that changes. There's one for each open link.
+    senders_lead = senders.all().values().all(sender => {
+      tx.members.get(sender) is some(it) and it.role >= Role.lead.rank() and not it.disabled
+    })
+
+    tx.guard_rule("no invitation outlasts its sender's time as a lead", senders_lead)
 
     same_barns = current_barn == before.current_barn
       and barns.all_changes(before.barns, (_, _, _) => false)

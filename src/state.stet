@@ -26,6 +26,10 @@ pub type UserName = Text
 pub type State {
   // By user id. Show these to others, and not email addresses.
   pub names: store.Table<Text, UserName> = store.Table(),
+
+  // The id of the lead who last sent each unused invitation, by the invited person's id. One that
+  // was sent before these were saved has no row.
+  pub senders: store.Table<Text, Text> = store.Table(),
   barns: store.Table<Text, Barn> = store.Table(),
   frames: store.Table<Text, Frame> = store.Table(),  // By the barn's id.
 

@@ -123,3 +123,33 @@ test "nobody is let in under someone else's name" {
   saved_state.run_rules(db, db, edit tx)
   expect (tx.broken_rule is none) == (name == "Dee" and role is :viewer)
 }
+
+// The rule that's broken if a lead saves an invitation as Cy's, and Cy's account ends up like this.
+fn broken_by_inviting(is_cy: Bool, role: Role, is_disabled: Bool) -> Text? {
+  var db = State {}, earlier = saved_state.fake_tx("ann", Moment.epoch(), Role.lead.rank())
+  cy = members.add_account(edit earlier, "cy", members.no_password(), database).id
+  db.names.insert(cy, "Cy")
+  members.set_role(edit earlier, cy, role.rank(), members.allowed_by_app(), database)
+  if is_disabled {
+    members.disable(edit earlier, cy, members.allowed_by_app(), database)
+  }
+
+  var tx = saved_state.fake_tx(if is_cy { cy } else { "ann" }, Moment.epoch(), Role.lead.rank())
+  tx.members = earlier.members
+  var after = copy db
+  after.senders.insert("spare", cy)
+  saved_state.run_rules(db, after, edit tx)
+  tx.broken_rule.map(rule => "{rule}")
+}
+
+test "an invitation belongs to the lead who sends it" {
+  expect broken_by_inviting(is_cy: true, role: :lead, is_disabled: false) is none
+  expect broken_by_inviting(is_cy: false, role: :lead, is_disabled: false)
+    == "an invitation belongs to the lead who sends it"
+}
+
+test "no invitation outlasts its sender's time as a lead" {
+  (role, is_disabled) = each((Role.lead, true), (Role.carpenter, false))
+  expect broken_by_inviting(true, role, is_disabled)
+    == "no invitation outlasts its sender's time as a lead"
+}
