@@ -1,11 +1,16 @@
 // Scenes in which a lead leaves while their invitations are still out.
 import calls { ExportCall }
-import server/scenarios { TestClient, anonymous, checkpoint }
+import tasks
+import server/members
+import server/password_reset
+import server/saved_state
+import server/scenarios { TestClient, anonymous, checkpoint, kill, start, wait }
 import ./account { mailed_code, signed_in }
-import ./main { play }
+import ./main { play, play_after }
 import ./people { id_of, invited }
 import ./reset
 import ./roles { Role }
+import ./state { database }
 
 with scenarios
 
@@ -56,6 +61,84 @@ test "a lead's unused invitations leave with them, and don't come back" {
     // As after a withdrawal, the name and the address are free.
     expect gets_in(invite(first, "eve"))
   })
+}
+
+test "a link isn't kept by asking for it afresh, or by being disabled for a while" {
+  play(() => {
+    (first, (cy, cy_id)) = (signed_in("admin"), invited("cy", :lead))
+    for name in ["spare", "parked"] { _ = invite(cy, name, :lead) }
+    cy.send(Server.people.set_disabled(id_of(cy, "parked"), true))
+    wait(11m)
+    since = checkpoint()
+    anonymous().send(Server.reset.send_link("spare@example.com"))
+    fresh = mailed_code("spare", since)
+
+    first.send(dismiss(cy_id, :disabled))
+    expect not gets_in(fresh) and crew_names(first) == ["Lead framer", "cy"]
+  })
+}
+
+test "a dismissal that's refused ends no invitation" {
+  play(() => {
+    (cy, cy_id) = invited("cy", :lead)
+    code = invite(cy, "eve")
+    expect cy.send(dismiss(cy_id, each(:disabled, :demoted))) fails e and e.kind is :forbidden
+    expect gets_in(code)
+  })
+}
+
+test "a lead who invites as they're dismissed leaves no invitation, and a guest is in or out" {
+  play(() => {
+    (first, (cy, cy_id)) = (signed_in("admin"), invited("cy", :lead))
+    racing = [
+      cy.new_call(Server.people.invite("spare", "spare@example.com", :lead)),
+      anonymous().new_call(Server.reset.set_password(invite(cy, "eve"), "a-password")),
+      first.new_call(dismiss(cy_id, each(:disabled, :demoted))),
+    ]
+
+    simulate(only: [], () => {
+      statuses = tasks.map_index(3, i => racing[i].send().status())
+      expect statuses[0] is 200 | 401 | 403 and statuses[1] is 200 | 400 and statuses[2] == 200
+      accepted: List<Text> = if statuses[1] == 200 { ["eve"] } else { [] }
+      expect crew_names(first)[2..] == accepted
+    })
+  })
+}
+
+// Saves a lead and their invitation to Old, as the releases that kept no senders did.
+fn save_old_invitation() {
+  with saved_state.Store = database.open(state.store_options) {
+    members.add_admin_from_env_with(
+      "ADMIN_EMAIL",
+      "ADMIN_PASSWORD",
+      database,
+      Role.lead.rank(),
+      (draft, lead) => {
+        guest = password_reset.invite(edit draft.tx, "old@example.com", members.as_self(), database)
+        draft.state.names.insert(lead.id, "Lead framer")
+        draft.state.names.insert(guest.id, "old")
+      },
+    )
+  }
+}
+
+test "an invitation with no known sender ends when any lead leaves, and only then" {
+  play_after(
+    () => save_old_invitation() catch _ { panic("the old data wasn't saved") },
+    () => {
+      code = mailed_code("old", scenarios.Checkpoint {})
+      (first, (_, cy_id), (_, ann_id)) = (signed_in("admin"), invited("cy", :lead), invited("ann"))
+      (newer, _) = (invite(first, "eve"), invite(first, "flo", :lead))
+      kill()
+      start([])
+
+      leaving = each(Leaving.disabled, Leaving.demoted)
+      for id in [ann_id, id_of(first, "flo")] { first.send(dismiss(id, leaving)) }
+      expect crew_names(first).has("old")
+      first.send(dismiss(cy_id, leaving))
+      expect not crew_names(first).has("old") and not gets_in(code) and gets_in(newer)
+    },
+  )
 }
 
 // ## Generated comings and goings, beside a plain model

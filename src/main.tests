@@ -3,7 +3,10 @@ import server/scenarios
 import ./shop { open_shop }  // so that stet eval has it
 
 // Starts the server and runs a scene.
-pub fn play(scene: fn()) {
+pub fn play(scene: fn()) { play_after(() => {}, scene) }
+
+// The same, on the data that `earlier` has saved.
+pub fn play_after(earlier: concurrent fn(), scene: fn()) {
   settings: [Str] = [
     "ADMIN_EMAIL=admin@example.com",
     "ADMIN_PASSWORD=a-password",
@@ -12,5 +15,8 @@ pub fn play(scene: fn()) {
     "SITE_URL=https://app.example",
   ]
 
-  scenarios.run(main, settings: settings, scene)
+  scenarios.run(() => {
+    earlier()
+    main()
+  }, settings: settings, scene)
 }
