@@ -3,7 +3,6 @@
 ## Open questions
 - **Should invitations with no known sender end at once?** Today they last until the next lead is disabled or demoted. So if their sender left before senders were saved, the link works for the rest of its week. Look through Crew once after that release, and withdraw any that you don't know.
 - **Should the wall show every holdup?** Today it has the six that are furthest behind, and says how many more there are. It could page through them.
-- **Should a timber's history say that a neighbor was condemned?** Today it doesn't, so its last line can be a test fit that has since been cleared.
 
 ## Rules that always hold
 
@@ -38,6 +37,7 @@
 - My work's lists begin with what the earliest lift waits for, so a post's bay mortises come with its bent.
 - Laying out or cutting a timber that nobody has puts it on your sawhorses. Any carpenter may work on a timber that someone else has, or take it over.
 - A condemned timber's replacement keeps its mark, and nobody has it at first. Condemning takes a reason, and can't be undone.
+- A timber's history has its last 60 changes, which include the condemning of any timber that's joined to it.
 - You can take back a step that you recorded, until another step rests on it. A lead can take back anyone's. Any carpenter can send back a layout that hasn't been checked, which is how a check fails.
 - A mortise and its tenon are the same joint when two people act at once. The later one presses again.
 - Taking over, handing over, condemning and reordering are also refused if someone else has changed that timber or the order since you saw it.

@@ -2,7 +2,7 @@
 import calls
 import server/backend { User }
 import ../share/boards { Board, Names }
-import ../share/changes { Entry }
+import ../share/changes { Action, Entry }
 import ../share/frames { Frame }
 import ../share/joints { TimberId }
 import ./clashes { touches_timber }
@@ -20,9 +20,15 @@ export query of_timber(user: User, db: State, timber: TimberId) -> Board {
   if timber >= frame.timbers.size { fail calls.not_found("This barn has no such timber.") }
 
   var latest = db.log_from(reader, barn_id, 0).reversed()
-  latest.retain(entry => touches_timber(frame, entry.action, timber))
+  latest.retain(entry => is_in_history(frame, entry.action, timber))
   latest.truncate(most_for_a_timber)
   Board { barn_id, barn, names: db.names_in(reader, frame, latest), frame, latest }
+}
+
+// A neighbor's condemning is there too, since it clears the test fit that they shared.
+fn is_in_history(frame: Frame, action: Action, timber: TimberId) -> Bool {
+  touches_timber(frame, action, timber)
+    or (action is :condemn(other, _) and frame.joints.any(it => it.joins(timber) and it.joins(other)))
 }
 
 // The replay's screen awaits this, since only the browser knows when its week begins.

@@ -1,8 +1,9 @@
 // Scenes at the sawhorses, on a timber's screen.
 import test_tabs { BrowserTab, css }
 import server/scenarios { becomes_true, wait }
-import ../share/changes { brace_foot, north_brace, north_post }
+import ../share/changes { brace_foot, north_brace, north_plate, north_post, plate_west }
 import ./barns
+import ./history
 import ./main { play }
 import ./people { invited }
 import ./shop { open_shop }
@@ -151,6 +152,28 @@ test "the lead sees what condemning costs, and the post keeps its cut" {
     expect tab.count(css(".by")) == 0 and tab.is_visible("Replacement stick")
     pause_and_click(tab, "North post 1-01")
     expect tab.texts(css("[data-card='3'] .done b")) == ["Laid out", "Checked", "Cut"]
+  })
+}
+
+test "a condemning is in the history of each timber that's joined to it, and in no other" {
+  play(() => {
+    shop = open_shop()
+    shop.advance([plate_west], 7)
+    seen = shop.version()
+    shop.lead.send(Server.work.condemn(seen, north_plate, "Rot"))
+    told = shop.board().frame.timbers.filter(timber => {
+      entries = shop.ann.send(Server.history.of_timber(timber.id)).latest
+      entries.any(entry => entry.action is :condemn(_, _))
+    })
+
+    expect told.map(timber => timber.mark) == ["1-01", "2-01", "A-01", "A-02", "A-03"]
+    expect shop.ann.open_tab("/timbers/{north_post}").texts(css(".log-list span"))[..2] == [
+      "Lead framer condemned North plate A-01 (“Rot”).",
+      "ann test-fitted North plate A-01 into North post 1-01.",
+    ]
+
+    // Someone who missed it can still put the post down.
+    shop.ann.send(Server.work.hand(seen, north_post, none))
   })
 }
 
