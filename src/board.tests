@@ -163,11 +163,13 @@ test "the wall follows the shop by itself, even through a restart" {
 }
 
 test "the wall counts down to the crane overnight, and past its day" {
+  set_time_limit(3m)
   play(() => {
     lead = signed_in("admin")
     lead.send(Server.barns.set_out("Cider house", time.Date.parse("2027-03-02"), 2, false))
     wall = lead.open_tab("/wall")
-    expect wall.is_visible("10 pieces holding up Bent 1") and wall.is_visible("4 more not shown")
+    expect wall.is_visible("10 pieces holding up Bent 1")
+      and wall.is_visible("Showing 1 to 6 of 10")
     expect wall.texts(css(".holdups .mark")) == ["1-04", "1-01", "1-02", "1-03", "1-06", "1-09"]
     expect wall.is_visible("Crane tomorrow")
     for countdown in ["Crane today", "Crane was due 1 day ago"] {

@@ -23,7 +23,7 @@ view WallScreen() at "/wall" in Layout {
   live board = await Server.barns.board()
 
   if @board is some(board) {
-    <LiveBoard board={board} class="on-wall">
+    <LiveBoard key={board.barn_id} board={board} is_on_wall={true}>
       <a class="button ghost icon small" href="/" aria-label="Leave the wall display">
         <Icon name={icons.x}/>
       </a>
@@ -33,14 +33,14 @@ view WallScreen() at "/wall" in Layout {
   }
 }
 
-view LiveBoard(board: Board, children: view(), ...main) {
+view LiveBoard(board: Board, children: view(), is_on_wall: Bool = false) {
   <title>{board.barn.name}</title>
-  <main class="dark wall-ground" ...>
+  <main class="dark wall-ground" class.on-wall={is_on_wall}>
     <div class="wall-heading">
       <h1>{board.barn.name}</h1>
       <CraneDay day={board.barn.crane_day}/>
       children()
     </div>
-    <Scoreboard frame={board.frame} names={board.names} latest={board.latest}/>
+    <Scoreboard frame={board.frame} names={board.names} latest={board.latest} is_on_wall={is_on_wall}/>
   </main>
 }

@@ -42,6 +42,7 @@
   font-style: normal;
 }
 .holdups p { color: var(--wall-muted) }
+.holdups .showing { color: var(--wall-text); font-weight: 600 }
 .holdups .all-ready { margin-top: 0.8em; color: var(--lit); font-size: 3.4em }
 
 h2 { margin: 0; color: var(--wall-muted); font-size: 1.4em; font-weight: 400; font-style: italic }

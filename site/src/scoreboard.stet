@@ -2,6 +2,7 @@
 import ../../share/boards { Names }
 import ../../share/changes { Entry }
 import ../../share/frames { Frame }
+import ../../share/joints { LiftId }
 import ../../share/score
 import ./drawings { BarnDrawing, Legend }
 import ./lift_cards { LiftCards }
@@ -10,12 +11,15 @@ import ./pieces { PieceList }
 
 // The wall can't scroll, and has room for this many.
 const most_holdups_shown = 6
+const page_time = 10s
 
+// Nobody can press a link on the wall, so there the holdups turn by themselves.
 pub view Scoreboard(
   frame: Frame,
   names: Names,
   latest: [Entry],
   question: Str = "If the crane came this morning",
+  is_on_wall: Bool = false,
 ) {
   // On a wide screen, the lifts and the latest work share at most two rows.
   live columns = max(4, (frame.lifts.size + 1).ceil_div(2))
@@ -26,7 +30,14 @@ pub view Scoreboard(
       <div class="barn">
         <BarnDrawing frame={frame} raised={frame.order[..score.lifts_up(frame)]}/>
       </div>
-      <Holdups frame={frame} names={names}/>
+      <div class="holdups">
+        if score.next_lift(frame) is some(next) {
+          <Holdups key={next} frame={frame} lift={next} names={names} is_on_wall={is_on_wall}/>
+        } else {
+          <h2 class="all-ready">"Ready for raising day"</h2>
+          <p>"Every joint has been test-fitted. Someone go and cut the wetting bush."</p>
+        }
+      </div>
     </div>
     <div class="lifts" style.--columns={@columns}>
       <LiftCards frame={frame}/>
@@ -54,22 +65,37 @@ view Score(frame: Frame, question: Str) {
   </div>
 }
 
-view Holdups(frame: Frame, names: Names) {
-  <div class="holdups">
-    if score.next_lift(frame) is some(next) {
-      holdups = score.holdups(frame, next)
-      shown = min(holdups.size, most_holdups_shown)
-      <div class="holdups-heading">
-        <h2>"{holdups.size.with_noun("piece", "pieces")} holding up {frame.lifts[next].name}"</h2>
-        <p>"Finish it and the score is {score.lifts_up_after_next(frame)}"</p>
-        if shown < holdups.size {
-          <a href="/lifts/{next}">"{holdups.size - shown} more not shown"</a>
-        }
-      </div>
-      <PieceList pieces={holdups[..shown]} names={names}/>
-    } else {
-      <h2 class="all-ready">"Ready for raising day"</h2>
-      <p>"Every joint has been test-fitted. Someone go and cut the wetting bush."</p>
+view Holdups(frame: Frame, lift: LiftId, names: Names, is_on_wall: Bool) {
+  var page = 0
+  live holdups = score.holdups(frame, lift)
+  live page_count = @holdups.size.ceil_div(most_holdups_shown)
+
+  // The list may have shrunk since the last turn. A lift that isn't ready has at least one page.
+  live first = min(@page, @page_count - 1) * most_holdups_shown
+  live end = min(@first + most_holdups_shown, @holdups.size)
+
+  task turn_pages {
+    run while is_on_wall and @page_count > 1
+
+    @page = 0
+    loop {
+      await sleep(page_time)
+      @page = if @page + 1 < @page_count { @page + 1 } else { 0 }
+    }
+  }
+
+  <div class="holdups-heading">
+    <h2>"{@holdups.size.with_noun("piece", "pieces")} holding up {frame.lifts[lift].name}"</h2>
+    <p>"Finish it and the score is {score.lifts_up_after_next(frame)}"</p>
+    if is_on_wall and @page_count > 1 {
+      <p class="showing">
+        "Showing {@first + 1}"
+        if @end > @first + 1 { " to {@end}" }
+        " of {@holdups.size}"
+      </p>
+    } else if @page_count > 1 {
+      <a href="/lifts/{lift}">"{@holdups.size - @end} more not shown"</a>
     }
   </div>
+  <PieceList pieces={@holdups[@first..@end]} names={names}/>
 }

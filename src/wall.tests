@@ -1,0 +1,90 @@
+// Scenes in which the wall turns through its holdups.
+import test_tabs { BrowserTab, css }
+import server/scenarios { wait }
+import ../share/changes { north_brace }
+import ./account { signed_in }
+import ./barns
+import ./main { play }
+import ./shop { open_shop }
+import ./work
+
+with scenarios, test_tabs
+
+fn marks(tab: BrowserTab) -> List<Text> { tab.texts(css(".holdups .mark")) }
+
+test "the wall shows six holdups every ten seconds, and other screens keep their link" {
+  play(() => {
+    lead = signed_in("admin")
+    lead.send(Server.barns.set_out("Long barn", none, 8, true))
+    (others, wall) = ([lead.open_tab("/"), lead.open_tab("/replay")], lead.open_tab("/wall"))
+    first_six = "1-01 1-02 1-03 1-04 1-06 1-11"
+    for (showing, pieces) in [
+      ("1 to 6", first_six),
+      ("7 to 12", "1-05 1-07 1-08 1-09 1-10 1-12"),
+      ("13 to 14", "1-13 1-14"),
+      ("1 to 6", first_six),
+    ] {
+      for pause in [9s, 1s] {
+        expect wall.is_visible("Showing {showing} of 14") and marks(wall).join(" ") == pieces
+        wait(pause)
+      }
+
+      expect not wall.is_visible("8 more not shown")
+      for tab in others {
+        expect tab.is_visible("8 more not shown") and marks(tab).join(" ") == first_six
+      }
+    }
+  })
+}
+
+test "work doesn't put off a turn, and a list that shrinks leaves no empty page" {
+  play(() => {
+    shop = open_shop()
+    wall = shop.ann.open_tab("/wall")
+
+    // This finishes the north brace, the north strut and the south brace.
+    for foot in [3, 7, 9] {
+      shop.advance([foot, foot + 1], 7)
+      wait(4s)
+    }
+
+    expect wall.is_visible("Showing 7 of 7") and marks(wall) == ["1-10"]
+    shop.advance([13, 14], 7)
+    wait(2s)
+    expect marks(wall).size == 6 and wall.count(css(".showing")) == 0
+    shop.lead.send(Server.work.condemn(shop.version(), north_brace, "Short"))
+    wait(2s)
+    expect wall.is_visible("Showing 1 to 6 of 7")
+  })
+}
+
+test "another lift or another barn is shown from its first page" {
+  play(() => {
+    shop = open_shop()
+    wall = shop.ann.open_tab("/wall")
+    wait(11s)
+    expect wall.is_visible("Showing 7 to 10 of 10")
+    shop.lead.send(
+      each(
+        Server.work.move_lift(shop.version(), 1, 0),
+        Server.barns.set_out("Sugar house", none, 2, false),
+      )
+    )
+    wait(2s)
+    expect wall.is_visible("Showing 1 to 6 of 10")
+  })
+}
+
+test "when the last of three pages goes, the wall shows the second and then the first" {
+  play(() => {
+    shop = open_shop()
+    shop.lead.send(Server.barns.set_out("Sugar house", none, 2, true))
+    wall = shop.ann.open_tab("/wall")
+    wait(21s)
+    shop.advance([3, 4, 7, 8], 7)
+    wait(2s)
+    expect wall.is_visible("Showing 7 to 12 of 12") and marks(wall).size == 6
+    wait(8s)
+    expect wall.is_visible("Showing 1 to 6 of 12")
+  })
+}
