@@ -34,6 +34,7 @@
 - A piece holds up a lift if it has an uncut mortise or tenon there, or is half of a cut pair that hasn't been test-fitted. It also holds up its own lift while any mortise or tenon on it is uncut. It's listed once in each, with the steps that that lift waits for. A piece that only waits for its neighbor to be cut isn't listed.
 - A bent whose joints are all fitted, but which isn't ready, says how many mortises and tenons are left to cut, on its card and under Plan.
 - With more than six holdups, the wall turns through them six at a time, every ten seconds, and says which it's showing. If the list shrinks past that page, it shows the last one. Another lift or barn starts from the first. Other screens show six, and link to the rest.
+- In a lift's drawing, a timber is gray until it has every cut that the lift waits for, or red if it's holding up the raising. A score of 0 isn't green.
 - My work's lists begin with what the earliest lift waits for, so a post's bay mortises come with its bent.
 - Laying out or cutting a timber that nobody has puts it on your sawhorses. Any carpenter may work on a timber that someone else has, or take it over.
 - A condemned timber's replacement keeps its mark, and nobody has it at first. Condemning takes a reason, and can't be undone.

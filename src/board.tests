@@ -60,7 +60,7 @@ test "a fitted bent is held up by its posts until the bay's mortises are cut" {
       shop.do_steps([step])
     }
 
-    expect figure(tab) == "1"
+    expect figure(tab) == "1" and tab.count(css(".zero")) == 0
     shop.finish(1)
     expect figure(tab) == "2" and tab.is_visible("11 pieces holding up Bay A")
     expect tab.count(css(".why")) == 0

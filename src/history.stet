@@ -28,7 +28,8 @@ export query of_timber(user: User, db: State, timber: TimberId) -> Board {
 // A neighbor's condemning is there too, since it clears the test fit that they shared.
 fn is_in_history(frame: Frame, action: Action, timber: TimberId) -> Bool {
   touches_timber(frame, action, timber)
-    or (action is :condemn(other, _) and frame.joints.any(it => it.joins(timber) and it.joins(other)))
+    or (action is :condemn(other, _)
+      and frame.joints.any(it => it.joins(timber) and it.joins(other)))
 }
 
 // The replay's screen awaits this, since only the browser knows when its week begins.

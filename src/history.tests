@@ -47,6 +47,9 @@ test "the replay counts a fitted bent from the day that its last mortise was cut
     expect tab.texts(css(".day .lifts-up"))[5..] == ["0 lifts", "1 lift"]
     tab.click(css(".day b", text: "Mon 1"))
     expect figure(tab) == "0" and tab.is_visible("3 pieces holding up Bent 1")
+
+    // These are the scores that aren't green.
+    expect tab.texts(css(".zero")) == List.filled(6, Text("0 lifts")) + ["0"]
   })
 }
 

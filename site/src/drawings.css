@@ -1,18 +1,18 @@
 .drawing { display: block; width: 100%; height: 100%; min-height: 0 }
 .sill { stroke: var(--wall-line); stroke-width: 2 }
 
-.edge { stroke: #574b3f }
-.face { stroke: #2b241e; transition: stroke 0.5s }
+/* An uncut timber is gray, and has to show from across the shop. */
+.edge { stroke: #9aa2a9 }
+.face { stroke: #808890; transition: stroke 0.5s }
 .done .edge { stroke: #5c3d1c }
 .done .face { stroke: #c9975a }
-.borrowed { opacity: 0.45 }
-.flagged { opacity: 1 }
+.borrowed.done:not(.flagged) { opacity: 0.45 }
 .flagged .edge { stroke: #ffb199 }
 .flagged .face, .key .face { stroke: #d9482b }
-.chosen .edge { stroke: white; stroke-width: 15; stroke-linecap: round }
+.chosen .edge { stroke: white; stroke-width: 17; stroke-linecap: round }
 
 .whole-barn .timber:not(.done) .edge { display: none }
-.whole-barn .timber:not(.done) .face { stroke: #66584a; stroke-width: 2 }
+.whole-barn .timber:not(.done) .face { stroke: #9aa2a9; stroke-width: 3 }
 
 .tag rect { fill: #f3e3c8; stroke: var(--wall) }
 .tag:hover rect, .tag:focus-visible rect { fill: white; stroke: var(--lit) }
@@ -20,7 +20,7 @@
 .tag { text-decoration: none }
 
 .bulb { fill: var(--wall); stroke: var(--wall); stroke-width: 1.2; transition: fill 0.5s }
-.bulb.blank { stroke: #8a7b6b }
+.bulb.blank { stroke: #d5dade }
 .bulb.laid_out { fill: #4a90f0 }
 .bulb.checked { fill: #f4f1ff }
 .bulb.cut { fill: #ffc21f }

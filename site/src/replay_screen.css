@@ -21,6 +21,7 @@
 .day:hover { border-color: var(--wall-muted) }
 .day small, .lifts-up { font-size: 0.9em; text-align: end }
 .lifts-up { color: var(--lit) }
+.lifts-up.zero { color: var(--wall-muted) }
 .bar { height: 0.4em; border-radius: 0.2em; background: #66584a }
 .played .bar { background: #c9975a }
 

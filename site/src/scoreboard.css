@@ -54,6 +54,7 @@ p { margin: 0 }
   line-height: 1;
   font-variant-numeric: lining-nums tabular-nums;
 }
+.figure .zero { color: var(--stop) }
 .figure span { font-size: 2.6em; line-height: 1.05 }
 .figure small { display: block; color: inherit; font-size: 0.62em }
 .totals { display: grid; color: var(--wall-muted) }

@@ -50,12 +50,13 @@ pub view Scoreboard(
 }
 
 view Score(frame: Frame, question: Str) {
+  live lifts_up = score.lifts_up(frame)
   live cut_count = frame.timbers.count(timber => score.is_cut(frame, timber.id))
 
   <div class="score">
     <h2>{question}</h2>
     <p class="figure" role="status">
-      <b>"{score.lifts_up(frame)}"</b>
+      <b class.zero={@lifts_up == 0}>"{@lifts_up}"</b>
       <span>" of {frame.lifts.size} lifts " <small>"could go up"</small></span>
     </p>
     <p class="totals">
