@@ -86,6 +86,11 @@ fn end_invitation(staff: Staff, edit db: State, edit tx: Tx, id: Str) {
 // Keeps a lead who is being disabled or demoted from coming back by a link to a spare address. An
 // invitation with no known sender may be theirs, so that ends too.
 fn end_invitations_from(staff: Staff, edit db: State, edit tx: Tx, leaver: Str) {
+  // It renames nobody, which the rule on names relies on.
+  claim every id: Text {
+    db.names.row(id) is none or identical(db.names.row(id), (old db).names.row(id))
+  }
+
   is_lead = tx.members.get(leaver) is some(it) and it.role >= Role.lead.rank() and not it.invited
   if not is_lead { return }
 
