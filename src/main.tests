@@ -3,7 +3,9 @@ import server/scenarios
 import ./shop { open_shop }  // so that stet eval has it
 
 // Starts the server and runs a scene.
-pub fn play(scene: fn()) { play_after(() => {}, scene) }
+pub fn play(scene: fn()) {
+  play_after(() => {}, scene)
+}
 
 // The same, on the data that `earlier` has saved.
 pub fn play_after(earlier: concurrent fn(), scene: fn()) {

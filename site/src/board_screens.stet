@@ -41,6 +41,11 @@ view LiveBoard(board: Board, children: view(), is_on_wall: Bool = false) {
       <CraneDay day={board.barn.crane_day}/>
       children()
     </div>
-    <Scoreboard frame={board.frame} names={board.names} latest={board.latest} is_on_wall={is_on_wall}/>
+    <Scoreboard
+      frame={board.frame}
+      names={board.names}
+      latest={board.latest}
+      is_on_wall={is_on_wall}
+    />
   </main>
 }

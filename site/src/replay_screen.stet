@@ -107,7 +107,9 @@ view DayButton(day: Day, busiest: Int, ...button) {
   weekday = locale.weekday_name(day.date.weekday(), short: true)
   <button class="plain day" ...>
     <b>"{weekday} {day.date.day}"</b>
-    <span class="lifts-up" class.zero={day.lifts_up == 0}>{day.lifts_up.with_noun("lift", "lifts")}</span>
+    <span class="lifts-up" class.zero={day.lifts_up == 0}>
+      {day.lifts_up.with_noun("lift", "lifts")}
+    </span>
     <span class="bar" style.width="{100 * day.steps / max(1, busiest)}%"></span>
     <small>{day.steps.with_noun("step", "steps")}</small>
   </button>
