@@ -1,7 +1,7 @@
 # Notes
 
 ## Open questions
-- **Should invitations with no known sender end at once?** Today they last until the next lead is disabled or demoted. So if their sender left before senders were saved, the link works for the rest of its week. Look through Crew once after that release, and withdraw any that you don't know.
+None.
 
 ## Rules that always hold
 
@@ -9,7 +9,7 @@
 - A visitor sees only the sign-in form. Someone who has joined sees nothing of the barn or the crew until a lead lets them in.
 - A viewer, such as the wall display, sees the board, the lifts and the timbers, and changes none of them.
 - A carpenter also records work, and picks timbers up and puts them down.
-- Only a lead reorders the lifts, condemns a timber, hands one to someone else, replays a week, sets out or changes a barn, and gives roles. A lead is a carpenter too, and the rules of the work bind them as well.
+- Only a lead reorders the lifts, condemns a timber, hands one to someone else, replays a week, sets out, loads, downloads or changes a barn, and gives roles. A lead is a carpenter too, and the rules of the work bind them as well.
 - Only a lead sees anyone's email address.
 - Nobody gets in by an invitation whose sender has since been disabled or demoted.
 - Nobody is let in, invited or renamed under a name that someone else in the crew has. Nobody gets a name of the sample's crew, even by joining.
@@ -28,11 +28,17 @@
 - A lift is ready when its own joints are all test-fitted, and every mortise and tenon on its own timbers is cut, including those that another lift uses. Their other halves and their test fits don't hold it up.
 - A lift has no holdups exactly when it's ready.
 - The score is how many lifts are ready, counting from the first in the raising order and stopping at one that isn't.
-- The raising order has every lift once, and no bay comes before a bent that it hangs on.
+- The raising order has every lift once, and no lift comes before one that it hangs on.
+- However the lifts are reordered, no joint's lift comes before the lift of either of its timbers.
+
+### Timber lists
+- A loaded barn has each listed timber and tenon exactly once, and no others.
+- Nothing is saved until the lead confirms, and nothing of a list that has a fault.
+- Any barn's download loads as the same frame, without its work.
 
 ## Other rules that you'd notice
 - A piece holds up a lift if it has an uncut mortise or tenon there, or is half of a cut pair that hasn't been test-fitted. It also holds up its own lift while any mortise or tenon on it is uncut. It's listed once in each, with the steps that that lift waits for. A piece that only waits for its neighbor to be cut isn't listed.
-- A bent whose joints are all fitted, but which isn't ready, says how many mortises and tenons are left to cut, on its card and under Plan.
+- A lift whose joints are all fitted, or that has none, but which isn't ready, says how many mortises and tenons are left to cut, on its card and under Plan.
 - With more than six holdups, the wall turns through them six at a time, every ten seconds, and says which it's showing. If the list shrinks past that page, it shows the last one. Another lift or barn starts from the first. Other screens show six, and link to the rest.
 - In a lift's drawing, a timber is gray until it has every cut that the lift waits for, or red if it's holding up the raising. A score of 0 isn't green.
 - My work's lists begin with what the earliest lift waits for, so a post's bay mortises come with its bent.
@@ -43,14 +49,19 @@
 - A mortise and its tenon are the same joint when two people act at once. The later one presses again.
 - Taking over, handing over, condemning and reordering are also refused if someone else has changed that timber or the order since you saw it.
 - Someone who is too late is shown the last seven changes that they missed there, and any condemning before those. Your own changes don't count as missed, even from another device, unless one condemned the timber.
-- A lead can set out a king post barn of 2 to 8 bents. A shop can't enter a frame of its own, or add or redraw single timbers.
+- A lead can set out a king post barn of 2 to 8 bents, or load any frame from a timber list, which README.md explains. Neither can be edited afterward.
+- A list's faults are shown together, in row order, up to 20. A repeat is the later row's fault, and too many timbers or lifts is the fault of the first row that's over. A row with a fault still counts as a timber, so a tenon into it isn't another fault.
+- A missing or repeated column, or a quote that isn't closed, hides only the faults that can't be judged without it. A file that's too large or isn't UTF-8 has just that fault.
+- The headings are the first row that isn't empty. A row with nothing in the thirteen columns is empty, and a short row's missing cells are blank. A number may have an exponent, as in 1.4E-14, but no unit or fraction. A timber's length is judged after rounding.
+- A lift is drawn from the end if its own timbers' ends span at most 12 inches in y, or else from above if they do in z, or else from the side with its walls apart. It's scaled to fill its card. Another lift's timber is shown only near the joints that this lift has with it.
+- The wall shows every lift without scrolling.
 - One barn is on the board at a time. The others keep their work, and a lead can put one back. A timber's screen names its barn, and takes no work while another is on the board.
 - The sample barn comes with a week of work by a made-up crew, who have no accounts. Their five names are always reserved, since a lead can load it at any time, so a real Ruth Yoder adds an initial. An account that already had one keeps it.
 - A week in the replay is seven days that end with today, by the device's calendar. The lead can step back to earlier ones. A day's steps are those that were recorded in it and still stood at its end.
 - If the server's clock was wrong for a while, the replay keeps the log's order, and ends each day where the fewest times disagree.
 - The crane's day may be left blank, or be in the past. It never affects the score.
 - An invitation belongs to the lead who last sent it. When they're disabled or demoted, it ends as if it were withdrawn, whatever its role, and restoring them doesn't bring it back. People who have accepted stay. Changing an invited person's role, or their asking for a new link, doesn't change its sender.
-- An invitation from before senders were saved ends when any lead is disabled or demoted. Someone who was invited as a lead, and hasn't accepted, doesn't count as one.
+- An invitation from before senders were saved lasts its week, unless any lead is disabled or demoted, which ends it. Someone who was invited as a lead, and hasn't accepted, doesn't count as one.
 - The rules go by account, and leads are trusted to give each person just one.
 - A waiting newcomer holds no name. They can join under a carpenter's, since a refusal would tell a stranger who is in the crew. If it's taken when they're let in, they get a number, as in “Ann 2”. So does a second “Lead framer”. Nobody goes back to waiting.
 - You can change your name once you've been let in. Names that differ only in case, spacing, the style of their letters or invisible characters count as the same. Lookalike letters, such as a Cyrillic A, count as different. A name is refused if nothing in it shows, or if it has a control character or one that turns text round. A newcomer who already has such a name is let in as “Newcomer”.
