@@ -17,7 +17,7 @@ pub spec fn is_allowed(frame: Frame, action: Action, by: Str, is_lead: Bool) -> 
     :condemn(id, _) => is_lead and id < frame.timbers.size
     :move_lift(id, place) => {
       is_a_move = frame.order.has(id) and place < frame.order.size and frame.order[place] != id
-      is_lead and is_a_move and frame.has_bents_first(moved(frame.order, id, place))
+      is_lead and is_a_move and frame.has_supports_first(moved(frame.order, id, place))
     }
   }
 }

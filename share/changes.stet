@@ -126,7 +126,7 @@ pub fn after(take frame: Frame, entry: Entry) -> Frame {
   next
 }
 
-// So no allowed action loses a lift, or puts a bay ahead of a bent that it hangs on.
+// So no allowed action loses a lift, or puts one ahead of a lift that it hangs on.
 pub proof fn an_allowed_action_keeps_a_frame_sound(frame: Frame, entry: Entry, is_lead: Bool) {
   require frame.is_sound() and refusal(frame, entry.action, entry.stamp.by, is_lead) is none
   claim if after(frame, entry) returns next { next.is_sound() }

@@ -1,4 +1,4 @@
-import ./changes { small_barn }
+import ./changes { plate_west, small_barn }
 import ./joints { Half }
 
 fn is_sound_after(damage: fn(edit Frame)) -> Bool {
@@ -26,4 +26,9 @@ test "a frame isn't sound if its numbers don't agree" {
   expect not is_sound_after(frame => { frame.joints[0].lift = 3 })
   expect not is_sound_after(frame => { frame.joints[0].tenon = Half { timber: 31 } })
   expect not is_sound_after(frame => { frame.joints[0].tenon = frame.joints[0].mortise })
+}
+
+test "a frame isn't sound if a joint could come before one of its timbers" {
+  expect not is_sound_after(frame => { frame.lifts[2].hangs_on = [each(0, 1)] })
+  expect not is_sound_after(frame => { frame.joints[plate_west].lift = 0 })
 }

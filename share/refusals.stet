@@ -10,6 +10,6 @@ pub table Refusal  | message: Str {
   not_yours        | "Only the person who recorded that, or a lead, can take it back."
   only_lead        | "Only a lead can do that."
   already_there    | "It's already there, so nothing has changed."
-  would_not_stand  | "A bay can't go up before both of the bents that it hangs on."
+  would_not_stand  | "A lift can't go up before any lift that it hangs on."
   unknown          | "That isn't part of this barn."
 }

@@ -43,7 +43,7 @@ test "a bay that's moved ahead of its bent goes back, and the lead is told why" 
   play(() => {
     tab = open_shop().lead.open_tab("/plan")
     move_up(tab, "Bay A")
-    expect tab.has_text(css("body"), "A bay can't go up before both of the bents that it hangs on.")
+    expect tab.has_text(css("body"), "A lift can't go up before any lift that it hangs on.")
     expect tab.texts(css(".order-row b")) == ["1. Bent 1", "2. Bent 2", "3. Bay A"]
   })
 }

@@ -102,7 +102,7 @@ pub State is saved_state.Stored {
   // Unlike `rules`, this is also tested on the rows that another release saved.
   fn invariants(before: State, after: State, edit checks: saved_state.Checks) {
     are_sound = after.frames.all_changes(before.frames, (_, _, frame) => frame?.is_sound() != false)
-    checks.guard_rule("a frame raises each lift once, and each bay after its bents", are_sound)
+    checks.guard_rule("a frame raises each lift once, after those that it hangs on", are_sound)
   }
 }
 

@@ -101,7 +101,7 @@ test "nothing is logged that wasn't done" {
   expect not is_allowed("bo", :lead, db => db.log.insert(key, entry_by("bo", checking)))
 }
 
-test "a frame raises each lift once, and each bay after its bents" {
+test "a frame raises each lift once, after those that it hangs on" {
   // No other rule looks at the moves in a new barn's log.
   lift = each(1, 2)
   entry = entry_by("sample-ruth", :move_lift(lift, 0))
@@ -110,7 +110,7 @@ test "a frame raises each lift once, and each bay after its bents" {
     db.frames.insert("new", changes.after(small_barn(), entry))
   })
 
-  expect is_saved == small_barn().lifts[lift].is_bent()
+  expect is_saved == small_barn().lifts[lift].hangs_on.is_empty()
 }
 
 test "nobody is let in under someone else's name" {

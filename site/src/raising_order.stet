@@ -18,7 +18,9 @@ pub view RaisingOrder(board: Board) {
     <b class="order-score">
       "In this order, {score.lifts_up(@frame)} of {@lifts.size} lifts could go up."
     </b>
-    <span class="muted">" Drag a lift to move it. A bay has to follow both of its bents."</span>
+    <span class="muted">
+      " Drag a lift to move it. It has to follow every lift that it hangs on."
+    </span>
   </p>
   <Sortable
     items={@lifts}
@@ -38,7 +40,7 @@ pub view RaisingOrder(board: Board) {
           <small>
             "{score.fitted_count(joints)} of {joints.size} fitted"
             if why_not_ready(@frame, lift.id) is some(why) { " · {why}" }
-            if not lift.is_bent() {
+            if not lift.hangs_on.is_empty() {
               " · hangs on {lift.hangs_on.map(id => @frame.lifts[id].name).join(" and ")}"
             }
           </small>
