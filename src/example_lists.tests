@@ -1,0 +1,70 @@
+// Timber lists for other tests.
+import csv
+
+pub const headings = "lift,mark,name,width,depth,x1,y1,z1,into1,x2,y2,z2,into2"
+
+pub const shed = """
+  lift,mark,name,width,depth,x1,y1,z1,into1,x2,y2,z2,into2
+  Sills,S1,North sill,8,8,0,0,0,,0,120,0,
+  Sills,S2,South sill,8,8,144,0,0,,144,120,0,
+  Sills,S3,West sill,8,8,0,0,0,S1,144,0,0,S2
+  Sills,S4,East sill,8,8,0,120,0,S1,144,120,0,S2
+  West bent,P1,"Post, northwest",7.5,7.25,0,0,0,S1,0,0,108,L1
+  West bent,P2,Post,8,8,144,0,0,S2,144,0,108,L2
+  West bent,T1,Tie beam,6,8,0,0,96,P1,144,0,96,P2
+  East bent,P3,Post,8,8,0,120,0,S1,0,120,108,L1
+  East bent,P4,Post,8,8,144,120,0,S2,144,120,108,L2
+  East bent,T2,Tie beam,6,8,0,120,96,P3,144,120,96,P4
+  Plates,L1,North plate,6,8,0,-12.5,108,,0,132,108,
+  Plates,L2,South plate,6,8,144,-12,108,,144,132,108,
+  west BENT,B1,Brace,3,5,0,0,66, p1 ,30,0,96,T1
+  """
+
+pub fn cells_in(list: Str) -> List<List<Text>> { csv.rows(list, ',') catch _ { panic("it's CSV") } }
+
+pub fn as_csv(rows: [List<Text>]) -> Text {
+  var writer = csv.Writer.for_programs(',')
+  for row in rows { writer.write_row(row) }
+  writer.take_text()
+}
+
+// The list with some cells changed, each of which is given by its row's mark and its column.
+pub fn changed(list: Str, changes: [(Str, Str, Str)]) -> Text {
+  var rows = cells_in(list)
+  for (mark, column, cell) in changes {
+    row = rows.find_where(it => it[1] == mark) else panic("no row has that mark")
+    place = rows[0].find(column) else panic("there's no such column")
+    rows[row][place] = cell
+  }
+
+  as_csv(rows)
+}
+
+// The shed, as another spreadsheet might save it.
+pub fn untidy_shed() -> Text {
+  rows = cells_in(shed).map(row => row.reversed() + [if row[1] == "mark" { "species" } else { "Oak" }])
+  "\u{feff}{as_csv(rows)},,,,,,,,,,,,,\r\n"
+}
+
+// A row of bents, with marks and names as long as they may be. Each timber has two tenons.
+pub fn long_barn(lift_count: Int = 30, timber_count: Int = 400) -> Text {
+  var rows = cells_in(headings)
+  for id in 0..timber_count {
+    lift = id * lift_count / timber_count
+    step = id - (lift * timber_count).ceil_div(lift_count)
+    (y, low, high) = ("{lift * 150 - 2200}", "{step % 2 * 200}", "{200 - step % 2 * 200}")
+    rows.push([
+      "Bent {(lift + 1).zero_pad(2)} of the long barn by the MILL WAY",
+      long_mark(id),
+      "Principal rafter, northwest wing, no.{id.zero_pad(3)}",
+      "6",
+      "8",
+      "{step * 24}", y, low, long_mark((id + 1) % timber_count),
+      "{step * 24 + 24}", y, high, long_mark((id + 2) % timber_count),
+    ])
+  }
+
+  as_csv(rows)
+}
+
+pub fn long_mark(id: Int) -> Text { "WMWM-{id.zero_pad(3)}" }
