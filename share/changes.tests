@@ -21,12 +21,12 @@ pub fn entry_by(by: Str, action: Action) -> Entry {
   Entry { stamp: Stamp { by, at: Moment.epoch() }, action }
 }
 
-// The steps still to do before a lift can go up. Only mortises serve another lift in these barns.
+// The steps still to do before a lift can go up.
 pub fn steps_to_finish(frame: Frame, lift: LiftId) -> List<(JointId, Step)> {
   frame.joints.flat_map(joint => {
-    is_mortised_here = frame.timbers[joint.mortise.timber].lift == lift
+    own_sides = Side.all.filter(side => frame.timbers[joint.half(side).timber].lift == lift)
     all_steps
-      .filter(step => joint.lift == lift or (is_mortised_here and step.side() == :mortise))
+      .filter(step => joint.lift == lift or own_sides.any(side => step.side() == side))
       .filter(step => not joint.has(step))
       .map(step => (joint.id, step))
   })

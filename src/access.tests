@@ -6,6 +6,7 @@ import ../share/boards { Version }
 import ../share/joining { anyone_may_join }
 import ../share/joints { all_steps }
 import ./account { joined, signed_in }
+import ./example_lists { shed }
 import ./history
 import ./main { play }
 import ./people { invited }
@@ -81,6 +82,8 @@ fn try_the_barn(outsider: TestClient, seen: Version) {
   _ = outsider.post_call(Server.work.move_lift(seen, 1, 0))
   _ = outsider.post_call(Server.history.between(Moment.epoch(), Moment.epoch() + 1_000_000h))
   _ = outsider.post_call(Server.barns.set_out("Shed", none, 2, false))
+  _ = outsider.post_call(Server.barns.preview_list(shed.bytes))
+  _ = outsider.post_call(Server.barns.load_list("Shed", none, shed.bytes))
 }
 
 // What a lower role may use follows `except`, so that a route that's added later is refused too.
@@ -94,6 +97,7 @@ fn set_up_users(name: Str) -> Customer {
   (user, signed_out, admin) = (invited(name).0, joined("old-{name}"), signed_in("admin"))
   expect signed_out.post("/_calls/sign_out", "").status() == 204
   (leaver, leaver_id) = invited("left-{name}", :lead)
+  admin.send(Server.barns.load_list("Shed", none, shed.bytes))
   admin.send(Server.barns.set_out("Cider house", none, 2, false))
   do_some_work(Shop { lead: admin, ann: user, bo: admin })
   Customer {

@@ -5,9 +5,13 @@ import server/backend { Tx, User }
 import ../share/barn { Barn, BarnName }
 import ../share/boards { Board }
 import ../share/design { BentCount }
+import ../share/frames { Frame }
+import ./list_check { checked_rows }
 import ./roles { Role }
 import ./sample
+import ./sheet
 import ./state { State, lead, viewer }
+import ./timber_rows { frame_of, rows_of }
 
 const latest_count = 6
 
@@ -53,4 +57,40 @@ export mutation load_sample(edit db: State, edit tx: Tx, offset: UtcOffset) {
   today = time.date(tx.now + 1m * offset)
   barn = Barn { name: sample.barn_name, crane_day: today.plus_days(9) }
   db.add_barn(edit tx, barn, sample.frame(), sample.log(today.start_of_day() - 1m * offset))
+}
+
+// ## Timber lists
+
+pub type Preview = frame(Frame) | faults(List<Text>)
+
+// What a file would load as. It saves nothing.
+export query preview_list(user: User, file: List<u8>) -> Preview {
+  claim succeeds == (user.role >= Role.lead.rank())
+
+  _ = lead(user)
+  rows = checked_rows(file) catch faults { return :faults(faults.sentences()) }
+  :frame(frame_of(rows))
+}
+
+// This reads the file again, so that no frame is taken on the page's word.
+export mutation load_list(
+  user: User,
+  edit db: State,
+  edit tx: Tx,
+  name: BarnName,
+  crane_day: time.Date?,
+  file: List<u8>,
+) {
+  _ = lead(user)  // so that nobody else can keep the server reading
+  rows = checked_rows(file) catch faults { fail calls.invalid(faults.sentences().join(" ")) }
+  db.add_barn(edit tx, Barn { name, crane_day }, frame_of(rows))
+}
+
+pub data Download { barn_name: Text, list: Text }
+
+export query download_list(user: User, db: State) -> Download {
+  claim if succeeds { user.role >= Role.lead.rank() }
+
+  (_, barn, frame) = db.on_board(lead(user)) else fail calls.not_found("No barn is on the board.")
+  Download { barn_name: barn.name, list: sheet.write(rows_of(frame)) }
 }

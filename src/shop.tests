@@ -46,3 +46,6 @@ pub fn Shop.do_steps(self, steps: [(JointId, Step)]) {
     seen.revision += 1
   }
 }
+
+// Puts a barn on the board from its timber list.
+pub fn Shop.load(self, list: Str) { @lead.send(Server.barns.load_list("Shed", none, list.bytes)) }
