@@ -33,8 +33,6 @@ pub data Frame {
 // The whole crew may see all of this. No mutation takes one.
 pub Frame is Json
 
-pub fn Lift.is_bent(self) -> Bool { @hangs_on.is_empty() }
-
 pub fn Timber.title(self) -> Text { "{@name} {@mark}" }
 
 pub fn Frame.joints_in(self, lift: LiftId) -> List<Joint> {

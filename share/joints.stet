@@ -7,7 +7,7 @@ pub type LiftId = Size
 pub type TimberId = Size
 pub type JointId = Size
 
-// Inches from the foot of the northwest post: x is across the barn, y along it, and z up.
+// In inches: x is across the barn, y along it, and z up.
 pub data Point { x: Int, y: Int, z: Int }
 
 // Who recorded a step, by their id, and when.

@@ -137,7 +137,11 @@ test "each bay is drawn in the same place in its card" {
 
     // These are the west ends of Bay A's north plate and Bay B's.
     for joint in [30, 67] {
-      expect tab.attribute(css("[data-joint='{joint}']"), "transform") == "translate(-18 -150)"
+      expect tab.attribute(css("[data-joint='{joint}']"), "transform") == "translate(0 -150)"
+    }
+
+    for bay in [2, 4] {
+      expect tab.attribute(css("a[href='/lifts/{bay}'] .drawing"), "viewBox") == "-16 -280 356 296"
     }
   })
 }

@@ -20,7 +20,9 @@ pub const shed = """
   west BENT,B1,Brace,3,5,0,0,66, p1 ,30,0,96,T1
   """
 
-pub fn cells_in(list: Str) -> List<List<Text>> { csv.rows(list, ',') catch _ { panic("it's CSV") } }
+pub fn cells_in(list: Str) -> List<List<Text>> {
+  csv.rows(list, ',') catch _ { panic("it's CSV") }
+}
 
 pub fn as_csv(rows: [List<Text>]) -> Text {
   var writer = csv.Writer.for_programs(',')
@@ -42,7 +44,8 @@ pub fn changed(list: Str, changes: [(Str, Str, Str)]) -> Text {
 
 // The shed, as another spreadsheet might save it.
 pub fn untidy_shed() -> Text {
-  rows = cells_in(shed).map(row => row.reversed() + [if row[1] == "mark" { "species" } else { "Oak" }])
+  rows =
+    cells_in(shed).map(row => row.reversed() + [if row[1] == "mark" { "species" } else { "Oak" }])
   "\u{feff}{as_csv(rows)},,,,,,,,,,,,,\r\n"
 }
 
@@ -59,8 +62,14 @@ pub fn long_barn(lift_count: Int = 30, timber_count: Int = 400) -> Text {
       "Principal rafter, northwest wing, no.{id.zero_pad(3)}",
       "6",
       "8",
-      "{step * 24}", y, low, long_mark((id + 1) % timber_count),
-      "{step * 24 + 24}", y, high, long_mark((id + 2) % timber_count),
+      "{step * 24}",
+      y,
+      low,
+      long_mark((id + 1) % timber_count),
+      "{step * 24 + 24}",
+      y,
+      high,
+      long_mark((id + 2) % timber_count),
     ])
   }
 

@@ -1,4 +1,9 @@
 .drawing { display: block; width: 100%; height: 100%; min-height: 0 }
+
+/* Where nothing else sets a drawing's height, a tall lift doesn't make it any taller. */
+.drawing:not(.whole-barn) { aspect-ratio: 356 / 296 }
+.drawing.marked { aspect-ratio: 356 / 325 }
+
 .sill { stroke: var(--wall-line); stroke-width: 2 }
 
 /* An uncut timber is gray, and has to show from across the shop. */
@@ -9,10 +14,15 @@
 .borrowed.done:not(.flagged) { opacity: 0.45 }
 .flagged .edge { stroke: #ffb199 }
 .flagged .face, .key .face { stroke: #d9482b }
-.chosen .edge { stroke: white; stroke-width: 17; stroke-linecap: round }
+.chosen .edge { stroke: white; stroke-linecap: round }
+.end-on { stroke-linecap: square }
 
 .whole-barn .timber:not(.done) .edge { display: none }
-.whole-barn .timber:not(.done) .face { stroke: #9aa2a9; stroke-width: 3 }
+.whole-barn .timber:not(.done) .face {
+  stroke: #9aa2a9;
+  stroke-width: 0.11em;
+  vector-effect: non-scaling-stroke;
+}
 
 .tag rect { fill: #f3e3c8; stroke: var(--wall) }
 .tag:hover rect, .tag:focus-visible rect { fill: white; stroke: var(--lit) }

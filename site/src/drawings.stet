@@ -2,7 +2,8 @@
 import ../../share/frames { Frame, Lift, Timber }
 import ../../share/joints { Half, Joint, LiftId, TimberId }
 import ../../share/score
-import ./projections { Projection }
+import ./papers { Area, Paper }
+import ./tags
 
 // The timbers in `flagged` are red, and `chosen` is outlined. With `has_marks`, each timber has a
 // tag that links to it.
@@ -13,19 +14,24 @@ pub view LiftDrawing(
   chosen: TimberId? = none,
   has_marks: Bool = false,
 ) {
-  live projection = projections.for_lift(frame, lift)
+  live paper = papers.for_lift(frame, lift.id)
   live joints = frame.joints_in(lift.id)
-  live height = if has_marks { 322 } else { 286 }  // That leaves room for the zoom buttons.
-  live timbers = projections.timbers_in(frame, lift)
+  live area = @paper.area
+
+  // The zoom buttons need room under a drawing that has marks.
+  live bottom = @area.bottom + if has_marks { (@area.bottom - @area.top) / 10 } else { 0 }
 
   <svg
     class="drawing"
-    viewBox="-34 -280 356 {@height}"
+    class.marked={has_marks}
+    viewBox={Area { ..@area, bottom: @bottom }.view_box()}
     role={if has_marks { "group" } else { "img" }}
     aria-label="{lift.name}, with {score.fitted_count(@joints)} of {@joints.size} joints fitted"
   >
-    <line class="sill" x1="-30" y1="2" x2="318" y2="2"/>
-    for timber in @timbers {
+    if @paper.is_on_the_ground() {
+      <line class="sill" x1={@area.left + 4} y1="2" x2={@area.right - 4} y2="2"/>
+    }
+    for timber in @paper.timbers {
       <g
         class="timber"
         class.done={score.piece_for(frame, timber.id, lift.id).need() is :fitting | :nothing}
@@ -34,51 +40,53 @@ pub view LiftDrawing(
         class.chosen={timber.id == chosen}
         data-mark={timber.mark}
       >
-        <Stick timber={timber} projection={@projection}/>
+        <Stick timber={timber} paper={@paper} outline={if timber.id == chosen { 8 } else { 2 }}/>
       </g>
     }
     for joint in @joints {
-      spot = @projection.spot(joint.at)
+      spot = @paper.spot(joint.at)
       <g transform="translate({spot.x} {spot.y})" data-joint={joint.id}><Lamp joint={joint}/></g>
     }
-    for timber in @timbers if has_marks {
-      spot = @projection.clearest_spot(timber, @joints)
-      <a class="tag" href="/timbers/{timber.id}" aria-label={timber.title()}>
-        <rect x={spot.x - 12} y={spot.y - 6} width="24" height="12" rx="2"/>
-        <text x={spot.x} y={spot.y + 3}>{timber.mark}</text>
-      </a>
+    if has_marks {
+      for tag in tags.placed(@paper, @joints) key tag.timber.id {
+        Area { left, top, right, .. } = tag.area
+        <a class="tag" href="/timbers/{tag.timber.id}" aria-label={tag.timber.title()}>
+          <rect x={left} y={top} width={right - left} height={tag.area.bottom - top} rx="2"/>
+          <text x={(left + right) / 2} y={top + 9}>{tag.timber.mark}</text>
+        </a>
+      }
     }
   </svg>
 }
 
 // The lifts in `raised` are standing, and the rest of the frame is an outline.
 pub view BarnDrawing(frame: Frame, raised: [LiftId]) {
-  live ends = frame.timbers.map(timber => Projection.whole_barn.spot(timber.end))
-  live right = (@ends.map(spot => spot.x).max() else 0) + 24
-  live top = (@ends.map(spot => spot.y).min() else 0) - 10
+  live paper = papers.for_barn(frame)
   live back_to_front = frame.timbers.sorted_by(it => {
     (raised.has(it.lift), it.start.x + it.end.x - 3 * (it.start.y + it.end.y))
   })
 
   <svg
     class="drawing whole-barn"
-    viewBox="-24 {@top} {@right + 24} {50 - @top}"
+    viewBox={@paper.area.view_box()}
     role="img"
     aria-label="The barn, with {raised.size} of its {frame.lifts.size} lifts up"
   >
     for timber in @back_to_front {
       <g class="timber" class.done={raised.has(timber.lift)}>
-        <Stick timber={timber} projection={:whole_barn}/>
+        <Stick timber={timber} paper={@paper}/>
       </g>
     }
   </svg>
 }
 
-view Stick(timber: Timber, projection: Projection) {
-  (a, b) = (projection.spot(timber.start), projection.spot(timber.end))
+view Stick(timber: Timber, paper: Paper, outline: Int = 2) {
+  (a, b, thickness) = (paper.spot(timber.start), paper.spot(timber.end), paper.thickness(timber))
 
-  <line class="edge" x1={a.x} y1={a.y} x2={b.x} y2={b.y} stroke-width={timber.section.depth + 2}/>
-  <line class="face" x1={a.x} y1={a.y} x2={b.x} y2={b.y} stroke-width={timber.section.depth}/>
+  <g class.end-on={a == b}>
+    <line class="edge" x1={a.x} y1={a.y} x2={b.x} y2={b.y} stroke-width={thickness + outline}/>
+    <line class="face" x1={a.x} y1={a.y} x2={b.x} y2={b.y} stroke-width={thickness}/>
+  </g>
 }
 
 // ## Lamps

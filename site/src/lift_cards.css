@@ -39,9 +39,9 @@ strong { color: var(--tone) }
   .lift { container-type: size }
 }
 
-/* In a wide card, the caption fits in the corners beside the roof. */
-@container (min-aspect-ratio: 3 / 2) {
-  .caption { height: 0 }
+/* In a wide card, a short caption fits in the corners beside a roof. */
+@container (min-aspect-ratio: 3 / 2) and (min-width: 18em) {
+  .gabled .caption { height: 0 }
 }
 
 @container (max-width: 14em) {

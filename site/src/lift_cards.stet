@@ -3,6 +3,7 @@ import ../../share/frames { Frame, Lift }
 import ../../share/joints { LiftId }
 import ../../share/score
 import ./drawings { LiftDrawing }
+import ./papers
 
 pub table Standing | label: Str {
   up               | "Goes up"
@@ -35,8 +36,9 @@ view LiftCard(frame: Frame, lift: Lift, place: Int) {
   live standing = standing_at(frame, place)
   live joints = frame.joints_in(lift.id)
   live holdups = if @standing is :next { score.holdups(frame, lift.id) } else { [] }
+  live has_corners = lift.name.char_count() <= 6 and papers.for_lift(frame, lift.id).is_gabled()
 
-  <a class="lift {@standing.name}" href="/lifts/{lift.id}">
+  <a class="lift {@standing.name}" class.gabled={@has_corners} href="/lifts/{lift.id}">
     <div class="caption">
       <h3><span class="place">"{place + 1}"</span>" {lift.name}"</h3>
       <p>

@@ -60,7 +60,9 @@ view LiftDetails(board: Board, lift: Lift) {
       <Legend/>
     </div>
     <aside class="stack">
-      if @holdups.is_empty() {
+      if @holdups.is_empty() and @joints.is_empty() {
+        <p class="alert success">"Every mortise and tenon has been cut."</p>
+      } else if @holdups.is_empty() {
         <p class="alert success">"Every joint has been test-fitted."</p>
       } else {
         <h2>"Holding it up"</h2>

@@ -1,60 +1,78 @@
-// Where a point of the frame goes in a drawing. A drawing's units are inches, and its y runs down.
-import ../../share/frames { Frame, Lift, Timber }
-import ../../share/joints { Joint, Point }
-
-pub data Spot { x: Int, y: Int }
+// From where a lift is seen. A projection's units are inches, and its y runs down.
+import ../../share/frames { Timber }
+import ../../share/joints { Point }
 
 pub type Projection =
-  | bent                // From the gable end.
-  | bay(west_end: Int)  // From the side, with the two walls drawn apart and the ridge between them.
-  | whole_barn          // From above a corner.
+  | end                             // From the gable end.
+  | above                           // With north at the top.
+  | side(corner: Point, skew: F64)  // With the walls drawn apart, and any ridge between them.
+  | whole_barn                      // From above a corner.
 
-pub fn Projection.spot(self, point: Point) -> Spot {
-  Point { x, y, z } = point
+pub fn Projection.flatten(self, point: Point) -> (F64, F64) {
+  (x, y, z) = (F64(point.x), F64(point.y), F64(point.z))
   match self {
-    :bent => Spot { x, y: -z }
-    :bay(west_end) => Spot { x: y - west_end + x * 5 / 8 - 18, y: -z }
-    :whole_barn => Spot { x: x * 4 / 5 + y * 9 / 10, y: x / 7 - y / 7 - z }
+    :end => (x, -z)
+    :above => (y, x)
+    :side(corner, skew) => (y - F64(corner.y) + (x - F64(corner.x)) * skew, -z)
+    :whole_barn => (x * 0.8 + y * 0.9, (x - y) / 7.0 - z)
   }
 }
 
-// The middle of the longest stretch of a timber that has no joint in it.
-pub fn Projection.clearest_spot(self, timber: Timber, joints: [Joint]) -> Spot {
-  var stops = joints.filter(joint => joint.joins(timber.id)).map(joint => @spot(joint.at))
-  stops.extend([@spot(timber.start), @spot(timber.end)])
-  stops.sort_by(stop => (stop.y, stop.x))
+// Whatever spans no more than this many inches is flat.
+const flat = 12
 
-  var best = stops[0], longest = 0
-  for i in 1..stops.size {
-    (a, b) = (stops[i - 1], stops[i])
-    length = (a.x - b.x).abs() + (a.y - b.y).abs()
-    if length > longest {
-      (best, longest) = (Spot { x: (a.x + b.x) / 2, y: (a.y + b.y) / 2 }, length)
+// `own` has the lift's own timbers, and none that it borrows.
+pub fn for_lift(own: [Timber]) -> Projection {
+  ends = ends_of(own)
+  (across, along, up) =
+    (extent(ends, it => it.x), extent(ends, it => it.y), extent(ends, it => it.z))
+  if along.size() <= flat { return :end }
+  if up.size() <= flat { return :above }
+
+  skew = wall_spacing(own, across.size()).map(spacing => {
+    // Each wall begins past the end of the last, by enough for a lamp once it's all scaled down.
+    gap = max(max(36, up.size() / 8), along.size() * max(2, across.size().ceil_div(spacing)) / 8)
+    F64(along.size() + gap) / F64(spacing)
+  }) else 0.0
+
+  :side(Point { x: across.least, y: along.least, z: 0 }, max(skew, 5.0 / 8.0))
+}
+
+pub fn ends_of(timbers: [Timber]) -> List<Point> {
+  timbers.flat_map(timber => [timber.start, timber.end])
+}
+
+data Extent { least: Int, most: Int }
+
+fn Extent.size(self) -> Int { @most - @least }
+
+fn extent(points: [Point], coordinate: fn(Point) -> Int) -> Extent {
+  values = points.map(point => coordinate(point))
+  Extent {
+    least: values.min() else panic("every lift has a timber"),
+    most: values.max() else panic("every lift has a timber"),
+  }
+}
+
+// The least distance across the barn between two walls that would hide each other, or none if the
+// lift is one wall. Between the outer two, a joist or a purlin isn't a wall, and nor is a ridge
+// that's above the others.
+fn wall_spacing(own: [Timber], width: Int) -> Int? {
+  in_walls = own.filter(it => (it.start.x - it.end.x).abs() <= flat)
+  lengthwise = in_walls.filter(it => (it.start.y - it.end.y).abs() > flat)
+  walls = Map.of(lengthwise, timber => {
+    members = in_walls.filter(it => (it.start.x - timber.start.x).abs() <= flat)
+    (timber.start.x, extent(ends_of(members), it => it.z))
+  })
+
+  var spacings: List<Int> = [width, (walls.keys().max() else 0) - (walls.keys().min() else 0)]
+  for x, heights in walls {
+    for other_x, others in walls {
+      shared = min(heights.most, others.most) - max(heights.least, others.least)
+      if shared > flat { spacings.push(other_x - x) }
     }
   }
 
-  // A king post's joints are on its faces, and not on its center line.
-  is_upright = timber.start.x == timber.end.x and timber.start.y == timber.end.y
-  if is_upright { Spot { ..best, x: @spot(timber.start).x } } else { best }
-}
-
-pub fn for_lift(frame: Frame, lift: Lift) -> Projection {
-  if lift.is_bent() { return :bent }
-  :bay(frame.joints_in(lift.id).map(joint => joint.at.y).min() else panic("a bay has joints"))
-}
-
-// The timbers in a lift's drawing, with the heaviest last so that they cover the others' tenons. A
-// bay's drawing has the posts that it hangs on.
-pub fn timbers_in(frame: Frame, lift: Lift) -> List<Timber> {
-  joints = frame.joints_in(lift.id)
-  frame.timbers
-    .filter(timber => joints.any(joint => joint.joins(timber.id)))
-    .map(timber => if timber.lift == lift.id { timber } else { clear_of_walls(timber) })
-    .sorted_by(timber => (timber.section.depth, -timber.id))
-}
-
-// In a bay's drawing, only the top of a king post is shown, since its foot would cross a wall.
-fn clear_of_walls(post: Timber) -> Timber {
-  if post.start.z == 0 { return post }
-  Timber { ..post, start: Point { ..post.start, z: (2 * post.start.z + post.end.z) / 3 } }
+  // To part two that are closer than this would leave the whole drawing too small to read.
+  spacings.filter(spacing => spacing > max(flat, width / 8)).min()
 }

@@ -1,0 +1,116 @@
+import ../../share/changes { small_barn }
+import ../../share/frames { Lift, Section }
+import ../../share/joints { Half }
+import ./tags
+
+fn point(x: Int, y: Int, z: Int) -> Point { Point { x, y, z } }
+
+// The first `own_count` timbers are Lift 1's, and each has a tenon into the next, of either lift.
+fn frame_with(sticks: [(Point, Point)], own_count: Int) -> Frame {
+  timbers = List.filled_by(sticks.size, id => {
+    (lift, section) = (if id < own_count { 1 } else { 0 }, Section { width: 6, depth: 8 })
+    mark = "WMWM-{id.zero_pad(3)}"
+    Timber { id, lift, mark, name: "Stick", section, start: sticks[id].0, end: sticks[id].1 }
+  })
+
+  joints = List.filled_by(min(own_count, sticks.size - 1), id => {
+    Joint {
+      id,
+      lift: 1,
+      at: sticks[id].1,
+      mortise: Half { timber: id + 1 },
+      tenon: Half { timber: id },
+    }
+  })
+
+  lifts = [Lift { id: 0, name: "Under" }, Lift { id: 1, name: "Over", hangs_on: [0] }]
+  Frame { lifts, timbers, joints, order: [0, 1] }
+}
+
+fn seen_from(y: Int, z: Int) -> Text {
+  borrowed = (point(0, -900, -900), point(0, 900, 900))
+  match for_lift(
+    frame_with([(point(0, 50, 70), point(99, 50 + y, 70 + z)), borrowed], 1),
+    1,
+  ).projection {
+    :end => "the end"
+    :above => "above"
+    else => "the side"
+  }
+}
+
+test seen_from {
+  12, 99   => "the end"
+  -12, 0   => "the end"
+  13, 12   => "above"
+  -99, -12 => "above"
+  13, 13   => "the side"
+}
+
+fn expect_to_fill(paper: Paper, points: [Point], share: F64) {
+  (area, spots) = (paper.area, points.map(it => paper.spot(it)))
+  for spot in spots {
+    expect area.left + 16 <= spot.x <= area.right - 16
+    expect area.top + 16 <= spot.y <= area.bottom - 16
+  }
+
+  // It's large beside a lamp, and it spans the drawing. Only a lone point can't do that.
+  width = (spots.map(it => it.x).max() else never) - (spots.map(it => it.x).min() else never)
+  height = (spots.map(it => it.y).max() else never) - (spots.map(it => it.y).min() else never)
+  (across, down) = (area.right - area.left - 32, area.bottom - area.top - 32)
+  if paper.scale >= 264.0 { return }
+  expect across >= 323 or down >= 263
+  expect F64(max(width, height) + 2) >= share * F64(max(across, down))
+}
+
+type Inches = Int where -2400 <= it <= 2400
+type Place = (Inches, Inches, Inches)
+type Sticks = List<(Place, Place)> where 1 <= it.size <= 12
+
+test "any lift and any barn is drawn whole and fills its paper, with no tag on another" (
+  sticks: Sticks,
+  borrowed_count: u8,
+) {
+  ends = sticks.map(((a, b)) => {
+    // A list can't have a timber with no length.
+    (point(a.0, a.1, a.2), point(b.0, b.1, b.2 + if a == b { 1 } else { 0 }))
+  })
+
+  frame = frame_with(ends, sticks.size - borrowed_count % sticks.size)
+  (paper, own) = (for_lift(frame, 1), frame.timbers.filter(it => it.lift == 1))
+  expect own.all(timber => paper.timbers.has(timber))
+  expect_to_fill(paper, ends_of(own), 0.75)
+  expect_to_fill(for_barn(frame), ends_of(frame.timbers), 1.0)
+
+  areas = tags.placed(paper, frame.joints).map(tag => tag.area)
+  for i, a in areas {
+    for b in areas[..i] {
+      expect a.right <= b.left or b.right <= a.left or a.bottom <= b.top or b.bottom <= a.top
+    }
+  }
+}
+
+test "every wall of a bay is drawn apart, however narrow, long, tall or overhung it is" {
+  walls: List<Int> = each([0, 48], [-900, 900], [0, 100, 400, 500])
+  (length, height, overhang) = (each(20, 144, 2000), each(140, 2400), each(0, 60))
+  var sticks =
+    walls.flat_map(x => [60, height].map(z => (point(x, -1000, z), point(x, length - 1000, z))))
+  sticks.push((point(walls[0] - overhang, -1000, 140), point(walls[1] + overhang, -1000, 140)))
+  paper = for_lift(frame_with(sticks, sticks.size), 1)
+  for i in 1..walls.size {
+    (end, next) = (point(walls[i - 1], length - 1000, 60), point(walls[i], -1000, 60))
+    expect paper.spot(end).x + 16 <= paper.spot(next).x
+  }
+}
+
+test "a king post barn is drawn at an inch to the unit, with every tag and room for a caption" {
+  (frame, lift) = (small_barn(), each(0, 2))
+  paper = for_lift(frame, lift)
+  expect paper.scale == 1.0 and paper.is_gabled() and paper.is_on_the_ground()
+  expect tags.placed(paper, frame.joints_in(lift)).size == if lift == 0 { 10 } else { 11 + 6 }
+}
+
+test "a lift with square shoulders leaves no room for a caption" {
+  sticks = [(point(0, 0, 0), point(0, 0, 264)), (point(0, 0, 264), point(324, 0, 264))]
+  expect not for_lift(frame_with(sticks, 2), 1).is_gabled()
+}
