@@ -8,6 +8,7 @@ import ./porch { Porch }
 import ./account_screen
 import ./board_screens
 import ./lift_screen
+import ./load_screen
 import ./my_work_screen
 import ./people_screen
 import ./plan_screen

@@ -5,7 +5,7 @@ import widgets/toasts
 import ../../share/barn { Barn }
 import ../../src/barns
 import ./layout { Field }
-import ./no_barn { LoadSample }
+import ./no_barn { LoadList, LoadSample }
 
 pub view BarnEditor(id: Text, barn: Barn) {
   var draft = Draft.of(barn)
@@ -25,6 +25,7 @@ pub view BarnEditor(id: Text, barn: Barn) {
 }
 
 pub view NewBarnForm() {
+  <p class="row"><LoadList/><span class="muted">"or set out a king post barn:"</span></p>
   <form
     on.submit={
       await Server.barns.set_out(form)

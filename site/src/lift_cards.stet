@@ -26,6 +26,13 @@ pub fn why_not_ready(frame: Frame, lift: LiftId) -> Text? {
   if count > 0 { "{count} left to cut" } else { none }
 }
 
+// Such as "hangs on Sills, West bent and East bent", or none if it stands by itself.
+pub fn hanging(frame: Frame, lift: Lift) -> Text? {
+  var names = lift.hangs_on.map(id => frame.lifts[id].name)
+  last = try names.pop()
+  if names.is_empty() { "hangs on {last}" } else { "hangs on {names.join(", ")} and {last}" }
+}
+
 pub view LiftCards(frame: Frame) {
   for place, id in frame.order key id {
     <LiftCard frame={frame} lift={frame.lifts[id]} place={place}/>

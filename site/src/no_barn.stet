@@ -16,6 +16,7 @@ pub view NoBarn() {
         <div class="row">
           <LoadSample class="primary"/>
           <a class="button" href="/plan">"Set out a barn"</a>
+          <LoadList/>
         </div>
       } else {
         <p>"It will appear here as soon as the lead framer sets one out."</p>
@@ -23,6 +24,8 @@ pub view NoBarn() {
     </div>
   </main>
 }
+
+pub view LoadList() {<a class="button" href="/plan/load">"Load a timber list"</a>}
 
 pub view LoadSample(...button) {
   <button

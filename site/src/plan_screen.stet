@@ -1,4 +1,5 @@
 // The lead's screen for the raising order, the crane's day and the shop's barns.
+import icons { Icon }
 import ../../src/barns
 import ./barn_forms { BarnEditor, NewBarnForm }
 import ./layout { Shell }
@@ -19,6 +20,9 @@ view PlanScreen() at "/plan" in Shell {
           <div class="card stack">
             <h2>"This barn"</h2>
             <BarnEditor key={board.barn_id} id={board.barn_id} barn={board.barn}/>
+            <button on.click={await download()}>
+              <Icon name={icons.download}/>"Download its timber list"
+            </button>
           </div>
           <div class="card stack">
             <h2>"Other barns"</h2>
@@ -32,6 +36,11 @@ view PlanScreen() at "/plan" in Shell {
   } else {
     <main class="flow narrow"><h1>"Set out a barn"</h1><NewBarnForm/></main>
   }
+}
+
+fn download() {
+  it = await Server.barns.download_list()
+  Files.download(Files.from_bytes("{it.barn_name.trim()}.csv", "text/csv", it.list))
 }
 
 view ShelvedBarn(barn: barns.Shelved) {

@@ -6,7 +6,7 @@ import ../../share/frames { Frame }
 import ../../share/score
 import ../../src/work
 import ./drawings { LiftDrawing }
-import ./lift_cards { standing_at, why_not_ready }
+import ./lift_cards { hanging, standing_at, why_not_ready }
 
 pub view RaisingOrder(board: Board) {
   // A dropped lift stays where it was put while the server answers.
@@ -40,9 +40,7 @@ pub view RaisingOrder(board: Board) {
           <small>
             "{score.fitted_count(joints)} of {joints.size} fitted"
             if why_not_ready(@frame, lift.id) is some(why) { " · {why}" }
-            if not lift.hangs_on.is_empty() {
-              " · hangs on {lift.hangs_on.map(id => @frame.lifts[id].name).join(" and ")}"
-            }
+            if hanging(@frame, lift) is some(words) { " · {words}" }
           </small>
         </div>
         <span
