@@ -18,6 +18,19 @@
 
 h2 { font-family: var(--font-heading); font-size: 1.3rem }
 
+/* A lift or a timber may have a name of 40 characters, with no space in it. */
+hgroup, .joint, .pieces, .lift, .holdups, .order-row, .row-link, .preview, .faults, dialog h2 {
+  overflow-wrap: anywhere;
+}
+
+:is(hgroup, .joint) .badge, .button.neighbor {
+  flex-basis: auto;
+  height: auto;
+  max-width: 100%;
+  white-space: normal;
+  overflow-wrap: anywhere;
+}
+
 .wall-ground {
   --height: calc(100dvh - var(--look-bars));
   display: flex;
@@ -34,6 +47,7 @@ h2 { font-family: var(--font-heading); font-size: 1.3rem }
 /* A wide scoreboard fits the window, and all that's in it is sized in ems to scale with it. */
 @media (min-width: 64rem) {
   .wall-ground { height: var(--height); min-height: 52em; font-size: max(11px, min(1vw, 1.75vh)) }
+  .wall-ground:has(.scrolled) { height: auto }
 }
 
 .wall-heading {

@@ -1,6 +1,6 @@
 .joint { display: grid; gap: 0.7rem; margin: 0; padding: 0.9rem }
-.heading { display: flex; align-items: baseline; justify-content: space-between; gap: 0.5rem }
-h3 { margin: 0; font-size: 1.05rem }
+.heading { display: flex; flex-wrap: wrap; align-items: baseline; gap: 0.5rem }
+h3 { flex: 1 1 60%; margin: 0; font-size: 1.05rem }
 
 .steps {
   display: grid;

@@ -2,6 +2,7 @@
   --tone: var(--wall-muted);
   container-type: inline-size;
   display: grid;
+  grid-template-columns: minmax(0, 1fr);
   grid-template-rows: auto minmax(0, 1fr);
   padding: 0.7em;
   border: 1px solid var(--wall-line);
@@ -17,11 +18,16 @@
 .lift:hover { border-color: var(--tone) }
 
 .caption { display: flex; align-items: start; justify-content: space-between; gap: 0.2em 0.5em }
-h3 { margin: 0; font-size: 1.25em; white-space: nowrap }
-p { display: grid; margin: 0; font-size: 0.85em; line-height: 1.3; text-align: end }
+h3 { margin: 0; font-size: 1.25em }
+p { display: grid; flex: none; margin: 0; font-size: 0.85em; line-height: 1.3; text-align: end }
 strong { color: var(--tone) }
 .tally { color: var(--wall-muted) }
 .why { color: var(--stop) }
+
+/* A long name has the card's whole width. */
+.long-name .caption { flex-direction: column }
+.long-name h3 { font-size: 1em; line-height: 1.15 }
+.long-name p { display: flex; flex-wrap: wrap; column-gap: 0.6em; text-align: start }
 
 .place {
   display: inline-grid;

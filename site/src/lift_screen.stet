@@ -41,10 +41,10 @@ view LiftDetails(board: Board, lift: Lift) {
       </p>
     </hgroup>
     if @frame.order.get(@place - 1) is some(previous) {
-      <a class="button" href="/lifts/{previous}">"← {@frame.lifts[previous].name}"</a>
+      <a class="button neighbor" href="/lifts/{previous}">"← {@frame.lifts[previous].name}"</a>
     }
     if @frame.order.get(@place + 1) is some(next) {
-      <a class="button" href="/lifts/{next}">"{@frame.lifts[next].name} →"</a>
+      <a class="button neighbor" href="/lifts/{next}">"{@frame.lifts[next].name} →"</a>
     }
   </header>
   <div class="with-aside">

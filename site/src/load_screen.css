@@ -9,7 +9,7 @@
 .preview li { display: grid; align-content: start; margin: 0 }
 .preview b { margin-top: 0.4rem }
 .faults { display: block }
+h2 { overflow-wrap: anywhere }
 .faults ul { margin-block: 0.4rem 0 }
-h2, .faults, .preview { overflow-wrap: anywhere }
-form { max-width: 28rem }
+form { max-width: 28rem; margin-top: 1rem }
 form p { margin: 0 }

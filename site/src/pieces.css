@@ -31,3 +31,11 @@ a:hover { border-color: var(--primary) }
 .who :global(.avatar) { flex: none; width: 2.4em; height: 2.4em; font-size: 0.75em }
 .holder { overflow: hidden; text-overflow: ellipsis; white-space: nowrap }
 .nobody { color: light-dark(#b23a16, var(--stop)); font-weight: 600 }
+
+/* A long name has a line to itself, so that six of them leave the wall room for its lifts. */
+.wordy a { flex-wrap: wrap; gap: 0.1em 0.7em; padding-block: 0.35em; font-size: 0.9em }
+.wordy .what { display: contents }
+.wordy b { order: -1; width: 100% }
+.wordy small { flex: 1 }
+.wordy .mark { padding-block: 0.1em }
+.wordy :global(.avatar) { width: 2em; height: 2em }

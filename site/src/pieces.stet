@@ -24,7 +24,7 @@ fn work_left(piece: Piece) -> Text {
 pub view PieceList(pieces: [Piece], names: Names, ...ul) {
   <ul class="pieces" ...>
     for piece in pieces key piece.timber.id {
-      <li>
+      <li class.wordy={piece.timber.title().char_count() > 24}>
         <a href="/timbers/{piece.timber.id}">
           <span class="mark">{piece.timber.mark}</span>
           <span class="what"><b>{piece.timber.name}</b><small>{work_left(piece)}</small></span>

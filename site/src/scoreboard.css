@@ -59,6 +59,13 @@ p { margin: 0 }
 .figure small { display: block; color: inherit; font-size: 0.62em }
 .totals { display: grid; color: var(--wall-muted) }
 
+/* With more than two rows of lifts, the wall's words make room for them. Other screens scroll. */
+@media (min-width: 64rem) {
+  .shrunk .lifts { font-size: 0.68em }
+  .shrunk .holdups { font-size: 0.8em }
+  .scrolled .lifts { grid-auto-rows: 15em }
+}
+
 @media (max-width: 63.99rem) {
   .headline { grid-template-columns: auto minmax(0, 1fr) }
   .holdups, .latest { grid-column: 1 / -1 }
