@@ -16,6 +16,7 @@ pub view LiftDrawing(
 ) {
   live paper = papers.for_lift(frame, lift.id)
   live joints = frame.joints_in(lift.id)
+  live lamps = @paper.lamp_spots(frame, @joints)
   live area = @paper.area
 
   // The zoom buttons need room under a drawing that has marks.
@@ -43,12 +44,12 @@ pub view LiftDrawing(
         <Stick timber={timber} paper={@paper} outline={if timber.id == chosen { 8 } else { 2 }}/>
       </g>
     }
-    for joint in @joints {
-      spot = @paper.spot(joint.at)
+    for i, joint in @joints key joint.id {
+      spot = @lamps[i]
       <g transform="translate({spot.x} {spot.y})" data-joint={joint.id}><Lamp joint={joint}/></g>
     }
     if has_marks {
-      for tag in tags.placed(@paper, @joints) key tag.timber.id {
+      for tag in tags.placed(@paper, @joints, @lamps) key tag.timber.id {
         Area { left, top, right, .. } = tag.area
         <a class="tag" href="/timbers/{tag.timber.id}" aria-label={tag.timber.title()}>
           <rect x={left} y={top} width={right - left} height={tag.area.bottom - top} rx="2"/>

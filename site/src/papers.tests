@@ -82,7 +82,8 @@ test "any lift and any barn is drawn whole and fills its paper, with no tag on a
   expect_to_fill(paper, ends_of(own), 0.75)
   expect_to_fill(for_barn(frame), ends_of(frame.timbers), 1.0)
 
-  areas = tags.placed(paper, frame.joints).map(tag => tag.area)
+  areas =
+    tags.placed(paper, frame.joints, paper.lamp_spots(frame, frame.joints)).map(tag => tag.area)
   for i, a in areas {
     for b in areas[..i] {
       expect a.right <= b.left or b.right <= a.left or a.bottom <= b.top or b.bottom <= a.top
@@ -107,10 +108,26 @@ test "a king post barn is drawn at an inch to the unit, with every tag and room 
   (frame, lift) = (small_barn(), each(0, 2))
   paper = for_lift(frame, lift)
   expect paper.scale == 1.0 and paper.is_gabled() and paper.is_on_the_ground()
-  expect tags.placed(paper, frame.joints_in(lift)).size == if lift == 0 { 10 } else { 11 + 6 }
+  joints = frame.joints_in(lift)
+  lamps = paper.lamp_spots(frame, joints)
+  expect lamps == joints.map(joint => paper.spot(joint.at))
+  expect tags.placed(paper, joints, lamps).size == if lift == 0 { 10 } else { 11 + 6 }
 }
 
 test "a lift with square shoulders leaves no room for a caption" {
   sticks = [(point(0, 0, 0), point(0, 0, 264)), (point(0, 0, 264), point(324, 0, 264))]
   expect not for_lift(frame_with(sticks, 2), 1).is_gabled()
+}
+
+test "the lamps of tenons that meet at one point don't hide each other" {
+  // Two rafters, a king post, and a stub that's seen from its end. The ridge beam is borrowed.
+  peak = point(162, 0, 264)
+  feet = [point(0, 0, 0), point(324, 0, 0), point(162, 0, 0), point(162, 12, 264)]
+  frame = frame_with(feet.map(foot => (foot, peak)) + [(peak, point(162, -99, 264))], 4)
+  spots = for_lift(frame, 1).lamp_spots(frame, frame.joints)
+  expect spots.size == 4
+  for i, a in spots {
+    expect (a.x - 162).abs() <= 41 and 0 < a.y + 264 <= 41
+    for b in spots[..i] { expect (a.x - b.x).pow(2) + (a.y - b.y).pow(2) >= 12 * 12 }
+  }
 }

@@ -1,16 +1,17 @@
 // Where each timber's mark goes in a lift's drawing.
 import ../../share/frames { Timber }
 import ../../share/joints { Joint }
-import ./papers { Area, Paper, Spot }
+import ./papers { Area, Paper, Spot, lamp_radius }
 
 pub data Tag { timber: Timber, area: Area }
 
 const half_height = 6
-const lamp_radius = 7
 
 // No two tags overlap. A timber that has no room for one near it goes without.
-pub fn placed(paper: Paper, joints: [Joint]) -> List<Tag> {
-  lamps = joints.map(joint => around(paper.spot(joint.at), lamp_radius, lamp_radius))
+pub fn placed(paper: Paper, joints: [Joint], lamp_spots: [Spot]) -> List<Tag> {
+
+  // A tag may touch a lamp's rim.
+  lamps = lamp_spots.map(spot => around(spot, lamp_radius - 1, lamp_radius - 1))
   var tags = List<Tag>()
   for timber in paper.timbers {
     half_width = width_of(timber.mark).ceil_div(2)
