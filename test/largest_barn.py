@@ -1,5 +1,7 @@
 #!/usr/bin/env python3
-"""Cuts the whole of the largest barn through the built server, and restarts it."""
+"""Cuts the whole of the largest king post barn through the built server, and restarts it. Then it
+loads the largest timber list, and sends the files that are hardest to refuse."""
+import base64
 import http.client
 import json
 import os
@@ -73,3 +75,40 @@ finished = with_server(cut_everything)
 assert sum("fitted" in joint for joint in finished["frame"]["joints"]) == 286
 assert finished["frame"]["revision"] == 286 * 7
 assert with_server(lambda lead: lead.call("barns/board")) == finished
+
+HEADINGS = "lift,mark,name,width,depth,x1,y1,z1,into1,x2,y2,z2,into2\n"
+
+
+def encoded(text):
+    return base64.b64encode(text.encode()).decode()
+
+
+def largest_list():
+    """30 lifts and 400 timbers with two tenons each, whose marks and names take the most bytes."""
+    def mark(number):
+        return f"{'𐐀' * 5}{number % 400:03}"
+
+    rows = [
+        f"{'𐐀' * 38}{n * 30 // 400:02},{mark(n)},{'𐐀' * 40},36,36,"
+        f"{n * 12 - 2400},-2400,-2400,{mark(n + 1)},{n * 12 - 2400},2400,2400,{mark(n + 27)}\n"
+        for n in range(400)
+    ]
+    text = HEADINGS + "".join(rows)
+    return text + "," * (500_000 - len(text.encode()))
+
+
+def load_largest(lead):
+    for filler in ["a\n", "\n", ",", '"', "\0", "9", "e\u0301\u0323", "\u0301\u0323", "a,a,a,1,1,0,0,0,a,1,1,1,a\n"]:
+        room = (500_000 - len(HEADINGS)) // len(filler.encode())
+        faults = lead.call("barns/preview_list", file=encoded(HEADINGS + filler * room))["faults"]
+        assert 1 <= len(faults) <= 21 and max(map(len, faults)) < 200, faults
+
+    lead.call("barns/load_list", name="Great barn", file=encoded(largest_list()))
+    frame = lead.call("barns/board")["frame"]
+    assert [len(frame[part]) for part in ("lifts", "timbers", "joints")] == [30, 400, 800]
+    lead.call("barns/load_list", name="Its twin", file=encoded(lead.call("barns/download_list")["list"]))
+    return frame
+
+
+loaded = with_server(load_largest)
+assert with_server(lambda lead: lead.call("barns/board"))["frame"] == loaded
