@@ -24,23 +24,28 @@ fn Faults.add(edit self, row: Size, what: Str) {
 }
 
 pub fn checked_rows(file: [u8]) -> List<Row> fails Faults {
+  claim if succeeds { file.size <= 500_000 and 1 <= result.size <= 400 }
+  claim if fails faults { 1 <= faults.shown.size <= 20 }
+
   if file.size > most_bytes {
     fail Faults { shown: ["The file has over {most_bytes.with_commas()} bytes."] }
   }
 
   text = file.utf8() else fail Faults { shown: ["The file isn't UTF-8. Save it as “CSV UTF-8”."] }
   list = sheet.read(text)
-  var faults = Faults {}, links = Links(list), rows = List<Row>()
+  var faults = Faults {}, links = Links(list), rows = List<Row?>()
   check_headings(list, edit faults)
   for count, line in list.lines {
+    invariant rows.size == count and (count <= most_timbers or not faults.shown.is_empty())
+    invariant if faults.has_more { not faults.shown.is_empty() }
+
     if faults.has_more { break }
     if count == most_timbers {
       faults.add(line.number, "A list can't have over {most_timbers} timbers.")
     }
 
-    row = read_row(list, line, edit faults)
+    rows.push(read_row(list, line, edit faults))
     links.check(list, line, edit faults)
-    if row is some(whole) { rows.push(whole) }
   }
 
   if list.broken_row is some(number) {
@@ -49,7 +54,7 @@ pub fn checked_rows(file: [u8]) -> List<Row> fails Faults {
 
   if not faults.shown.is_empty() { fail faults }
   if rows.is_empty() { fail Faults { shown: ["The list has no timbers."] } }
-  rows
+  rows.map(row => row else panic("a row that can't be read has a fault"))
 }
 
 fn check_headings(list: Sheet, edit faults: Faults) {

@@ -55,6 +55,7 @@ test "a joint is in the later lift, which hangs on the earlier, whichever has th
 
 test "every barn that can be set out comes back from its rows" {
   barn = king_post_barn(each(2..=8), each(false, true))
+  claim can_be_listed(barn)
   expect described(frame_of(rows_of(barn))) == described(barn)
 }
 
@@ -101,5 +102,6 @@ test "however a frame is reordered, its joints follow their timbers, and it come
     if would_stand { frame = after(frame, move) }
   }
 
+  claim can_be_listed(frame)
   expect frame.is_sound() and described(frame_of(rows_of(frame))) == described(frame)
 }

@@ -45,7 +45,12 @@ view LiftCard(frame: Frame, lift: Lift, place: Int) {
   live holdups = if @standing is :next { score.holdups(frame, lift.id) } else { [] }
   live has_corners = lift.name.char_count() <= 6 and papers.for_lift(frame, lift.id).is_gabled()
 
-  <a class="lift {@standing.name}" class.gabled={@has_corners} class.long-name={lift.name.char_count() > 14} href="/lifts/{lift.id}">
+  <a
+    class="lift {@standing.name}"
+    class.gabled={@has_corners}
+    class.long-name={lift.name.char_count() > 14}
+    href="/lifts/{lift.id}"
+  >
     <div class="caption">
       <h3><span class="place">"{place + 1}"</span>" {lift.name}"</h3>
       <p>

@@ -69,7 +69,9 @@ view Loader() {
   <form on.submit={await load(form)}>
     <Field label="The new barn's name" name="name" required autocomplete="off"/>
     <Field label="Its crane day, if booked" name="crane_day" type="date"/>
-    <p class="muted">"Nothing is saved until you confirm, and the frame can't be edited afterward."</p>
+    <p class="muted">
+      "Nothing is saved until you confirm, and the frame can't be edited afterward."
+    </p>
     <div class="row">
       <button class="primary" disabled={@chosen?.preview is not some(:frame(_))}>
         "Put it on the board"

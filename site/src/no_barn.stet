@@ -25,7 +25,7 @@ pub view NoBarn() {
   </main>
 }
 
-pub view LoadList() {<a class="button" href="/plan/load">"Load a timber list"</a>}
+pub view LoadList() { <a class="button" href="/plan/load">"Load a timber list"</a> }
 
 pub view LoadSample(...button) {
   <button

@@ -21,12 +21,20 @@ pub view Scoreboard(
   question: Str = "If the crane came this morning",
   is_on_wall: Bool = false,
 ) {
-  // On a wide screen, the lifts and the latest work share two rows, or more to keep to eight across.
-  // Four lifts in a row would leave the latest work alone in the second.
+  // On a wide screen, the lifts and the latest work share two rows, or more to keep to eight
+  // across. Four lifts in a row would leave the latest work alone in the second.
   live rows = max(2, (frame.lifts.size + 1).ceil_div(8))
-  live columns = if frame.lifts.size == 4 { 3 } else { max(4, (frame.lifts.size + 1).ceil_div(@rows)) }
+  live columns = if frame.lifts.size == 4 {
+    3
+  } else {
+    max(4, (frame.lifts.size + 1).ceil_div(@rows))
+  }
 
-  <div class="scoreboard" class.shrunk={@rows > 2 and is_on_wall} class.scrolled={@rows > 2 and not is_on_wall}>
+  <div
+    class="scoreboard"
+    class.shrunk={@rows > 2 and is_on_wall}
+    class.scrolled={@rows > 2 and not is_on_wall}
+  >
     <div class="headline">
       <Score frame={frame} question={question}/>
       <div class="barn">

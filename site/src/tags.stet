@@ -9,7 +9,6 @@ const half_height = 6
 
 // No two tags overlap. A timber that has no room for one near it goes without.
 pub fn placed(paper: Paper, joints: [Joint], lamp_spots: [Spot]) -> List<Tag> {
-
   // A tag may touch a lamp's rim.
   lamps = lamp_spots.map(spot => around(spot, lamp_radius - 1, lamp_radius - 1))
   var tags = List<Tag>()
