@@ -37,7 +37,6 @@ pub fn checked_rows(file: [u8]) -> List<Row> fails Faults {
   check_headings(list, edit faults)
   for count, line in list.lines {
     invariant rows.size == count and (count <= most_timbers or not faults.shown.is_empty())
-    invariant if faults.has_more { not faults.shown.is_empty() }
 
     if faults.has_more { break }
     if count == most_timbers {

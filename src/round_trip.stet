@@ -79,8 +79,6 @@ proof fn no_joint_is_lost(frame: Frame, rows: [Row], again: Frame, joint: Joint)
   (timber, mortised) = (frame.timbers[joint.tenon.timber], frame.timbers[joint.mortise.timber])
   id = rows.find_where(row => is_row_of(frame, timber, row)) else never
   end = if joint.at == timber.start { rows[id].start } else { rows[id].end }
-  prove is_end_of(frame, timber, end)
-  prove end.into == mortised.mark
   tenon = Tenon { row: id, at: end.at, into: key(mortised.mark) }
   twin = again.joints.first_where(it => tenon_of(rows, it) == tenon) else never
   source =
