@@ -63,7 +63,9 @@ test "a new server offers to load a list wherever it offers to set out a barn" {
   play(() => {
     tab = signed_in("admin").open_tab(each("/", "/plan"))
     tab.click("Load a timber list")
-    choose(tab, "shed.csv", shed)
+    tab.add_file("shed.csv", "text/csv", shed)
+    tab.type(css("input[type=file]"), "shed.csv")
+    wait(1s)
     tab.set_network(:lost_reply(1))
     confirm(tab, "Tool shed")
     wait(10s)
