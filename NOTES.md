@@ -51,10 +51,11 @@ None.
 - Someone who is too late is shown the last seven changes that they missed there, and any condemning before those. Your own changes don't count as missed, even from another device, unless one condemned the timber.
 - A lead can set out a king post barn of 2 to 8 bents, or load any frame from a timber list, which README.md explains. Neither can be edited afterward.
 - A list's faults are shown together, in row order, up to 20. A repeat is the later row's fault, and too many timbers or lifts is the fault of the first row that's over. A row with a fault still counts as a timber, so a tenon into it isn't another fault.
-- A missing or repeated column, or a quote that isn't closed, hides only the faults that can't be judged without it. A file that's too large or isn't UTF-8 has just that fault.
+- A missing column, or a quote that isn't closed, hides only the faults that can't be judged without it. A file that's too large or isn't UTF-8 has just that fault.
 - The headings are the first row that isn't empty. A row with nothing in the thirteen columns is empty, and a short row's missing cells are blank. A number may have an exponent, as in 1.4E-14, but no unit or fraction. A timber's length is judged after rounding.
-- A lift is drawn from the end if its own timbers' ends span at most 12 inches in y, or else from above if they do in z, or else from the side with its walls apart. It's scaled to fill its card. Another lift's timber is shown only near the joints that this lift has with it.
-- The wall shows every lift without scrolling.
+- A lift is drawn from the end if its own timbers' ends span at most 12 inches in y, or else from above if they do in z, or else from the side with its walls apart. It's scaled to fill its card. Another lift's timber is shown only near the joints that this lift has with it. Walls that are closer than an eighth of the lift's width aren't parted.
+- Lamps that would hide each other slide along their tenons' timbers. No mark's tag covers another, so in a very crowded drawing some timbers have none.
+- The wall shows every lift without scrolling. With over 15, its words are smaller, and other screens scroll.
 - One barn is on the board at a time. The others keep their work, and a lead can put one back. A timber's screen names its barn, and takes no work while another is on the board.
 - The sample barn comes with a week of work by a made-up crew, who have no accounts. Their five names are always reserved, since a lead can load it at any time, so a real Ruth Yoder adds an initial. An account that already had one keeps it.
 - A week in the replay is seven days that end with today, by the device's calendar. The lead can step back to earlier ones. A day's steps are those that were recorded in it and still stood at its end.
