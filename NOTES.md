@@ -54,7 +54,7 @@ None.
 - A missing column, or a quote that isn't closed, hides only the faults that can't be judged without it. A file that's too large or isn't UTF-8 has just that fault.
 - The headings are the first row that isn't empty. A row with nothing in the thirteen columns is empty, and a short row's missing cells are blank. A number may have an exponent, as in 1.4E-14, but no unit or fraction. A timber's length is judged after rounding.
 - A lift is drawn from the end if its own timbers' ends span at most 12 inches in y, or else from above if they do in z, or else from the side with its walls apart. It's scaled to fill its card. Another lift's timber is shown only near the joints that this lift has with it. Walls that are closer than an eighth of the lift's width aren't parted.
-- Lamps that would hide each other slide along their tenons' timbers. No mark's tag covers another, so in a very crowded drawing some timbers have none.
+- Lamps that would hide each other slide along their tenons' timbers, where there's room. No mark's tag covers another, so in a very crowded drawing some timbers have none.
 - The wall shows every lift without scrolling. With over 15, its words are smaller, and other screens scroll.
 - One barn is on the board at a time. The others keep their work, and a lead can put one back. A timber's screen names its barn, and takes no work while another is on the board.
 - The sample barn comes with a week of work by a made-up crew, who have no accounts. Their five names are always reserved, since a lead can load it at any time, so a real Ruth Yoder adds an initial. An account that already had one keeps it.

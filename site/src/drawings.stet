@@ -20,7 +20,7 @@ pub view LiftDrawing(
   live area = @paper.area
 
   // The zoom buttons need room under a drawing that has marks.
-  live bottom = @area.bottom + if has_marks { (@area.bottom - @area.top) / 10 } else { 0 }
+  live bottom = @area.bottom + if has_marks { @area.height() / 10 } else { 0 }
 
   <svg
     class="drawing"
@@ -50,10 +50,10 @@ pub view LiftDrawing(
     }
     if has_marks {
       for tag in tags.placed(@paper, @joints, @lamps) key tag.timber.id {
-        Area { left, top, right, .. } = tag.area
+        (left, top, width) = (tag.area.left, tag.area.top, tag.area.width())
         <a class="tag" href="/timbers/{tag.timber.id}" aria-label={tag.timber.title()}>
-          <rect x={left} y={top} width={right - left} height={tag.area.bottom - top} rx="2"/>
-          <text x={(left + right) / 2} y={top + 9}>{tag.timber.mark}</text>
+          <rect x={left} y={top} width={width} height={tag.area.height()} rx="2"/>
+          <text x={left + width / 2} y={top + 9}>{tag.timber.mark}</text>
         </a>
       }
     }

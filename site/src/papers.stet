@@ -13,11 +13,10 @@ pub data Paper { projection: Projection, scale: F64, area: Area, timbers: List<T
 // A king post bent fills this, at an inch to the unit.
 const usual_width = 324.0
 const usual_height = 264.0
-const usual_timber_count = 24.0
+const room_for_a_timber = 4400  // In square units, so that two dozen fit in that.
 
 pub const lamp_radius = 8
 const margin = 16  // A lamp and its halo fit in this.
-const thinnest = 3
 const thickest = 2 * margin - 4
 
 pub fn Paper.spot(self, point: Point) -> Spot {
@@ -27,7 +26,8 @@ pub fn Paper.spot(self, point: Point) -> Spot {
 
 pub fn Paper.thickness(self, timber: Timber) -> Int {
   inches = if @projection is :above { timber.section.width } else { timber.section.depth }
-  nearest(F64(inches) * @scale).clamp(thinnest, thickest)
+  thinnest = max(@area.width(), @area.height()) / 150 + 1  // Any less wouldn't show in a card.
+  min(thickest, max(thinnest, nearest(F64(inches) * @scale)))
 }
 
 // Where each of these joints' lamps goes. Where two would hide each other, as for two rafters that
@@ -41,11 +41,16 @@ pub fn Paper.lamp_spots(self, frame: Frame, joints: [Joint]) -> List<Spot> {
     // A timber that's seen from its end points nowhere, so its lamp goes up or down instead.
     timber = frame.timbers[joints[i].tenon.timber]
     far_end = @spot(if joints[i].at == timber.start { timber.end } else { timber.start })
-    upright = Spot { ..home, y: home.y + if home.y - @area.top > 4 * margin { -1 } else { 1 } }
+    upright = Spot {
+      ..home,
+      y: if home.y - @area.top > @area.height() / 2 { @area.top } else { @area.bottom },
+    }
+
     goal = if far_end == home { upright } else { far_end }
     (x, y) = (F64(goal.x - home.x), F64(goal.y - home.y))
-    slid = [9.0, 25.0, 41.0].map(distance => {
-      share = distance / (x * x + y * y).sqrt()
+    length = (x * x + y * y).sqrt()
+    slid = [9.0, 25.0, 41.0].filter(distance => distance < length / 2.0).map(distance => {
+      share = distance / length
       Spot {
         x: (home.x + nearest(x * share)).clamp(@area.left + margin, @area.right - margin),
         y: (home.y + nearest(y * share)).clamp(@area.top + margin, @area.bottom - margin),
@@ -92,7 +97,9 @@ pub fn for_lift(frame: Frame, lift: LiftId) -> Paper {
 
   // A crowded lift gets a larger paper, on which its lamps and tags are smaller.
   timbers = (own + borrowed).sorted_by(timber => (timber.section.depth, -timber.id))
-  fitted(projection, bounds, max(1.0, (F64(timbers.size) / usual_timber_count).sqrt()), timbers)
+  area = fitted(projection, bounds, 1.0, []).area
+  crowding = F64(timbers.size * room_for_a_timber) / F64(area.width() * area.height())
+  fitted(projection, bounds, max(1.0, crowding.sqrt()), timbers)
 }
 
 // The stretch of a timber that's within reach of its joints, or none if it has none of these.
@@ -146,14 +153,18 @@ fn fitted(projection: Projection, bounds: Bounds, size: F64, take timbers: List<
   Paper { projection, scale, area, timbers }
 }
 
-pub fn Area.view_box(self) -> Text { "{@left} {@top} {@right - @left} {@bottom - @top}" }
+pub fn Area.width(self) -> Int { @right - @left }
+
+pub fn Area.height(self) -> Int { @bottom - @top }
+
+pub fn Area.view_box(self) -> Text { "{@left} {@top} {@width()} {@height()}" }
 
 // Whether the drawing's foot is at the height of 0.
 pub fn Paper.is_on_the_ground(self) -> Bool { @projection is not :above and @area.bottom == margin }
 
 // Whether it's as tall as a bent for its width, and has nothing in the corners beside its roof.
 pub fn Paper.is_gabled(self) -> Bool {
-  (width, height) = (@area.right - @area.left, @area.bottom - @area.top)
+  (width, height) = (@area.width(), @area.height())
   4 * width <= 5 * height and width >= height and ends_of(@timbers).all(end => {
     spot = @spot(end)
     (inset, drop) = (min(spot.x - @area.left, @area.right - spot.x), spot.y - @area.top)

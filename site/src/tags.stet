@@ -74,7 +74,7 @@ fn clearest_spot(paper: Paper, timber: Timber, joints: [Joint]) -> Spot {
 
 // A tag that's wider than the drawing goes in its middle.
 fn moved_into(area: Area, spot: Spot, half_width: Int) -> Spot {
-  inset = min(half_width, (area.right - area.left) / 2)
+  inset = min(half_width, area.width() / 2)
   Spot {
     x: spot.x.clamp(area.left + inset, area.right - inset),
     y: spot.y.clamp(area.top + half_height, area.bottom - half_height),
