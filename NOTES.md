@@ -23,6 +23,8 @@ None.
 - When two people update the same joint at once, the later one saves nothing, and is shown what changed.
 - Condemning a timber clears its own work and the fits it shared. Its neighbors keep their cuts, and no other joint changes.
 - Every change to the frame is in the log, and the log is never rewritten.
+- A tap on one of a timber's Mark all buttons is saved whole or not at all, even if the phone loses its signal.
+- A tap records only its own kind of step, and only on that timber's own mortises and tenons.
 
 ### The score
 - A lift is ready when its own joints are all test-fitted, and every mortise and tenon on its own timbers is cut, including those that another lift uses. Their other halves and their test fits don't hold it up.
@@ -42,11 +44,15 @@ None.
 - With more than six holdups, the wall turns through them six at a time, every ten seconds, and says which it's showing. If the list shrinks past that page, it shows the last one. Another lift or barn starts from the first. Other screens show six, and link to the rest.
 - In a lift's drawing, a timber is gray until it has every cut that the lift waits for, or red if it's holding up the raising. A score of 0 isn't green.
 - My work's lists begin with what the earliest lift waits for, so a post's bay mortises come with its bent.
+- Mark all laid out, Mark all checked and Mark all cut each record that step on every mortise and tenon of a timber that's ready for it, in every lift. Each step is then like a single one, in the name of whoever tapped. Test fits are recorded one by one.
+- Mark all checked leaves out your own layouts, and doesn't count them, since nobody may check their own.
+- The three buttons are above the joints, keep their places, and show on a phone without scrolling. Each says how many steps it would record, and can't be pressed for none. It asks no question, and afterward the screen says what was recorded.
 - Laying out or cutting a timber that nobody has puts it on your sawhorses. Any carpenter may work on a timber that someone else has, or take it over.
 - A condemned timber's replacement keeps its mark, and nobody has it at first. Condemning takes a reason, and can't be undone.
-- A timber's history has its last 60 changes, which include the condemning of any timber that's joined to it.
+- A timber's history has its last 60 changes, which include the condemning of any timber that's joined to it. If those begin partway through a tap, it has the rest of that tap too.
 - You can take back a step that you recorded, until another step rests on it. A lead can take back anyone's. Any carpenter can send back a layout that hasn't been checked, which is how a check fails.
 - A mortise and its tenon are the same joint when two people act at once. The later one presses again.
+- A whole tap is refused if someone else has changed a joint that it would record on, or has since recorded one of its steps, taken back the step before one, or condemned the timber. Other work on the timber doesn't stop it.
 - Taking over, handing over, condemning and reordering are also refused if someone else has changed that timber or the order since you saw it.
 - Someone who is too late is shown the last seven changes that they missed there, and any condemning before those. Your own changes don't count as missed, even from another device, unless one condemned the timber.
 - A lead can set out a king post barn of 2 to 8 bents, or load any frame from a timber list, which README.md explains. Neither can be edited afterward.
@@ -54,7 +60,7 @@ None.
 - A missing column, or a quote that isn't closed, hides only the faults that can't be judged without it. A file that's too large or isn't UTF-8 has just that fault.
 - The headings are the first row that isn't empty. A row with nothing in the thirteen columns is empty, and a short row's missing cells are blank. A number may have an exponent, as in 1.4E-14, but no unit or fraction. A timber's length is judged after rounding.
 - A lift is drawn from the end if its own timbers' ends span at most 12 inches in y, or else from above if they do in z, or else from the side with its walls apart. It's scaled to fill its card. Another lift's timber is shown only near the joints that this lift has with it. Walls that are closer than an eighth of the lift's width aren't parted.
-- Lamps that would hide each other slide along their tenons' timbers, where there's room. No mark's tag covers another, so in a very crowded drawing some timbers have none.
+- Lamps that would hide each other slide along their tenons' timbers, where there's room. No mark's tag covers a lamp or another tag. It moves aside, and a timber that has no room near it goes without one.
 - The wall shows every lift without scrolling. With over 15, its words are smaller, and other screens scroll.
 - One barn is on the board at a time. The others keep their work, and a lead can put one back. A timber's screen names its barn, and takes no work while another is on the board.
 - The sample barn comes with a week of work by a made-up crew, who have no accounts. Their five names are always reserved, since a lead can load it at any time, so a real Ruth Yoder adds an initial. An account that already had one keeps it.
