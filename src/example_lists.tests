@@ -20,6 +20,17 @@ pub const shed = """
   west BENT,B1,Brace,3,5,0,0,66, p1 ,30,0,96,T1
   """
 
+pub const low_bent = """
+  lift,mark,name,width,depth,x1,y1,z1,into1,x2,y2,z2,into2
+  Sills,S1,Sill,8,8,0,0,0,,0,120,0,
+  Sills,S2,Sill,8,8,456,0,0,,456,120,0,
+  Bent,P1,Post,8,8,0,0,0,S1,0,0,120,
+  Bent,P2,Post,8,8,456,0,0,S2,456,0,120,
+  Bent,T1,Tie beam,6,8,0,0,108,P1,456,0,108,P2
+  Bent,B1,Brace,3,5,0,0,78,P1,30,0,108,T1
+  Bent,B2,Brace,3,5,456,0,78,P2,426,0,108,T1
+  """
+
 pub fn cells_in(list: Str) -> List<List<Text>> {
   csv.rows(list, ',') catch _ { panic("it's CSV") }
 }

@@ -4,7 +4,7 @@ import server/scenarios { kill, start, wait }
 import ../share/changes { steps_to_finish }
 import ../share/joints { TimberId }
 import ./barns
-import ./example_lists { as_csv, cells_in, changed, shed }
+import ./example_lists { as_csv, cells_in, changed, low_bent, shed }
 import ./main { play }
 import ./shop { Shop, open_shop }
 import ./work
@@ -91,6 +91,20 @@ test "the shed's bents are drawn from the end, and its sills and plates from abo
     // The sills are 120 inches along the barn and 144 across it, and the plates 145 along.
     expect drawn(tab, "S2") == [0, 264, 220, 264] and drawn(tab, "S4") == [220, 0, 220, 264]
     expect drawn(tab, "L1") == [-24, 0, 242, 0] and drawn(tab, "L2") == [-22, 264, 242, 264]
+  })
+}
+
+test "a wide, low bent shows all of its lamps and tags" {
+  play(() => {
+    shop = open_shop()
+    shop.load(low_bent)
+    tab = shop.ann.open_tab("/lifts/1")
+    (width, height) = each((1280, 800), (390, 800))
+    tab.resize(width, height)
+    expect tab.texts(css(".tag")).sorted() == ["B1", "B2", "P1", "P2", "S1", "S2", "T1"]
+    boxes = tab.bounding_boxes(css("[data-joint], .tag rect"))
+    expect boxes.size == 8 + 7
+    for i, box in boxes { expect not boxes[..i].any(other => other.overlaps(box)) }
   })
 }
 

@@ -1,4 +1,5 @@
 import ../../share/changes { small_barn }
+import ../../share/design
 import ../../share/frames { Lift, Section }
 import ../../share/joints { Half }
 import ./tags
@@ -67,7 +68,7 @@ type Inches = Int where -2400 <= it <= 2400
 type Place = (Inches, Inches, Inches)
 type Sticks = List<(Place, Place)> where 1 <= it.size <= 12
 
-test "any lift and any barn is drawn whole and fills its paper, with no tag on another" (
+test "any lift and any barn is drawn whole and fills its paper, with no tag on a lamp or a tag" (
   sticks: Sticks,
   borrowed_count: u8,
 ) {
@@ -82,9 +83,14 @@ test "any lift and any barn is drawn whole and fills its paper, with no tag on a
   expect_to_fill(paper, ends_of(own), 0.75)
   expect_to_fill(for_barn(frame), ends_of(frame.timbers), 1.0)
 
-  areas =
-    tags.placed(paper, frame.joints, paper.lamp_spots(frame, frame.joints)).map(tag => tag.area)
+  lamps = paper.lamp_spots(frame, frame.joints)
+  areas = tags.placed(paper, frame.joints, lamps).map(tag => tag.area)
   for i, a in areas {
+    for lamp in lamps {
+      nearest_point = Spot { x: lamp.x.clamp(a.left, a.right), y: lamp.y.clamp(a.top, a.bottom) }
+      expect not is_within(lamp, nearest_point, 8)
+    }
+
     for b in areas[..i] {
       expect a.right <= b.left or b.right <= a.left or a.bottom <= b.top or b.bottom <= a.top
     }
@@ -112,6 +118,14 @@ test "a king post barn is drawn at an inch to the unit, with every tag and room 
   lamps = paper.lamp_spots(frame, joints)
   expect lamps == joints.map(joint => paper.spot(joint.at))
   expect tags.placed(paper, joints, lamps).size == if lift == 0 { 10 } else { 11 + 6 }
+}
+
+test "no timber of any king post barn goes without its tag" {
+  frame = design.king_post_barn(each(2, 3, 8), has_doors: each(false, true))
+  for lift in frame.lifts {
+    (paper, joints) = (for_lift(frame, lift.id), frame.joints_in(lift.id))
+    expect tags.placed(paper, joints, paper.lamp_spots(frame, joints)).size == paper.timbers.size
+  }
 }
 
 test "a lift with square shoulders leaves no room for a caption" {

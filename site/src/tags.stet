@@ -7,18 +7,18 @@ pub data Tag { timber: Timber, area: Area }
 
 const half_height = 6
 
-// No two tags overlap. A timber that has no room for one near it goes without.
+// No tag covers a lamp or another tag. A timber that has no room for one near it goes without.
 pub fn placed(paper: Paper, joints: [Joint], lamp_spots: [Spot]) -> List<Tag> {
-  // A tag may touch a lamp's rim.
-  lamps = lamp_spots.map(spot => around(spot, lamp_radius - 1, lamp_radius - 1))
+  lamps = lamp_spots.map(spot => around(spot, lamp_radius, lamp_radius))
   var tags = List<Tag>()
   for timber in paper.timbers {
     half_width = width_of(timber.mark).ceil_div(2)
-    free = spots_for(paper, timber, joints)
+    free = spots_for(paper, timber, joints, half_width)
       .map(spot => around(moved_into(paper.area, spot, half_width), half_width, half_height))
-      .filter(area => not tags.any(tag => overlap(tag.area, area)))
-    off_the_lamps = free.first_where(area => not lamps.any(lamp => overlap(lamp, area)))
-    tags.push(Tag { timber, area: off_the_lamps else free.first() else continue })
+      .first_where(area => {
+        not (tags.any(tag => overlap(tag.area, area)) or lamps.any(lamp => overlap(lamp, area)))
+      })
+    tags.push(Tag { timber, area: free else continue })
   }
 
   tags
@@ -40,16 +40,21 @@ fn width_of(mark: Str) -> Int {
   max(24, width)
 }
 
-// The best come first: along the timber, and then further and further above and below it.
-fn spots_for(paper: Paper, timber: Timber, joints: [Joint]) -> List<Spot> {
+// The best come first: along the timber, and then further and further above and below it. Last are
+// the same rows to each side, far enough to clear a lamp that's on the timber.
+fn spots_for(paper: Paper, timber: Timber, joints: [Joint], half_width: Int) -> List<Spot> {
   (a, b) = (paper.spot(timber.start), paper.spot(timber.end))
   along = [5, 4, 6, 3, 7, 2, 8, 1, 9].map(tenths => {
     Spot { x: a.x + (b.x - a.x) * tenths / 10, y: a.y + (b.y - a.y) * tenths / 10 }
   })
 
-  [clearest_spot(paper, timber, joints)] + [0, 1, -1, 2, -2].flat_map(rows => {
+  in_line = [0, 1, -1, 2, -2].flat_map(rows => {
     along.map(spot => Spot { ..spot, y: spot.y + rows * (2 * half_height + 2) })
   })
+
+  aside = half_width + lamp_radius + 2
+  beside = in_line.flat_map(spot => [aside, -aside].map(by => Spot { ..spot, x: spot.x + by }))
+  [clearest_spot(paper, timber, joints)] + in_line + beside
 }
 
 // The middle of the longest stretch of a timber that has no joint in it.
