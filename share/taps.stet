@@ -1,0 +1,43 @@
+// One tap that lays out, checks or cuts a whole timber. It's logged as the single steps that it
+// stands for, so the history, the replay and taking back treat them like any others.
+import ./changes { Action, Entry }
+import ./frames { Frame }
+import ./joints { Joint, Side, Stamp, Step, TimberId }
+
+// A test fit is of a pair, so no tap records one.
+pub table StepKind | label: Str {
+  laid_out         | "laid out"
+  checked          | "checked"
+  cut              | "cut"
+}
+
+pub data Tap { timber: TimberId, kind: StepKind }
+
+pub fn StepKind.on(self, side: Side) -> Step {
+  match self {
+    :laid_out => :laid_out(side)
+    :checked => :checked(side)
+    :cut => :cut(side)
+  }
+}
+
+// What a tap by this carpenter would record at a joint, if anything.
+pub fn Tap.step_at(self, joint: Joint, by: Str) -> Step? {
+  step = @kind.on(try joint.side_of(@timber))
+  if joint.record_refusal(step, by) is none { step } else { none }
+}
+
+pub fn Tap.count(self, frame: Frame, by: Str) -> Size {
+  frame.joints.count(joint => @step_at(joint, by) is not none)
+}
+
+// What it adds to the log.
+pub fn Tap.entries(self, frame: Frame, stamp: Stamp) -> List<Entry> {
+  var entries = List<Entry>()
+  for id, joint in frame.joints {
+    step = @step_at(joint, stamp.by) else continue
+    entries.push(Entry { stamp, action: :record(id, step) })
+  }
+
+  entries
+}
