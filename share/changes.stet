@@ -219,6 +219,17 @@ pub fn after_all(take frame: Frame, entries: [Entry]) -> Frame {
   current
 }
 
+// The frame once these entries have been made, or none if any would be refused in its turn.
+pub fn after_allowed(take frame: Frame, entries: [Entry], is_lead: Bool) -> Frame? {
+  var current = frame
+  for entry in entries {
+    if refusal(current, entry.action, entry.stamp.by, is_lead) is not none { return none }
+    current = after(current, entry)
+  }
+
+  current
+}
+
 // No action changes the design, so no later work can change what a replay shows of earlier days.
 pub proof fn a_replay_depends_only_on_the_design(was: Frame, now: Frame) {
   require has_same_design(was, now)

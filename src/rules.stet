@@ -74,18 +74,19 @@ pub State is saved_state.Stored {
     // This makes all that's claimed of `refusal` and `after` true of every saved frame.
     follows_log = frames.all_changes(before.frames, (id, old_frame, new_frame) => {
       was = old_frame else return true
-      entry = log.get((id, was.revision)) else return false
-      entry.stamp.by == tx.user_id
-        and changes.refusal(was, entry.action, tx.user_id, is_lead) is none
-        and new_frame == changes.after(was, entry)
+      now = new_frame else return false
+      entries = after.entries_between(id, was.revision, now.revision) else return false
+      entries.all(entry => entry.stamp.by == tx.user_id)
+        and changes.after_allowed(was, entries, is_lead) == now
     })
 
-    kept_follows = tx.keeps_rule("a frame changes only by a logged, allowed action", follows_log)
+    kept_follows = tx.keeps_rule("a frame changes only by logged, allowed actions", follows_log)
     proved require kept_follows
 
     starts_from_log = frames.all_changes(before.frames, (id, old_frame, new_frame) => {
       (none, some(frame)) = (old_frame, new_frame) else return true
-      frame == changes.replayed(frame, after.first_entries(id, frame.revision) else return false)
+      entries = after.entries_between(id, 0, frame.revision) else return false
+      frame == changes.replayed(frame, entries)
     })
 
     kept_start = tx.keeps_rule("a new frame has no work but what's in its log", starts_from_log)
@@ -106,15 +107,15 @@ pub State is saved_state.Stored {
   }
 }
 
-// The start of a barn's log, or none if it has a gap.
-fn State.first_entries(self, id: Str, count: Size) -> List<Entry>? {
-  claim (result is none) == any number in 0..count { @log.row((id, number)) is none }
+// The part of a barn's log that's between two revisions, or none if it has a gap.
+fn State.entries_between(self, id: Str, first: Size, end: Size) -> List<Entry>? {
+  claim (result is none) == any number in first..end { @log.row((id, number)) is none }
   claim if result is some(found) {
-    found.size == count
-      and every number, entry in found { identical(@log.row((id, number)), some(entry)) }
+    found.size == max(0, end - first)
+      and every i, entry in found { identical(@log.row((id, first + i)), some(entry)) }
   }
 
   var entries = List<Entry>()
-  for number in 0..count { entries.push(try @log.get((id, number))) }
+  for number in first..end { entries.push(try @log.get((id, number))) }
   entries
 }

@@ -70,7 +70,7 @@ test "only the sample's crew can have work in a new barn" {
   expect is_saved == (by == "sample-eli")
 }
 
-test "a frame changes only by a logged, allowed action" {
+test "a frame changes only by logged, allowed actions" {
   condemning = Action.condemn(north_brace, "Short")
   expect is_allowed("bo", :lead, db => force(edit db, "bo", condemning))
   expect not is_allowed("bo", :carpenter, db => force(edit db, "bo", condemning))
@@ -79,6 +79,21 @@ test "a frame changes only by a logged, allowed action" {
   expect not is_allowed("bo", :lead, db => {
     force(edit db, "bo", checking)
     _ = db.frames.update("barn", frame => frame.order.reverse())
+  })
+}
+
+test "each of several actions in one change has to be allowed in its turn, and logged" {
+  (cutting, condemning) =
+    (Action.record(brace_foot, :cut(:tenon)), Action.condemn(north_brace, "Short"))
+  actions: List<Action> =
+    each([checking, cutting], [condemning, Action.hand(north_brace, "bo")], [checking, condemning])
+  expect is_allowed("bo", :carpenter, db => {
+    for action in actions { force(edit db, "bo", action) }
+  }) == (actions == [checking, cutting])
+
+  expect not is_allowed("bo", :carpenter, db => {
+    for action in [checking, cutting] { force(edit db, "bo", action) }
+    db.log.remove(("barn", each(1, 2)))
   })
 }
 
