@@ -112,7 +112,7 @@ pub fn State.put_on_board(edit self, tx: saved_state.Tx, id: Str) {
   @current_barn = id
 }
 
-// The one way in which a saved frame is changed.
+// Makes one change to a saved frame. The only other way to change one is `record_all`.
 pub fn State.act(edit self, tx: saved_state.Tx, seen: Version, action: Action) {
   // What's logged is what was asked for.
   claim if succeeds {
@@ -156,6 +156,38 @@ pub fn State.act(edit self, tx: saved_state.Tx, seen: Version, action: Action) {
     }
   }
 
+  frame = @frame_to_change(tx, seen)
+  @refuse_if_missed(frame, @missed(frame, seen, action, tx.user_id))
+  if changes.refusal(frame, action, tx.user_id, tx.role >= Role.lead.rank()) is some(refusal) {
+    fail calls.forbidden(refusal.message)
+  }
+
+  if action is :hand(_, some(taker)) and not can_hold_timbers(tx, taker) {
+    fail calls.invalid("Only a carpenter can be handed a timber.")
+  }
+
+  entry = Entry { stamp: Stamp { by: tx.user_id, at: tx.now }, action }
+  @log.insert((seen.barn_id, frame.revision), entry)
+  @frames.put(seen.barn_id, changes.after(frame, entry))
+}
+
+// Records all of a tap's steps or none of them, and gives how many there were.
+pub fn State.record_all(edit self, tx: saved_state.Tx, seen: Version, tap: Tap) -> Size {
+  frame = @frame_to_change(tx, seen)
+  @refuse_if_missed(frame, @missed_by_tap(frame, seen, tap, tx.user_id))
+  entries = tap.entries(frame, Stamp { by: tx.user_id, at: tx.now })
+  if entries.is_empty() {
+    fail calls.forbidden("There's nothing for you to mark {tap.kind.label}, so nothing was saved.")
+  }
+
+  for i, entry in entries { @log.insert((seen.barn_id, frame.revision + i), entry) }
+  worked = changes.after_allowed(frame, entries, tx.role >= Role.lead.rank())
+  @frames.put(seen.barn_id, worked else panic("a tap's steps are allowed"))
+  entries.size
+}
+
+// The frame that's on the board, if the caller may work on it and was looking at it.
+fn State.frame_to_change(self, tx: saved_state.Tx, seen: Version) -> Frame {
   if tx.role < Role.carpenter.rank() { fail calls.forbidden("Only a carpenter can do that.") }
   if @current_barn != seen.barn_id {
     fail calls.invalid("A different barn is on the board now, so nothing was saved.")
@@ -168,23 +200,13 @@ pub fn State.act(edit self, tx: saved_state.Tx, seen: Version, action: Action) {
     fail calls.invalid("Your screen was ahead of the server. Look again, and then try again.")
   }
 
-  missed = @missed(frame, seen, action, tx.user_id)
-  if not missed.is_empty() {
-    message = news(frame, @names_in(Viewer {}, frame, missed), missed)
-    fail calls.invalid(message).with_code(clash_code(frame.revision))
-  }
+  frame
+}
 
-  if changes.refusal(frame, action, tx.user_id, tx.role >= Role.lead.rank()) is some(refusal) {
-    fail calls.forbidden(refusal.message)
-  }
-
-  if action is :hand(_, some(taker)) and not can_hold_timbers(tx, taker) {
-    fail calls.invalid("Only a carpenter can be handed a timber.")
-  }
-
-  entry = Entry { stamp: Stamp { by: tx.user_id, at: tx.now }, action }
-  @log.insert((seen.barn_id, frame.revision), entry)
-  @frames.put(seen.barn_id, changes.after(frame, entry))
+fn State.refuse_if_missed(self, frame: Frame, missed: [Entry]) {
+  if missed.is_empty() { return }
+  message = news(frame, @names_in(Viewer {}, frame, missed), missed)
+  fail calls.invalid(message).with_code(clash_code(frame.revision))
 }
 
 spec fn may_do(tx: saved_state.Tx, frame: Frame, action: Action) -> Bool {
@@ -212,6 +234,16 @@ spec fn State.unseen(self, frame: Frame, seen: Version, action: Action, by: Str)
   range_list(seen.revision, frame.revision)
     .filter_map(number => @log.row((seen.barn_id, number)))
     .filter(entry => should_have_seen(frame, entry, action, by))
+}
+
+fn State.missed_by_tap(self, frame: Frame, seen: Version, tap: Tap, by: Str) -> List<Entry> {
+  var missed = List<Entry>()
+  for number in seen.revision..frame.revision {
+    entry = @log.get((seen.barn_id, number)) else continue
+    if clashes_with_tap(frame, entry, tap, by) { missed.push(entry) }
+  }
+
+  missed
 }
 
 fn can_hold_timbers(tx: saved_state.Tx, id: Str) -> Bool {

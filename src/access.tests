@@ -76,6 +76,7 @@ test "nothing that a stranger can call tells them a carpenter's name" with scena
 // two_worlds can't make up these calls' arguments by itself.
 fn try_the_barn(outsider: TestClient, seen: Version) {
   _ = outsider.post_call(Server.work.record(seen, 0, :laid_out(:mortise)))
+  _ = outsider.post_call(Server.work.record_all(seen, 0, :laid_out))
   _ = outsider.post_call(Server.work.take_back(seen, 0, :laid_out(:mortise)))
   _ = outsider.post_call(Server.work.hand(seen, 0, none))
   _ = outsider.post_call(Server.work.condemn(seen, 0, "Rot"))
@@ -89,6 +90,7 @@ fn try_the_barn(outsider: TestClient, seen: Version) {
 // What a lower role may use follows `except`, so that a route that's added later is refused too.
 const only_for_crew = "/_calls/* except {own_account}"
 const only_for_carpenters = "{only_for_crew} /_calls/barns/board /_calls/history/of_timber"
+const recording = "/_calls/work/record /_calls/work/record_all"
 const own_account = "/_calls/account/* /_calls/reset/* /_calls/session /_calls/sign_out"
 
 // This is called for each of two users, on one server. If the test can't make an export work, it
@@ -103,9 +105,7 @@ fn set_up_users(name: Str) -> Customer {
   Customer {
     people: [user],
     staff: [copy admin],  // They may see every user's data.
-    staff_only: [
-      "{only_for_carpenters} /_calls/work/record /_calls/work/take_back /_calls/work/hand",
-    ],
+    staff_only: ["{only_for_carpenters} {recording} /_calls/work/take_back /_calls/work/hand"],
     refused: [
       (signed_out, "/_calls/account/me"),
       (joined("new-{name}"), only_for_crew),
@@ -123,6 +123,7 @@ fn do_some_work(shop: Shop) {
 
   shop.ann.send(Server.work.hand(shop.version(), 2, none))
   shop.ann.send(Server.work.hand(shop.version(), 3, shop.ann.send(Server.account.me()).id))
+  _ = shop.record_all(shop.ann, 5, :laid_out)
   shop.lead.send(Server.work.condemn(shop.version(), 4, "Rot"))
   shop.lead.send(Server.work.move_lift(shop.version(), 1, 0))
 }

@@ -2,7 +2,8 @@
 import ../share/boards { Names }
 import ../share/changes { Action, Entry }
 import ../share/frames { Frame }
-import ../share/joints { JointId, Side, TimberId }
+import ../share/joints { JointId, Side, Step, TimberId }
+import ../share/taps { Tap }
 import ../share/words
 
 // Whether `missed`, which was saved after `by` last saw the frame, bears on what they want to do.
@@ -59,6 +60,33 @@ pub fn touches_timber(frame: Frame, action: Action, timber: TimberId) -> Bool {
     }
     :hand(id, _) | :condemn(id, _) => id == timber
     :move_lift(_, _) => false
+  }
+}
+
+// Whether `missed` is at a joint that the tap would record on, or may have taken a joint out of the
+// tap since `by` saw it offered.
+pub fn clashes_with_tap(frame: Frame, missed: Entry, tap: Tap, by: Str) -> Bool {
+  match missed.action {
+    :record(id, _) | :take_back(id, _) => {
+      joint = frame.joints.get(id) else return false
+      is_dropped = joint.side_of(tap.timber) is some(side) and drops(missed.action, tap.kind.on(side))
+      missed.stamp.by != by and (is_dropped or tap.step_at(joint, by) is not none)
+    }
+    :condemn(timber, _) => {
+      timber == tap.timber
+        or frame.joints.any(joint => joint.joins(timber) and tap.step_at(joint, by) is not none)
+    }
+    :hand(_, _) | :move_lift(_, _) => false
+  }
+}
+
+// Whether an action at a step's joint does that step, or takes back the one that it follows.
+fn drops(action: Action, step: Step) -> Bool {
+  match action {
+    :record(_, done) => done == step
+    :take_back(_, :laid_out(side)) => step == :checked(side)
+    :take_back(_, :checked(side)) => step == :cut(side)
+    else => false
   }
 }
 

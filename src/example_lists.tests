@@ -20,6 +20,15 @@ pub const shed = """
   west BENT,B1,Brace,3,5,0,0,66, p1 ,30,0,96,T1
   """
 
+// Some of the shed's timbers, and the joints of its post P1.
+pub const s1 = 0
+pub const p1 = 4
+pub const b1 = 12
+pub const p1_into_s1 = 4
+pub const p1_into_l1 = 5
+pub const t1_into_p1 = 8
+pub const b1_into_p1 = 16
+
 pub const low_bent = """
   lift,mark,name,width,depth,x1,y1,z1,into1,x2,y2,z2,into2
   Sills,S1,Sill,8,8,0,0,0,,0,120,0,

@@ -2,7 +2,8 @@
 import server/scenarios { TestClient }
 import ../share/boards { Board, Version }
 import ../share/changes { steps_to_finish }
-import ../share/joints { JointId, LiftId, Step, all_steps }
+import ../share/joints { JointId, LiftId, Step, TimberId, all_steps }
+import ../share/taps { StepKind }
 import ./account { signed_in }
 import ./barns
 import ./people { invited }
@@ -24,6 +25,10 @@ pub fn Shop.version(self) -> Version { @board().version() }
 
 pub fn Shop.record(self, who: TestClient, joint: JointId, step: Step) {
   who.send(Server.work.record(@version(), joint, step))
+}
+
+pub fn Shop.record_all(self, who: TestClient, timber: TimberId, kind: StepKind) -> Size {
+  who.send(Server.work.record_all(@version(), timber, kind))
 }
 
 // Does the first `count` steps of each joint. Bo does the checks, and Ann the rest.

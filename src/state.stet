@@ -13,7 +13,8 @@ import ../share/boards { Names, Version, clash_code }
 import ../share/changes { Action, Entry }
 import ../share/frames { Frame }
 import ../share/joints { Stamp, all_steps }
-import ./clashes { clashes, news, should_have_seen }
+import ../share/taps { Tap }
+import ./clashes { clashes, clashes_with_tap, news, should_have_seen }
 import ./naming
 import ./roles { Role }
 import ./sample
