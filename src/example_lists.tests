@@ -96,4 +96,13 @@ pub fn long_barn(lift_count: Int = 30, timber_count: Int = 400) -> Text {
   as_csv(rows)
 }
 
+// A ridge, which is timber 0, and rafters that are each tenoned into it.
+pub fn ridge_with(rafter_count: Int) -> Text {
+  rafters = List.filled_by(rafter_count, id => {
+    "Roof,R{id + 1},Rafter,3,5,{id % 2 * 288},{id / 2 * 12},0,,144,{id / 2 * 12},108,RIDGE"
+  })
+
+  "{headings}\nRoof,RIDGE,Ridge,8,12,144,0,108,,144,2400,108,\n{rafters.join("\n")}"
+}
+
 pub fn long_mark(id: Int) -> Text { "WMWM-{id.zero_pad(3)}" }

@@ -21,8 +21,18 @@ export query of_timber(user: User, db: State, timber: TimberId) -> Board {
 
   var latest = db.log_from(reader, barn_id, 0).reversed()
   latest.retain(entry => is_in_history(frame, entry.action, timber))
-  latest.truncate(most_for_a_timber)
+  latest.truncate(shown_count(latest))
   Board { barn_id, barn, names: db.names_in(reader, frame, latest), frame, latest }
+}
+
+// The history doesn't end partway through a tap, whose steps all have the same stamp.
+fn shown_count(newest_first: [Entry]) -> Size {
+  var count = min(newest_first.size, most_for_a_timber)
+  while count < newest_first.size and newest_first[count].stamp == newest_first[count - 1].stamp {
+    count += 1
+  }
+
+  count
 }
 
 // A neighbor's condemning is there too, since it clears the test fit that they shared.

@@ -7,7 +7,10 @@ import ../share/joints { all_steps }
 import ../share/taps { StepKind }
 import ./account { joined }
 import ./barns
-import ./example_lists { b1, b1_into_p1, p1, p1_into_l1, p1_into_s1, s1, shed, t1_into_p1 }
+import ./history
+import ./example_lists {
+  b1, b1_into_p1, p1, p1_into_l1, p1_into_s1, ridge_with, s1, shed, t1_into_p1,
+}
 import ./main { play }
 import ./people { invited }
 import ./shop { Shop, open_shop }
@@ -144,5 +147,21 @@ test "a tap is saved whole or not at all, even if the server crashes or its disk
     count = shop.step_count()
     expect count is 0 | 4 and shop.board().latest.size == count
     expect same_call.send(tapping) == 4 and shop.step_count() == 4 and shop.version().revision == 4
+  })
+}
+
+test "a timber's history has its last 60 changes, and the rest of a tap that they begin in" {
+  play(() => {
+    shop = open_shop()
+    shop.load(ridge_with(70))
+    expect shop.record_all(shop.ann, 0, :laid_out) == 70
+    expect shop.ann.send(Server.history.of_timber(0)).latest.size == 70
+    for joint in 0..61 {
+      shop.record(shop.bo, joint, :checked(:mortise))
+      if joint >= 58 {
+        expect shop.ann.send(Server.history.of_timber(0)).latest.size
+          == if joint == 58 { 59 + 70 } else { 60 }
+      }
+    }
   })
 }
