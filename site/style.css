@@ -23,7 +23,7 @@ hgroup, .joint, .pieces, .lift, .holdups, .order-row, .row-link, .preview, .faul
   overflow-wrap: anywhere;
 }
 
-:is(hgroup, .joint) .badge, .button.neighbor {
+:is(.standing, .joint) .badge, .button.neighbor {
   flex-basis: auto;
   height: auto;
   max-width: 100%;
@@ -87,6 +87,7 @@ h1 .mark { font: 700 0.65em var(--font-sans); vertical-align: 0.18em }
 }
 
 .with-aside { display: grid; gap: 1.5rem 2rem; align-items: start }
+.standing .holder-bar { margin-inline-end: auto }
 .holder-bar p { margin: 0 0.5rem 0 0; font-weight: 600 }
 .show-all, .empty .row { margin-top: 0.6rem }
 .row-link .mark { margin-inline-end: 0.3em }

@@ -53,7 +53,10 @@ test "a carpenter records a step on a phone, where every screen fits" {
     shop.load(each(long_barn(), unbroken(long_barn())))
     tab = shop.ann.open_tab("/timbers/399")
     tab.resize(390, 800)
-    expect_apart(tab, "h1, hgroup p > *, .joint :is(h3, .badge, .step)")
+    expect_apart(
+      tab,
+      "h1, hgroup p > *, .mark-all button, .standing > *, .joint :is(h3, .badge, .step)",
+    )
     expect not tab.overflows_horizontally(css("html, .joint, .badge"))
     tab.click(css("[data-card='799'] .layout button"))
     wait(1s)

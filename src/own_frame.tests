@@ -12,7 +12,7 @@ import ./work
 with scenarios, test_tabs
 
 // The score, and then each holdup's mark and what it needs.
-fn standing(tab: BrowserTab) -> Text {
+pub fn standing(tab: BrowserTab) -> Text {
   wait(2s)
   tab.texts(css(".figure b, .holdups .mark, .holdups small")).join(" ")
 }

@@ -18,6 +18,7 @@ pub fn placed(paper: Paper, joints: [Joint], lamp_spots: [Spot]) -> List<Tag> {
       .first_where(area => {
         not (tags.any(tag => overlap(tag.area, area)) or lamps.any(lamp => overlap(lamp, area)))
       })
+
     tags.push(Tag { timber, area: free else continue })
   }
 

@@ -11,6 +11,7 @@ import ./holder_bar { HolderBar }
 import ./joint_card { JointCard }
 import ./layout { Shell }
 import ./log_list { LogList }
+import ./mark_all { MarkAll }
 
 view TimberScreen(id: TimberId) at "/timbers/{id}" in Shell {
   live board = await Server.history.of_timber(id)
@@ -45,21 +46,27 @@ view TimberDetails(board: Board, me: Me, id: TimberId) {
           <span>{board.barn.name}</span>
           <a href="/lifts/{@lift.id}">{@lift.name}</a>
           <span>"{@timber.section.width} × {@timber.section.depth}"</span>
+        </p>
+      </hgroup>
+    </header>
+    <div class="with-aside">
+      <div class="stack">
+        // Whatever comes and goes with the work is below these, so that they keep their places.
+        if me.may_work { <MarkAll board={board} me={me} timber={@timber}/> }
+        <div class="row standing">
+          <HolderBar board={board} me={me} timber={@timber}/>
           if @timber.is_replacement { <span class="badge warning">"Replacement stick"</span> }
           if score.next_lift(@frame) is some(next) and score.holds_up(@frame, id, next) {
             <span class="badge danger">"Holding up {@frame.lifts[next].name}"</span>
           }
-        </p>
-      </hgroup>
-      <HolderBar board={board} me={me} timber={@timber}/>
-    </header>
-    <div class="with-aside">
-      <ul class="stack joints">
-        for joint in @frame.joints_of(id) {
-          side = joint.side_of(id) else continue
-          <JointCard board={board} me={me} joint={joint} side={side}/>
-        }
-      </ul>
+        </div>
+        <ul class="stack joints">
+          for joint in @frame.joints_of(id) {
+            side = joint.side_of(id) else continue
+            <JointCard board={board} me={me} joint={joint} side={side}/>
+          }
+        </ul>
+      </div>
       <aside class="stack">
         <div class="dark slate"><LiftDrawing frame={@frame} lift={@lift} chosen={id}/></div>
         if me.may_lead {
