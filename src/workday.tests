@@ -2,11 +2,12 @@
 // covers what the proofs stop short of: the exports, the saved data and the replay.
 import calls { ExportCall }
 import test_tabs { css }
-import server/scenarios { kill, start, wait }
+import server/scenarios { TestClient, kill, start, wait }
 import ../share/boards { Board, Version, clash_code }
 import ../share/changes { brace_foot, brace_head, north_brace, north_post, tie_beam }
 import ../share/frames { Frame }
 import ../share/joints { JointId, Step, TimberId, all_steps }
+import ../share/taps { StepKind }
 import ./history
 import ./main { play }
 import ./shop { open_shop }
@@ -30,17 +31,38 @@ table End | id: JointId | mortised: Stick {
 }
 
 // Few steps that are picked at random are allowed, so `carry_on` and `undo` pick likely ones.
-type Deed = record(End, Step) | take_back(End, Step) | carry_on(End) | undo(End) | condemn(Stick)
+type Deed =
+  | record(End, Step)
+  | take_back(End, Step)
+  | carry_on(End)
+  | undo(End)
+  | condemn(Stick)
+  | mark_brace(StepKind)
+
 data Turn { who: Person, looks_first: Bool, deed: Deed }
 type Day = List<Turn> where it.size <= 24
 type Start = Int where 0 <= it <= 7
 
 data Model {
   done: Map<(End, Step), Person> = Map(),
-  behind: Set<(Person, End)> = Set(),  // Whose screen is out of date at which joint.
+  behind: Set<(Person, End)> = Set(),     // Whose screen is out of date at which joint.
+  outdated: Set<(Person, Step)> = Set(),  // Whose screen may offer a step that's no longer to do.
 }
 
 type Outcome = saved | refused | clashed
+
+type Call = single(ExportCall<()>) | tap(ExportCall<Size>)
+
+// Gives how many changes it should have made.
+fn Call.send_as(self, client: TestClient) -> Size {
+  match self {
+    :single(call) => {
+      client.send(call)
+      1
+    }
+    :tap(call) => client.send(call)
+  }
+}
 
 fn needs(step: Step) -> List<Step> {
   match step {
@@ -56,8 +78,25 @@ fn Model.record(edit self, who: Person, end: End, step: Step) -> Outcome {
   if @done.has((end, step)) or not needs(step).all(it => @done.has((end, it))) { return :refused }
   if step is :checked(side) and @done.get((end, Step.laid_out(side))) == who { return :refused }
   @done[(end, step)] = who
-  for other in Person.all.filter(it => it != who) { @behind.add((other, end)) }
+  for other in Person.all.filter(it => it != who) {
+    @behind.add((other, end))
+    @outdated.add((other, step))
+  }
+
   :saved
+}
+
+// A tap is each single step on the brace's tenons that its author could take, or else nothing.
+fn Model.mark_brace(edit self, who: Person, kind: StepKind) -> Outcome {
+  step = [Step.laid_out(:tenon), :checked(:tenon), :cut(:tenon)][Int(kind)]
+  ends = End.all.filter(end => {
+    var up_to_date = Model { done: @done }
+    up_to_date.record(who, end, step) is :saved
+  })
+
+  if @outdated.has((who, step)) or ends.any(end => @behind.has((who, end))) { return :clashed }
+  for end in ends { _ = @record(who, end, step) }
+  if ends.is_empty() { :refused } else { :saved }
 }
 
 fn Model.take_back(edit self, who: Person, end: End, step: Step) -> Outcome {
@@ -66,7 +105,11 @@ fn Model.take_back(edit self, who: Person, end: End, step: Step) -> Outcome {
   if author != who and who is not :lead and step is not :laid_out(_) { return :refused }
   if all_steps.any(it => @done.has((end, it)) and needs(it).has(step)) { return :refused }
   _ = @done.swap_remove((end, step))
-  for other in Person.all.filter(it => it != who) { @behind.add((other, end)) }
+  for other in Person.all.filter(it => it != who) {
+    @behind.add((other, end))
+    for next in all_steps.filter(it => needs(it).has(step)) { @outdated.add((other, next)) }
+  }
+
   :saved
 }
 
@@ -78,7 +121,10 @@ fn Model.condemn(edit self, who: Person, stick: Stick) -> Outcome {
       _ = @done.swap_remove((end, step))
     }
 
-    for person in Person.all { @behind.add((person, end)) }
+    for person in Person.all {
+      @behind.add((person, end))
+      for step in all_steps.filter(it => it.side() == side) { @outdated.add((person, step)) }
+    }
   }
 
   :saved
@@ -92,11 +138,16 @@ fn Model.take_turn(
   deed: Deed,
   seen: Version,
   latest: Version,
-) -> (Outcome, ExportCall<()>) {
+) -> (Outcome, Call) {
   match deed {
-    :record(end, step) => (@record(who, end, step), Server.work.record(seen, end.id, step))
-    :take_back(end, step) => (@take_back(who, end, step), Server.work.take_back(seen, end.id, step))
-    :condemn(stick) => (@condemn(who, stick), Server.work.condemn(latest, stick.id, "Rot"))
+    :record(end, step) => (@record(who, end, step), :single(Server.work.record(seen, end.id, step)))
+    :take_back(end, step) => {
+      (@take_back(who, end, step), :single(Server.work.take_back(seen, end.id, step)))
+    }
+    :condemn(stick) => (@condemn(who, stick), :single(Server.work.condemn(latest, stick.id, "Rot")))
+    :mark_brace(kind) => {
+      (@mark_brace(who, kind), :tap(Server.work.record_all(seen, north_brace, kind)))
+    }
     :carry_on(end) => {
       step = all_steps.first_where(it => not @done.has((end, it))) else :fitted
       @take_turn(who, :record(end, step), seen, latest)
@@ -137,21 +188,25 @@ test "the server follows the model, and replays each moment" (start_at: Start, d
       if looks_first {
         screens[Int(who)] = latest
         for end in End.all { _ = model.behind.swap_remove((who, end)) }
+        for step in all_steps { _ = model.outdated.swap_remove((who, step)) }
       }
 
+      done_before = model.done.size
       (outcome, call) = model.take_turn(who, deed, screens[Int(who)], latest)
       client = [shop.lead, shop.ann, shop.bo][Int(who)]
+      var change_count = 0
       match outcome {
-        :saved => client.send(call)
-        :refused => { expect client.send(call) fails e and e.kind is :forbidden }
+        :saved => change_count = call.send_as(client)
+        :refused => { expect call.send_as(client) fails e and e.kind is :forbidden }
         :clashed => {
-          expect client.send(call) fails e and e.code == clash_code(latest.revision)
+          expect call.send_as(client) fails e and e.code == clash_code(latest.revision)
         }
       }
 
       board = shop.board()
       model.expect_on(board)
-      expect board.frame.revision == latest.revision + if outcome is :saved { 1 } else { 0 }
+      expect board.frame.revision == latest.revision + change_count
+      if deed is :mark_brace(_) { expect change_count == model.done.size - done_before }
       wait(1s)
       moments.push((Clock.now(), board.frame))
       wait(1s)

@@ -1,6 +1,7 @@
 #!/usr/bin/env python3
 """Cuts the whole of the largest king post barn through the built server, and restarts it. Then it
-loads the largest timber list, and sends the files that are hardest to refuse."""
+loads the largest timber list, sends the files that are hardest to refuse, and marks the timber that
+has the most joints."""
 import base64
 import http.client
 import json
@@ -112,3 +113,26 @@ def load_largest(lead):
 
 loaded = with_server(load_largest)
 assert with_server(lambda lead: lead.call("barns/board"))["frame"] == loaded
+
+
+def mark_the_ridge(lead):
+    ann = Person()
+    ann.call("account/sign_in", email="ann@example.com", password=PASSWORD)
+    rafters = [f"Roof,R{n},Rafter,3,5,{n % 2 * 288},{n * 6},0,,144,{n * 6},108,RIDGE\n" for n in range(399)]
+    ridge = "Roof,RIDGE,Ridge,8,12,144,0,108,,144,2400,108,\n"
+    lead.call("barns/load_list", name="Long roof", file=encoded(HEADINGS + ridge + "".join(rafters)))
+    seen = {"barn_id": lead.call("barns/board")["barn_id"], "revision": 0}
+    for who, kind in [(ann, "laid_out"), (lead, "checked"), (ann, "cut")]:
+        began = time.monotonic()
+        assert who.call("work/record_all", seen=seen, timber=0, kind=kind) == 399
+        took = time.monotonic() - began
+        print(f"Marking 399 {kind} took {took:.3f} s.")
+        assert took < 1
+        seen["revision"] += 399
+    return lead.call("history/of_timber", timber=0)
+
+
+marked = with_server(mark_the_ridge)
+assert marked["frame"]["revision"] == 3 * 399 and len(marked["latest"]) == 399
+assert all("cut" in it["mortise"] and list(it["tenon"]) == ["timber"] for it in marked["frame"]["joints"])
+assert with_server(lambda lead: lead.call("history/of_timber", timber=0)) == marked
