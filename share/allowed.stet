@@ -3,6 +3,7 @@
 import ./changes { Action, moved }
 import ./frames { Frame }
 import ./joints { Joint, Step }
+import ./taps { Tap }
 
 pub spec fn is_allowed(frame: Frame, action: Action, by: Str, is_lead: Bool) -> Bool {
   match action {
@@ -19,6 +20,17 @@ pub spec fn is_allowed(frame: Frame, action: Action, by: Str, is_lead: Bool) -> 
       is_a_move = frame.order.has(id) and place < frame.order.size and frame.order[place] != id
       is_lead and is_a_move and frame.has_supports_first(moved(frame.order, id, place))
     }
+  }
+}
+
+// Whether a tap by this carpenter records this step: it's the tap's kind of step, on one of the
+// timber's own mortises or tenons, and they could record it by itself.
+pub spec fn is_in_tap(tap: Tap, joint: Joint, step: Step, by: Str) -> Bool {
+  match (tap.kind, step) {
+    (:laid_out, :laid_out(side)) | (:checked, :checked(side)) | (:cut, :cut(side)) => {
+      joint.half(side).timber == tap.timber and may_record(joint, step, by)
+    }
+    else => false
   }
 }
 

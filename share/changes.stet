@@ -221,13 +221,66 @@ pub fn after_all(take frame: Frame, entries: [Entry]) -> Frame {
 
 // The frame once these entries have been made, or none if any would be refused in its turn.
 pub fn after_allowed(take frame: Frame, entries: [Entry], is_lead: Bool) -> Frame? {
+  claim if result is some(now) {
+    has_same_design(frame, now) and now.revision == frame.revision + entries.size
+  }
+
+  claim if entries is [only] {
+    if refusal(frame, only.action, only.stamp.by, is_lead) is none {
+      identical(result, some(after(frame, only)))
+    } else {
+      result is none
+    }
+  }
+
+  // Steps at different joints don't get in each other's way, and nothing else comes of them.
+  spec are_apart = are_separate_steps(old frame, entries)
+  claim if are_apart { result is some(now) and has_gained_just(frame, now, entries) }
+
   var current = frame
-  for entry in entries {
+  for done, entry in entries {
+    invariant has_same_design(old frame, current)
+      and current.revision == (old frame).revision + done
+    invariant if done == 0 { identical(current, old frame) }
+    invariant if done == 1 {
+      refusal(old frame, entries[0].action, entries[0].stamp.by, is_lead) is none
+        and identical(current, after(old frame, entries[0]))
+    }
+
+    invariant if are_apart { has_gained_just(old frame, current, entries[..done]) }
+
     if refusal(current, entry.action, entry.stamp.by, is_lead) is not none { return none }
     current = after(current, entry)
   }
 
   current
+}
+
+// Each entry records a step that could be recorded now, and each is at a later joint than the last.
+pub spec fn are_separate_steps(frame: Frame, entries: [Entry]) -> Bool {
+  every i, entry in entries {
+    entry.action is :record(id, step)
+      and frame.joints.get(id) is some(joint)
+      and joint.record_refusal(step, entry.stamp.by) is none
+      and every earlier in 0..i { entries[earlier].action is :record(other, _) and other < id }
+  }
+}
+
+// These entries' steps have been recorded, and all other work and the raising order are as they
+// were.
+spec fn has_gained_just(was: Frame, now: Frame, entries: [Entry]) -> Bool {
+  are_recorded = every entry in entries {
+    entry.action is :record(id, step) and now.joints[id].stamp(step) == entry.stamp
+  }
+
+  are_kept = every id, joint in was.joints {
+    every step: Step {
+      now.joints[id].stamp(step) == joint.stamp(step)
+        or any entry in entries { entry.action == :record(id, step) }
+    }
+  }
+
+  are_recorded and are_kept and now.order == was.order
 }
 
 // No action changes the design, so no later work can change what a replay shows of earlier days.

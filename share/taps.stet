@@ -1,5 +1,6 @@
 // One tap that lays out, checks or cuts a whole timber. It's logged as the single steps that it
 // stands for, so the history, the replay and taking back treat them like any others.
+import ./allowed { is_in_tap }
 import ./changes { Action, Entry }
 import ./frames { Frame }
 import ./joints { Joint, Side, Stamp, Step, TimberId }
@@ -23,6 +24,10 @@ pub fn StepKind.on(self, side: Side) -> Step {
 
 // What a tap by this carpenter would record at a joint, if anything.
 pub fn Tap.step_at(self, joint: Joint, by: Str) -> Step? {
+  claim if joint.mortise.timber != joint.tenon.timber {
+    every step: Step { (result == step) == is_in_tap(self, joint, step, by) }
+  }
+
   step = @kind.on(try joint.side_of(@timber))
   if joint.record_refusal(step, by) is none { step } else { none }
 }
@@ -33,6 +38,22 @@ pub fn Tap.count(self, frame: Frame, by: Str) -> Size {
 
 // What it adds to the log.
 pub fn Tap.entries(self, frame: Frame, stamp: Stamp) -> List<Entry> {
+  claim result.size == @count(frame, stamp.by)
+  claim every entry in result {
+    entry.stamp == stamp
+      and entry.action is :record(id, step)
+      and frame.joints.get(id) is some(joint)
+      and @step_at(joint, stamp.by) == step
+  }
+
+  claim every id, joint in frame.joints {
+    if @step_at(joint, stamp.by) is some(step) {
+      any entry in result { entry.action == :record(id, step) }
+    }
+  }
+
+  claim changes.are_separate_steps(frame, result)
+
   var entries = List<Entry>()
   for id, joint in frame.joints {
     step = @step_at(joint, stamp.by) else continue

@@ -173,6 +173,67 @@ pub fn State.act(edit self, tx: saved_state.Tx, seen: Version, action: Action) {
 
 // Records all of a tap's steps or none of them, and gives how many there were.
 pub fn State.record_all(edit self, tx: saved_state.Tx, seen: Version, tap: Tap) -> Size {
+  claim if fails { identical(self, old self) }
+
+  spec may_work = tx.role >= Role.carpenter.rank() and old @current_barn == seen.barn_id
+  spec saved = (old @frames).row(seen.barn_id)
+  spec stamp = Stamp { by: tx.user_id, at: tx.now }
+
+  // Each step that the tap stands for is recorded in the caller's name, and no other changes.
+  claim if succeeds and saved is some(was) and was.is_well_numbered() {
+    @frames.row(seen.barn_id) is some(now) and every id, joint in was.joints {
+      every step: Step {
+        now.joints[id].stamp(step)
+          == if allowed.is_in_tap(tap, joint, step, tx.user_id) {
+            some(stamp)
+          } else {
+            joint.stamp(step)
+          }
+      }
+    }
+  }
+
+  // The log gains each of those steps once, and the caller is told how many there were.
+  claim if succeeds and saved is some(was) {
+    entries = tap.entries(was, stamp)
+    result == entries.size
+      and @frames.row(seen.barn_id) is some(now)
+      and now.revision == was.revision + result
+      and identical(@entries_between(seen.barn_id, was.revision, now.revision), some(entries))
+      and changes.after_allowed(was, entries, tx.role >= Role.lead.rank()) == now
+  }
+
+  claim @frames.differs_only_at(old @frames, seen.barn_id)
+
+  // It's accepted just when there's something to record, and nothing has been missed.
+  claim if succeeds { may_work and saved is not none }
+  claim if saved is some(was) {
+    knows_enough = seen.revision <= was.revision
+      and (old self).unseen_by_tap(was, seen, tap, tx.user_id).is_empty()
+    succeeds == (may_work and tap.count(was, tx.user_id) > 0 and knows_enough)
+  }
+
+  // Nobody changes a joint without having seen what others have done to it.
+  claim if succeeds and saved is some(was) and @frames.row(seen.barn_id) is some(now) {
+    every number in seen.revision..was.revision {
+      if (old @log).row((seen.barn_id, number)) is some(first) and first.stamp.by != tx.user_id {
+        if first.action is :record(id, _) | :take_back(id, _) and id < was.joints.size {
+          every step: Step { now.joints[id].stamp(step) == was.joints[id].stamp(step) }
+        }
+      }
+    }
+  }
+
+  // And they're told what it was.
+  claim if may_work and saved is some(was) {
+    if (old self).missed_by_tap(was, seen, tap, tx.user_id) returns entries
+        and not entries.is_empty() {
+      fails error
+        and error.code == clash_code(was.revision)
+        and error.message == news(was, (old self).names_in(Viewer {}, was, entries), entries)
+    }
+  }
+
   frame = @frame_to_change(tx, seen)
   @refuse_if_missed(frame, @missed_by_tap(frame, seen, tap, tx.user_id))
   entries = tap.entries(frame, Stamp { by: tx.user_id, at: tx.now })
@@ -180,7 +241,24 @@ pub fn State.record_all(edit self, tx: saved_state.Tx, seen: Version, tap: Tap) 
     fail calls.forbidden("There's nothing for you to mark {tap.kind.label}, so nothing was saved.")
   }
 
-  for i, entry in entries { @log.insert((seen.barn_id, frame.revision + i), entry) }
+  prove every number in seen.revision..frame.revision {
+    if @log.row((seen.barn_id, number)) is some(first) {
+      not tap_should_have_seen(frame, first, tap, tx.user_id)
+    }
+  }
+
+  for i, entry in entries {
+    invariant every done in 0..i {
+      identical(@log.row((seen.barn_id, frame.revision + done)), some(entries[done]))
+    }
+
+    @log.insert((seen.barn_id, frame.revision + i), entry)
+  }
+
+  prove every number in frame.revision..frame.revision + entries.size {
+    identical(@log.row((seen.barn_id, number)), some(entries[number - frame.revision]))
+  }
+
   worked = changes.after_allowed(frame, entries, tx.role >= Role.lead.rank())
   @frames.put(seen.barn_id, worked else panic("a tap's steps are allowed"))
   entries.size
@@ -237,6 +315,8 @@ spec fn State.unseen(self, frame: Frame, seen: Version, action: Action, by: Str)
 }
 
 fn State.missed_by_tap(self, frame: Frame, seen: Version, tap: Tap, by: Str) -> List<Entry> {
+  claim result == @unseen_by_tap(frame, seen, tap, by)
+
   var missed = List<Entry>()
   for number in seen.revision..frame.revision {
     entry = @log.get((seen.barn_id, number)) else continue
@@ -244,6 +324,12 @@ fn State.missed_by_tap(self, frame: Frame, seen: Version, tap: Tap, by: Str) -> 
   }
 
   missed
+}
+
+spec fn State.unseen_by_tap(self, frame: Frame, seen: Version, tap: Tap, by: Str) -> [Entry] {
+  range_list(seen.revision, frame.revision)
+    .filter_map(number => @log.row((seen.barn_id, number)))
+    .filter(entry => tap_should_have_seen(frame, entry, tap, by))
 }
 
 fn can_hold_timbers(tx: saved_state.Tx, id: Str) -> Bool {

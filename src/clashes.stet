@@ -66,6 +66,8 @@ pub fn touches_timber(frame: Frame, action: Action, timber: TimberId) -> Bool {
 // Whether `missed` is at a joint that the tap would record on, or may have taken a joint out of the
 // tap since `by` saw it offered.
 pub fn clashes_with_tap(frame: Frame, missed: Entry, tap: Tap, by: Str) -> Bool {
+  claim result == tap_should_have_seen(frame, missed, tap, by)
+
   match missed.action {
     :record(id, _) | :take_back(id, _) => {
       joint = frame.joints.get(id) else return false
@@ -87,6 +89,23 @@ fn drops(action: Action, step: Step) -> Bool {
     :record(_, done) => done == step
     :take_back(_, :laid_out(side)) => step == :checked(side)
     :take_back(_, :checked(side)) => step == :cut(side)
+    else => false
+  }
+}
+
+// Whatever would stop one of its steps stops a tap. So does a change that may have made it smaller.
+pub spec fn tap_should_have_seen(frame: Frame, missed: Entry, tap: Tap, by: Str) -> Bool {
+  stops_a_step = any id, joint in frame.joints {
+    tap.step_at(joint, by) is some(step) and should_have_seen(frame, missed, :record(id, step), by)
+  }
+
+  stops_a_step or match (missed.action, tap.kind) {
+    (:condemn(timber, _), _) => timber == tap.timber
+    (:record(id, :laid_out(side)), :laid_out)
+        | (:record(id, :checked(side)) | :take_back(id, :laid_out(side)), :checked)
+        | (:record(id, :cut(side)) | :take_back(id, :checked(side)), :cut) => {
+      missed.stamp.by != by and frame.joints.get(id) is some(it) and it.side_of(tap.timber) == side
+    }
     else => false
   }
 }
