@@ -225,6 +225,10 @@ pub fn after_allowed(take frame: Frame, entries: [Entry], is_lead: Bool) -> Fram
     has_same_design(frame, now) and now.revision == frame.revision + entries.size
   }
 
+  // Nothing gets through that couldn't have been done one action at a time.
+  claim if result is not none { identical(result, made_in_turn(frame, entries, is_lead)) }
+
+  // A lone action is treated just as `refusal` and `after` treat it.
   claim if entries is [only] {
     if refusal(frame, only.action, only.stamp.by, is_lead) is none {
       identical(result, some(after(frame, only)))
@@ -241,6 +245,7 @@ pub fn after_allowed(take frame: Frame, entries: [Entry], is_lead: Bool) -> Fram
   for done, entry in entries {
     invariant has_same_design(old frame, current)
       and current.revision == (old frame).revision + done
+    invariant identical(some(current), made_in_turn(old frame, entries[..done], is_lead))
     invariant if done == 0 { identical(current, old frame) }
     invariant if done == 1 {
       refusal(old frame, entries[0].action, entries[0].stamp.by, is_lead) is none
@@ -254,6 +259,12 @@ pub fn after_allowed(take frame: Frame, entries: [Entry], is_lead: Bool) -> Fram
   }
 
   current
+}
+
+spec fn made_in_turn(frame: Frame, entries: [Entry], is_lead: Bool) -> Frame? {
+  last = entries.last() else return frame
+  earlier = try made_in_turn(frame, entries[..entries.size - 1], is_lead)
+  if is_allowed(earlier, last.action, last.stamp.by, is_lead) { after(earlier, last) } else { none }
 }
 
 // Each entry records a step that could be recorded now, and each is at a later joint than the last.
