@@ -54,6 +54,21 @@ test after_changing {
   "mark", "into2", " INTO1" => "Row 1: There's more than one into1 column. Row 1: There's no into2 column."
 }
 
+test "a tenon may be 24 inches from the timber that it goes into, and no more" {
+  expect after_changing("T1", "into2", "P4")
+    == "Row 8: The into2 is “P4”, which is over 24 inches from that end of “T1”."
+
+  // The numbers are rounded first.
+  expect after_changing("T1", "x2", each("120", "119.5")) == ""
+  expect after_changing("T1", "x2", each("119", "119.49"))
+    == "Row 8: The into2 is “P2”, which is over 24 inches from that end of “T1”."
+
+  // P3's top is in line with the plate, but past its end.
+  expect after_changing("L1", "y2", "96") == ""
+  expect after_changing("L1", "y2", "95")
+    == "Row 9: The into2 is “L1”, which is over 24 inches from that end of “P3”."
+}
+
 test "each limit is met by its last value, and broken by the next" {
   for (column, good, bad) in [
     ("name", "é".repeat(40), "é".repeat(41)),

@@ -6,7 +6,7 @@ import ../share/changes
 import ../share/score
 import ./account { joined }
 import ./barns
-import ./example_lists { cells_in, shed }
+import ./example_lists { cells_in, changed, shed }
 import ./list_check { shed_with_three_faults }
 import ./main { play }
 import ./people { invited }
@@ -42,6 +42,16 @@ test "a list with faults is refused with all of them, and nothing is saved" {
     :faults(faults) = shop.lead.send(Server.barns.preview_list(list.bytes)) else never
     expect faults.size == 3
     expect shop.load(list) fails e and e.message == faults.join(" ")
+    expect shop.board() == earlier and shop.lead.send(Server.barns.shelved()).is_empty()
+  })
+}
+
+test "a list whose tie beam is tenoned into the wrong post isn't saved" {
+  play(() => {
+    shop = open_shop()
+    earlier = shop.board()
+    expect shop.load(changed(shed, [("T1", "into2", "P4")])) fails e
+      and e.message == "Row 8: The into2 is “P4”, which is over 24 inches from that end of “T1”."
     expect shop.board() == earlier and shop.lead.send(Server.barns.shelved()).is_empty()
   })
 }
