@@ -27,6 +27,13 @@ pub fn checked_rows(file: [u8]) -> List<Row> fails Faults {
   claim if succeeds { file.size <= 500_000 and 1 <= result.size <= 400 }
   claim if fails faults { 1 <= faults.shown.size <= 20 }
 
+  // No list loads with a tenon that couldn't reach the timber that it goes into.
+  claim if succeeds {
+    every row in result {
+      reaches_its_timber(result, row.start) and reaches_its_timber(result, row.end)
+    }
+  }
+
   if file.size > most_bytes {
     fail Faults { shown: ["The file has over {most_bytes.with_commas()} bytes."] }
   }
@@ -54,6 +61,30 @@ pub fn checked_rows(file: [u8]) -> List<Row> fails Faults {
   if not faults.shown.is_empty() { fail faults }
   if rows.is_empty() { fail Faults { shown: ["The list has no timbers."] } }
   rows.map(row => row else panic("a row that can't be read has a fault"))
+}
+
+spec fn reaches_its_timber(rows: [Row], end: End) -> Bool {
+  if end.into is some(mark) {
+    any row in rows {
+      key(row.mark) == key(mark) and comes_near(row.start.at, row.end.at, end.at)
+    }
+  }
+}
+
+// Some point between a and b, which is part / whole of the way, is within 24 inches of `at`.
+spec fn comes_near(a: Point, b: Point, at: Point) -> Bool {
+  any whole: Int {
+    any part: Int {
+      0 <= part <= whole and whole > 0 and is_near_at(a, b, at, part, whole)
+    }
+  }
+}
+
+spec fn is_near_at(a: Point, b: Point, at: Point, part: Int, whole: Int) -> Bool {
+  x = whole * (at.x - a.x) - part * (b.x - a.x)
+  y = whole * (at.y - a.y) - part * (b.y - a.y)
+  z = whole * (at.z - a.z) - part * (b.z - a.z)
+  x * x + y * y + z * z <= 24 * 24 * whole * whole
 }
 
 fn check_headings(list: Sheet, edit faults: Faults) {

@@ -220,3 +220,36 @@ test "each way of tenoning three timbers is refused, or loads and loads again fr
     }))
   }
 }
+
+// ## A plain model of a tenon's reach
+
+type Nearby = Int where -30 <= it <= 30
+type Place = (Nearby, Nearby, Nearby)
+
+// This walks the timber in steps so fine that one of them is the nearest point.
+fn is_reached(a: Place, b: Place, at: Place) -> Bool {
+  steps = (b.0 - a.0).pow(2) + (b.1 - a.1).pow(2) + (b.2 - a.2).pow(2)
+  for step in 0..=steps {
+    x = a.0 * (steps - step) + b.0 * step - at.0 * steps
+    y = a.1 * (steps - step) + b.1 * step - at.1 * steps
+    z = a.2 * (steps - step) + b.2 * step - at.2 * steps
+    if x * x + y * y + z * z <= (24 * steps).pow(2) { return true }
+  }
+
+  false
+}
+
+test "either end is refused just when it's out of reach of a timber at any angle" (
+  a: Place,
+  b: Place,
+  at: Place,
+) {
+  if a == b { return }
+  shift = each(0, 2370)
+  ends = [a, b, at].map(it => "{it.0 + shift},{it.1 - shift},{it.2 + shift}")
+  beam = "Bent,T,Beam,6,8,{ends[0]},,{ends[1]},"
+  brace = each("Bent,B,Brace,3,5,{ends[2]},t,99,99,99,", "Bay,B,Brace,3,5,99,99,99,,{ends[2]},T")
+  (list, row) = each(("{headings}\n{beam}\n{brace}", 3), ("{headings}\n{brace}\n{beam}", 2))
+  expect faults_in(list).map(fault => Text(fault.cut(':').0))
+    == if is_reached(a, b, at) { [] } else { ["Row {row}"] }
+}
