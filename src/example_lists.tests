@@ -69,27 +69,27 @@ pub fn untidy_shed() -> Text {
   "\u{feff}{as_csv(rows)},,,,,,,,,,,,,\r\n"
 }
 
-// A row of bents, with marks and names as long as they may be. Each timber has two tenons.
+// A zigzag of bents, with marks and names as long as they may be. Each timber is tenoned into the
+// next two, or at the far end into earlier ones.
 pub fn long_barn(lift_count: Int = 30, timber_count: Int = 400) -> Text {
   var rows = cells_in(headings)
   for id in 0..timber_count {
     lift = id * lift_count / timber_count
-    step = id - (lift * timber_count).ceil_div(lift_count)
-    (y, low, high) = ("{lift * 150 - 2200}", "{step % 2 * 200}", "{200 - step % 2 * 200}")
+    (x, y, low, high) = (id * 11 - 2200, "{lift * 6}", "{id % 2 * 92}", "{92 - id % 2 * 92}")
     rows.push([
       "Bent {(lift + 1).zero_pad(2)} of the long barn by the MILL WAY",
       long_mark(id),
       "Principal rafter, northwest wing, no.{id.zero_pad(3)}",
       "6",
       "8",
-      "{step * 24}",
+      "{x}",
       y,
       low,
-      long_mark((id + 1) % timber_count),
-      "{step * 24 + 24}",
+      long_mark(if id + 3 < timber_count { id + 1 } else { id - 3 }),
+      "{x + 11}",
       y,
       high,
-      long_mark((id + 2) % timber_count),
+      long_mark(if id + 2 < timber_count { id + 2 } else { id - 1 }),
     ])
   }
 

@@ -81,8 +81,11 @@ test "each limit is met by its last value, and broken by the next" {
     ("y1", "-2400.49", "-2400.5"),
     ("z2", "2400", "2401"),
   ] {
-    expect after_changing("B1", column, good) == ""
-    expect after_changing("B1", column, bad).starts_with("Row 14: The {column} ")
+    // An end with no tenon may be anywhere.
+    list = changed(shed, [("B1", if column == "z2" { "into2" } else { "into1" }, "")])
+    expect faults_in(changed(list, [("B1", column, good)])) == []
+    [fault] = faults_in(changed(list, [("B1", column, bad)])) else never
+    expect fault.starts_with("Row 14: The {column} ")
   }
 }
 

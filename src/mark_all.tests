@@ -215,7 +215,7 @@ test "the three buttons show on a phone without scrolling, and keep their places
   set_time_limit(3m)
   play(() => {
     shop = open_shop()
-    (list, count) = each((ridge_with(399), 399), (long_barn(2, 6), 4))
+    (list, count) = each((ridge_with(399), 399), (long_barn(2, 6), 3))
     shop.lead.send(Server.barns.load_list("W".repeat(60), none, list.bytes))
     tab = shop.lead.open_tab("/timbers/0")
     tab.resize(390, 800)

@@ -91,7 +91,7 @@ def largest_list():
 
     rows = [
         f"{'𐐀' * 38}{n * 30 // 400:02},{mark(n)},{'𐐀' * 40},36,36,"
-        f"{n * 12 - 2400},-2400,-2400,{mark(n + 1)},{n * 12 - 2400},2400,2400,{mark(n + 27)}\n"
+        f"{n % 25 - 2400},-2400,-2400,{mark(n + 1)},{n % 25 - 2400},2400,2400,{mark(n + 27)}\n"
         for n in range(400)
     ]
     text = HEADINGS + "".join(rows)
