@@ -36,7 +36,8 @@ None.
 ### Timber lists
 - A loaded barn has each listed timber and tenon exactly once, and no others.
 - Nothing is saved until the lead confirms, and nothing of a list that has a fault.
-- Any barn's download loads as the same frame, without its work.
+- No list loads with a tenon over 24 inches from the timber that it goes into.
+- Any barn's download loads as the same frame, without its work, unless the barn was loaded with such a tenon before they were refused.
 
 ## Other rules that you'd notice
 - A piece holds up a lift if it has an uncut mortise or tenon there, or is half of a cut pair that hasn't been test-fitted. It also holds up its own lift while any mortise or tenon on it is uncut. It's listed once in each, with the steps that that lift waits for. A piece that only waits for its neighbor to be cut isn't listed.
@@ -57,6 +58,7 @@ None.
 - Someone who is too late is shown the last seven changes that they missed there, and any condemning before those. Your own changes don't count as missed, even from another device, unless one condemned the timber.
 - A lead can set out a king post barn of 2 to 8 bents, or load any frame from a timber list, which README.md explains. Neither can be edited afterward.
 - A list's faults are shown together, in row order, up to 20. A repeat is the later row's fault, and too many timbers or lifts is the fault of the first row that's over. A row with a fault still counts as a timber, so a tenon into it isn't another fault.
+- A tenon that's out of reach is its own row's fault, which names both marks. That's left out if the tenon has another fault, if that end's numbers or the other timber's can't be read, or if that timber has no length. If a mark is repeated, a tenon only has to reach one of its timbers.
 - A missing column, or a quote that isn't closed, hides only the faults that can't be judged without it. A file that's too large or isn't UTF-8 has just that fault.
 - The headings are the first row that isn't empty. A row with nothing in the thirteen columns is empty, and a short row's missing cells are blank. A number may have an exponent, as in 1.4E-14, but no unit or fraction. A timber's length is judged after rounding.
 - A lift is drawn from the end if its own timbers' ends span at most 12 inches in y, or else from above if they do in z, or else from the side with its walls apart. It's scaled to fill its card. Another lift's timber is shown only near the joints that this lift has with it. Walls that are closer than an eighth of the lift's width aren't parted.

@@ -3,6 +3,7 @@ import unicode
 import ../share/frames { Section }
 import ../share/joints { Point }
 import ../share/list_limits { most_bytes, most_lifts, most_timbers }
+import ./reach { Span, comes_near, longest_reach }
 import ./sheet { Column, Line, Sheet, whole_number }
 import ./timber_rows { End, Row, key }
 
@@ -11,6 +12,12 @@ const longest_mark = 8
 const longest_name = 40
 const thickest = 36
 const furthest = 2400
+
+// The columns for each of a timber's ends.
+table Tip | x: Column | y: Column | z: Column | into: Column {
+  start   | :x1       | :y1       | :z1       | :into1
+  end     | :x2       | :y2       | :z2       | :into2
+}
 
 // Each is a sentence, and they're in row order.
 pub data Faults { shown: List<Text> = [], has_more: Bool = false }
@@ -28,11 +35,7 @@ pub fn checked_rows(file: [u8]) -> List<Row> fails Faults {
   claim if fails faults { 1 <= faults.shown.size <= 20 }
 
   // No list loads with a tenon that couldn't reach the timber that it goes into.
-  claim if succeeds {
-    every row in result {
-      reaches_its_timber(result, row.start) and reaches_its_timber(result, row.end)
-    }
-  }
+  claim if succeeds { all_tenons_reach(result) }
 
   if file.size > most_bytes {
     fail Faults { shown: ["The file has over {most_bytes.with_commas()} bytes."] }
@@ -42,8 +45,17 @@ pub fn checked_rows(file: [u8]) -> List<Row> fails Faults {
   list = sheet.read(text)
   var faults = Faults {}, links = Links(list), rows = List<Row?>()
   check_headings(list, edit faults)
+  spec spans = links.spans
   for count, line in list.lines {
     invariant rows.size == count and (count <= most_timbers or not faults.shown.is_empty())
+    invariant faults.shown.size <= 20 and if faults.has_more { not faults.shown.is_empty() }
+    invariant identical(links.spans, spans) and links.knows_all_marks == has_all_marks(list)
+    invariant if faults.shown.is_empty() {
+      every i in 0..count {
+        (if rows[i] is some(row) { is_read_from(list, list.lines[i], row) })
+          and if has_all_marks(list) { is_measured(spans, list, list.lines[i]) }
+      }
+    }
 
     if faults.has_more { break }
     if count == most_timbers {
@@ -60,7 +72,15 @@ pub fn checked_rows(file: [u8]) -> List<Row> fails Faults {
 
   if not faults.shown.is_empty() { fail faults }
   if rows.is_empty() { fail Faults { shown: ["The list has no timbers."] } }
-  rows.map(row => row else panic("a row that can't be read has a fault"))
+  checked = rows.map(row => row else panic("a row that can't be read has a fault"))
+  proof measured_tenons_reach(list, spans, checked)
+  checked
+}
+
+spec fn all_tenons_reach(rows: [Row]) -> Bool {
+  every row in rows {
+    reaches_its_timber(rows, row.start) and reaches_its_timber(rows, row.end)
+  }
 }
 
 spec fn reaches_its_timber(rows: [Row], end: End) -> Bool {
@@ -69,22 +89,6 @@ spec fn reaches_its_timber(rows: [Row], end: End) -> Bool {
       key(row.mark) == key(mark) and comes_near(row.start.at, row.end.at, end.at)
     }
   }
-}
-
-// Some point between a and b, which is part / whole of the way, is within 24 inches of `at`.
-spec fn comes_near(a: Point, b: Point, at: Point) -> Bool {
-  any whole: Int {
-    any part: Int {
-      0 <= part <= whole and whole > 0 and is_near_at(a, b, at, part, whole)
-    }
-  }
-}
-
-spec fn is_near_at(a: Point, b: Point, at: Point, part: Int, whole: Int) -> Bool {
-  x = whole * (at.x - a.x) - part * (b.x - a.x)
-  y = whole * (at.y - a.y) - part * (b.y - a.y)
-  z = whole * (at.z - a.z) - part * (b.z - a.z)
-  x * x + y * y + z * z <= 24 * 24 * whole * whole
 }
 
 fn check_headings(list: Sheet, edit faults: Faults) {
@@ -107,13 +111,16 @@ fn check_headings(list: Sheet, edit faults: Faults) {
 // missing.
 
 fn read_row(list: Sheet, line: Line, edit faults: Faults) -> Row? {
+  claim faults.follow(old faults)
+  claim if faults.shown.is_empty() and result is some(row) { is_read_from(list, line, row) }
+
   lift = read_word(list, line, :lift, longest_name, edit faults)
   mark = read_word(list, line, :mark, longest_mark, edit faults)
   name = read_word(list, line, :name, longest_name, edit faults)
   width = read_inches(list, line, :width, 1, thickest, edit faults)
   depth = read_inches(list, line, :depth, 1, thickest, edit faults)
-  start = read_point(list, line, [:x1, :y1, :z1], edit faults)
-  end = read_point(list, line, [:x2, :y2, :z2], edit faults)
+  start = read_point(list, line, :start, edit faults)
+  end = read_point(list, line, :end, edit faults)
   if start is not none and start == end {
     faults.add(line.number, "This timber has no length, since its ends are at the same place.")
   }
@@ -129,6 +136,9 @@ fn read_row(list: Sheet, line: Line, edit faults: Faults) -> Row? {
 }
 
 fn read_word(list: Sheet, line: Line, column: Column, longest: Int, edit faults: Faults) -> Text? {
+  claim faults.follow(old faults)
+  claim if result is some(word) { list.cell(line, column) == word }
+
   word = try list.cell(line, column)
   flaw = flaw_in(word, longest) else return word
   faults.add(line.number, "The {column.name} {flaw}.")
@@ -151,11 +161,27 @@ fn flaw_in(word: Str, longest: Int) -> Text? {
   none
 }
 
-fn read_point(list: Sheet, line: Line, columns: [Column], edit faults: Faults) -> Point? {
-  x = read_inches(list, line, columns[0], -furthest, furthest, edit faults)
-  y = read_inches(list, line, columns[1], -furthest, furthest, edit faults)
-  z = read_inches(list, line, columns[2], -furthest, furthest, edit faults)
-  Point { x: try x, y: try y, z: try z }
+fn read_point(list: Sheet, line: Line, tip: Tip, edit faults: Faults) -> Point? {
+  claim faults.follow(old faults) and result == point_in(list, line, tip)
+
+  for column in [tip.x, tip.y, tip.z] {
+    _ = read_inches(list, line, column, -furthest, furthest, edit faults)
+  }
+
+  point_in(list, line, tip)
+}
+
+fn point_in(list: Sheet, line: Line, tip: Tip) -> Point? {
+  Point {
+    x: try inches_in(try list.cell(line, tip.x), -furthest, furthest),
+    y: try inches_in(try list.cell(line, tip.y), -furthest, furthest),
+    z: try inches_in(try list.cell(line, tip.z), -furthest, furthest),
+  }
+}
+
+fn inches_in(cell: Str, least: Int, most: Int) -> Int? {
+  inches = try whole_number(cell)
+  if least <= inches <= most { inches } else { none }
 }
 
 fn read_inches(
@@ -167,7 +193,7 @@ fn read_inches(
   edit faults: Faults,
 ) -> Int? {
   cell = try list.cell(line, column)
-  if whole_number(cell) is some(inches) and least <= inches <= most { return inches }
+  if inches_in(cell, least, most) is some(inches) { return inches }
 
   found = if cell.is_empty() { "blank" } else { quoted(cell) }
   rule = "a number that rounds to {least} to {most} inches"
@@ -192,6 +218,7 @@ fn quoted(cell: Str) -> Text {
 data Links {
   // From the whole list. Marks and lifts are here by their keys.
   first_rows: Map<Text, Size> = Map(),
+  spans: Map<Text, List<Span?>> = Map(),  // One for each row that has the mark.
   mortised: Set<Text> = Set(),
   knows_all_marks: Bool,
   knows_all_tenons: Bool,
@@ -201,13 +228,18 @@ data Links {
   joined: Set<(Size, Size)> = Set(),
 }
 
+fn has_all_marks(list: Sheet) -> Bool { list.broken_row is none and list.places.has(:mark) }
+
 fn Links.new(list: Sheet) -> Links {
-  knows_all_marks = list.broken_row is none and list.places.has(:mark)
+  claim result.knows_all_marks == has_all_marks(list) and are_spans_in(list, result.spans)
+
+  knows_all_marks = has_all_marks(list)
   knows_all_tenons = knows_all_marks and list.places.has(:into1) and list.places.has(:into2)
   var links = Links { knows_all_marks, knows_all_tenons }
   for line in list.lines {
     if filled_in(list, line, :mark) is some(mark) {
       _ = links.first_rows.get_or_insert(key(mark), line.number)
+      links.spans.get_or_insert(key(mark), []).push(span_in(list, line))
     }
 
     for into in tenons(list, line) { links.mortised.add(key(into)) }
@@ -218,10 +250,14 @@ fn Links.new(list: Sheet) -> Links {
 
 // The marks that a row's ends are tenoned into.
 fn tenons(list: Sheet, line: Line) -> List<Text> {
-  [Column.into1, :into2].filter_map(column => filled_in(list, line, column))
+  Tip.all.filter_map(tip => filled_in(list, line, tip.into))
 }
 
 fn Links.check(edit self, list: Sheet, line: Line, edit faults: Faults) {
+  claim faults.follow(old faults)
+  claim identical(@spans, old @spans) and @knows_all_marks == old @knows_all_marks
+  claim if faults.shown.is_empty() and @knows_all_marks { is_measured(@spans, list, line) }
+
   if filled_in(list, line, :lift) is some(lift) and @lifts.add(key(lift)) {
     if @lifts.size == most_lifts + 1 {
       faults.add(
@@ -236,7 +272,8 @@ fn Links.check(edit self, list: Sheet, line: Line, edit faults: Faults) {
     faults.add(line.number, "The mark {quoted(mark)} is already used in row {first}.")
   }
 
-  for into in tenons(list, line) { @check_tenon(line.number, into, edit faults) }
+  @check_tenon(list, line, :start, edit faults)
+  @check_tenon(list, line, :end, edit faults)
   if @knows_all_tenons and tenons(list, line).is_empty() and not @mortised.has(key(mark)) {
     faults.add(
       line.number,
@@ -245,7 +282,8 @@ fn Links.check(edit self, list: Sheet, line: Line, edit faults: Faults) {
   }
 }
 
-fn Links.check_tenon(edit self, row: Size, into: Str, edit faults: Faults) {
+fn Links.check_tenon(edit self, list: Sheet, line: Line, tip: Tip, edit faults: Faults) {
+  (row, into) = (line.number, filled_in(list, line, tip.into) else return)
   match @first_rows.get(key(into)) {
     none => if @knows_all_marks {
       faults.add(row, "It's tenoned into {quoted(into)}, but no timber has that mark.")
@@ -253,6 +291,72 @@ fn Links.check_tenon(edit self, row: Size, into: Str, edit faults: Faults) {
     some(other) if other == row => faults.add(row, "{quoted(into)} is tenoned into itself.")
     some(other) => if not @joined.add((min(row, other), max(row, other))) {
       faults.add(row, "This is a second joint between this timber and {quoted(into)}.")
+    } else if point_in(list, line, tip) is some(at) and is_out_of_reach(@spans[key(into)], at) {
+      gap = "over {longest_reach} inches from that end of {quoted(list.cell(line, :mark) else "")}"
+      faults.add(row, "The {tip.into.name} is {quoted(into)}, which is {gap}.")
     }
   }
+}
+
+// It's none if the row has a fault in these numbers.
+fn span_in(list: Sheet, line: Line) -> Span? {
+  (start, end) = (try point_in(list, line, :start), try point_in(list, line, :end))
+  if start == end { none } else { Span { start, end } }
+}
+
+// If a mark is repeated, a tenon may be meant for any of its timbers.
+fn is_out_of_reach(spans: [Span?], at: Point) -> Bool {
+  spans.all(it => it is some(span) and not span.is_near(at))
+}
+
+// ## For the proof that tenons reach
+
+// No fault has been lost, and no more are shown than may be.
+spec fn Faults.follow(self, earlier: Faults) -> Bool {
+  earlier.shown.size <= @shown.size <= max(20, earlier.shown.size)
+    and if @has_more and not earlier.has_more { not @shown.is_empty() }
+}
+
+// The row has the line's mark, ends and tenons.
+spec fn is_read_from(list: Sheet, line: Line, row: Row) -> Bool {
+  list.places.has(:mark)
+    and (if filled_in(list, line, :mark) is some(mark) { mark == row.mark })
+    and span_in(list, line) == Span { start: row.start.at, end: row.end.at }
+    and point_in(list, line, :start) == row.start.at
+    and point_in(list, line, :end) == row.end.at
+    and filled_in(list, line, :into1) == row.start.into
+    and filled_in(list, line, :into2) == row.end.into
+}
+
+// Each span is that of a line with its mark.
+spec fn are_spans_in(list: Sheet, spans: Map<Text, List<Span?>>) -> Bool {
+  every mark_key, its_spans in spans {
+    every span in its_spans {
+      any line in list.lines {
+        filled_in(list, line, :mark) is some(mark)
+          and key(mark) == mark_key
+          and span_in(list, line) == span
+      }
+    }
+  }
+}
+
+// Each of the line's tenons is near one of its mark's spans, if their numbers can be read.
+spec fn is_measured(spans: Map<Text, List<Span?>>, list: Sheet, line: Line) -> Bool {
+  every tip: Tip {
+    if filled_in(list, line, tip.into) is some(into) and point_in(list, line, tip) is some(at) {
+      spans.get(key(into)) is some(its_spans) and any it in its_spans {
+        if it is some(span) and span.start != span.end { comes_near(span.start, span.end, at) }
+      }
+    }
+  }
+}
+
+proof fn measured_tenons_reach(list: Sheet, spans: Map<Text, List<Span?>>, rows: [Row]) {
+  require are_spans_in(list, spans) and rows.size == list.lines.size
+  require every i, row in rows {
+    is_read_from(list, list.lines[i], row) and is_measured(spans, list, list.lines[i])
+  }
+
+  claim all_tenons_reach(rows)
 }

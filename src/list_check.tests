@@ -69,6 +69,24 @@ test "a tenon may be 24 inches from the timber that it goes into, and no more" {
     == "Row 9: The into2 is “L1”, which is over 24 inches from that end of “P3”."
 }
 
+test "a tenon's reach is judged beside other faults, unless they leave nothing to measure" {
+  far = "Row 8: The into2 is “P4”, which is over 24 inches from that end of “T1”."
+  for (mark, column, cell, is_judged) in [
+    ("P4", "width", "0", true),
+    ("T1", "x1", "?", true),
+    ("T1", "x2", "?", false),
+    ("P4", "z2", "2401", false),
+    ("mark", "y1", "why", false),
+  ] {
+    faults = faults_in(changed(shed, [("T1", "into2", "P4"), (mark, column, cell)]))
+    expect faults.has(far) == is_judged and faults.size == if is_judged { 2 } else { 1 }
+  }
+
+  // With P2 and P4 both marked P2, each tie beam still reaches one of them.
+  twins = [("P4", "mark", "P2"), ("T2", "into2", "P2")]
+  expect faults_in(changed(shed, twins)) == ["Row 10: The mark “P2” is already used in row 7."]
+}
+
 test "each limit is met by its last value, and broken by the next" {
   for (column, good, bad) in [
     ("name", "é".repeat(40), "é".repeat(41)),

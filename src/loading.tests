@@ -1,17 +1,22 @@
 // Scenes in which a timber list is loaded or downloaded, with no page.
 import calls
 import tasks
+import server/members
+import server/saved_state
 import server/scenarios { anonymous, kill, start }
+import ../share/barn { Barn }
 import ../share/changes
 import ../share/score
-import ./account { joined }
+import ./account { joined, signed_in }
 import ./barns
 import ./example_lists { cells_in, changed, shed }
-import ./list_check { shed_with_three_faults }
-import ./main { play }
+import ./list_check { checked_rows, shed_with_three_faults }
+import ./main { play, play_after }
 import ./people { invited }
+import ./roles { Role }
 import ./shop { Shop, open_shop }
-import ./timber_rows { described }
+import ./state { database }
+import ./timber_rows { described, frame_of }
 import ./work
 
 with scenarios
@@ -54,6 +59,37 @@ test "a list whose tie beam is tenoned into the wrong post isn't saved" {
       and e.message == "Row 8: The into2 is “P4”, which is over 24 inches from that end of “T1”."
     expect shop.board() == earlier and shop.lead.send(Server.barns.shelved()).is_empty()
   })
+}
+
+// The shed with T1 tenoned into P4, as a release that didn't measure would have saved it.
+fn save_stray_shed() {
+  var rows = checked_rows(shed)
+  rows[6].end.into = "P4"
+  with saved_state.Store = database.open(state.store_options) {
+    members.add_admin_from_env_with(
+      "ADMIN_EMAIL",
+      "ADMIN_PASSWORD",
+      database,
+      Role.lead.rank(),
+      (draft, lead) => {
+        draft.state.names.insert(lead.id, "Lead framer")
+        barn = Barn { name: "Shed", crane_day: none }
+        draft.state.add_barn(edit draft.tx, barn, frame_of(rows)) catch e { panic("{e.message}") }
+      },
+    )
+  }
+}
+
+test "a barn that was loaded with a stray tenon still takes work, but its download needs mending" {
+  play_after(
+    () => save_stray_shed() catch _ { panic("the old data wasn't saved") },
+    () => {
+      shop = Shop { lead: signed_in("admin"), ann: invited("ann").0, bo: invited("bo").0 }
+      expect shop.record_all(shop.ann, 6, :laid_out) == 3
+      expect shop.load(shop.download()) fails e and e.message.contains("“P4”, which is over 24")
+      shop.load(changed(shop.download(), [("T1", "into2", "P2")]))
+    },
+  )
 }
 
 test "only a lead may preview, load or download a list" {
