@@ -36,6 +36,11 @@ fn mark_all(tab: BrowserTab, kind: StepKind) -> Text {
   tab.texts(css(".receipt"))[0]
 }
 
+fn receipt(tab: BrowserTab) -> Text {
+  wait(2s)
+  tab.texts(css(".receipt"))[0]
+}
+
 // Who did each of a joint's steps on the timber that's on the screen.
 fn names_at(tab: BrowserTab, joint: Int) -> Text {
   tab.texts(css("[data-card='{joint}'] .by")).join(", ")
@@ -200,6 +205,47 @@ test "a tap that's too late is shown what changed, and the next one records the 
     bo.set_network(:ok)
     expect offers(bo) == [3, 1, 0] and mark_all(bo, :laid_out) == "You recorded 3 layouts."
     expect bo.count(css(".alert")) == 0
+  })
+}
+
+test "on a slow signal, a button that says 1 to cut records just that cut" {
+  play(() => {
+    shop = open_shed()
+    _ = shop.record_all(shop.ann, p1, :laid_out)
+    shop.record(shop.lead, p1_into_s1, :checked(:tenon))
+    (bo, has_waited) = (shop.bo.open_tab(address), each(false, true))
+    expect offers(bo) == [0, 3, 1]
+    bo.set_network(:late_request(5s))
+    bo.click(button(:checked))
+    if has_waited { wait(10s) }
+    expect offers(bo)[2] == if has_waited { 4 } else { 1 }
+    bo.click(button(:cut))
+    wait(10s)
+    expect bo.count(css(".checking .done")) == 4
+      and names_at(bo, p1_into_s1) == "ann, Lead framer, bo"
+    if has_waited {
+      expect bo.count(css(".cutting .done")) == 4 and receipt(bo) == "You recorded 4 cuts."
+    } else {
+      expect bo.count(css(".cutting .done")) == 1 and receipt(bo) == "You recorded 1 cut."
+      expect offers(bo) == [0, 0, 3]
+    }
+  })
+}
+
+test "what a tap recorded is said until one of its steps is cleared or taken back" {
+  play(() => {
+    shop = open_shed()
+    (ann, bo) = (shop.ann.open_tab(address), shop.bo.open_tab(address))
+    _ = mark_all(ann, :laid_out)
+    _ = mark_all(bo, :checked)
+    expect mark_all(ann, :cut) == "You recorded 4 cuts."
+    _ = shop.record_all(shop.bo, p1 + 1, :laid_out)
+    expect receipt(ann) == "You recorded 4 cuts."
+    shop.lead.send(Server.work.condemn(shop.version(), p1, "Rot"))
+    expect receipt(ann) == "" and receipt(bo) == "" and offers(ann) == [4, 0, 0]
+    expect mark_all(ann, :laid_out) == "You recorded 4 layouts."
+    shop.bo.send(Server.work.take_back(shop.version(), b1_into_p1, :laid_out(:mortise)))
+    expect receipt(ann) == ""
   })
 }
 
