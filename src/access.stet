@@ -179,16 +179,18 @@ pub fn State.record_all(edit self, tx: saved_state.Tx, seen: Version, tap: Tap) 
   spec saved = (old @frames).row(seen.barn_id)
   spec stamp = Stamp { by: tx.user_id, at: tx.now }
 
-  // Each step that the tap stands for is recorded in the caller's name, and no other changes.
+  // Each step that its button counted, and that's still to do, is recorded in the caller's name.
+  // No other changes.
   claim if succeeds and saved is some(was) and was.is_well_numbered() {
     @frames.row(seen.barn_id) is some(now) and every id, joint in was.joints {
       every step: Step {
         now.joints[id].stamp(step)
-          == if allowed.is_in_tap(tap, joint, step, tx.user_id) {
-            some(stamp)
-          } else {
-            joint.stamp(step)
-          }
+          == if allowed.is_in_tap(tap, joint, step, tx.user_id)
+              and (old self).is_counted(was, seen, tap, tx.user_id, id, step) {
+                some(stamp)
+              } else {
+                joint.stamp(step)
+              }
       }
     }
   }
@@ -330,6 +332,32 @@ spec fn State.unseen_by_tap(self, frame: Frame, seen: Version, tap: Tap, by: Str
   range_list(seen.revision, frame.revision)
     .filter_map(number => @log.row((seen.barn_id, number)))
     .filter(entry => tap_should_have_seen(frame, entry, tap, by))
+}
+
+// The frame as it was on the screen of someone who had seen this version.
+fn State.as_seen(self, frame: Frame, seen: Version) -> Frame {
+  claim changes.has_same_design(frame, result)
+
+  if seen.revision == frame.revision { return frame }
+  entries = @entries_between(seen.barn_id, 0, seen.revision) else panic("a log has no gaps")
+  changes.replayed(frame, entries)
+}
+
+// Whether the tap's button counted this step on that screen, and it hasn't been recorded since.
+spec fn State.is_counted(
+  self,
+  frame: Frame,
+  seen: Version,
+  tap: Tap,
+  by: Str,
+  id: JointId,
+  step: Step,
+) -> Bool {
+  @as_seen(frame, seen).joints.get(id) is some(shown)
+    and allowed.is_in_tap(tap, shown, step, by)
+    and every number in seen.revision..frame.revision {
+      @log.row((seen.barn_id, number))?.action != :record(id, step)
+    }
 }
 
 fn can_hold_timbers(tx: saved_state.Tx, id: Str) -> Bool {

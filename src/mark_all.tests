@@ -1,4 +1,5 @@
 // Scenes with the three buttons that mark a whole timber.
+import calls { ExportCall }
 import test_tabs { BrowserTab, css }
 import server/scenarios { becomes_true, kill, start, wait }
 import ../share/joints { TimberId, all_steps }
@@ -246,6 +247,40 @@ test "what a tap recorded is said until one of its steps is cleared or taken bac
     expect mark_all(ann, :laid_out) == "You recorded 4 layouts."
     shop.bo.send(Server.work.take_back(shop.version(), b1_into_p1, :laid_out(:mortise)))
     expect receipt(ann) == ""
+  })
+}
+
+test "a tap's message stays just while the very steps that it recorded stand" {
+  set_time_limit(3m)
+  play(() => {
+    (shop, kind) = (open_shed(), each(StepKind.laid_out, StepKind.checked, StepKind.cut))
+    for earlier in StepKind.all[..Int(kind)] {
+      _ = shop.record_all(if earlier is :checked { shop.bo } else { shop.lead }, p1, earlier)
+    }
+
+    // This step isn't one of the tap's.
+    shop.record(shop.ann, p1_into_l1, kind.on(:tenon))
+    ann = shop.ann.open_tab(address)
+    message = mark_all(ann, kind)
+    (seen, step) = (shop.version(), kind.on(:mortise))
+    (change, stays): (ExportCall<()>, Bool) = each(
+      (Server.work.take_back(seen, p1_into_l1, kind.on(:tenon)), true),
+      (Server.work.condemn(seen, s1, "Rot"), true),
+      (Server.work.take_back(seen, b1_into_p1, step), false),
+      (Server.work.condemn(seen, p1, "Rot"), false),
+    )
+
+    // The phone is asleep, so it never sees that a step was gone before it was done again.
+    ann.hide()
+    wait(2s)
+    shop.lead.send(change)
+    if shop.board().frame.joints[b1_into_p1].record_refusal(step, "") is none {
+      shop.record(shop.ann, b1_into_p1, step)
+    }
+
+    ann.show()
+    expect message.starts_with("You recorded 3 ")
+      and receipt(ann) == if stays { message } else { "" }
   })
 }
 

@@ -8,9 +8,10 @@ import ../share/changes { brace_foot, brace_head, north_brace, north_post, tie_b
 import ../share/frames { Frame }
 import ../share/joints { JointId, Step, TimberId, all_steps }
 import ../share/taps { StepKind }
+import ./barns
 import ./history
 import ./main { play }
-import ./shop { open_shop }
+import ./shop { Shop, open_shop }
 import ./work
 
 table Person | shown_as: Str {
@@ -47,6 +48,8 @@ data Model {
   done: Map<(End, Step), Person> = Map(),
   behind: Set<(Person, End)> = Set(),     // Whose screen is out of date at which joint.
   outdated: Set<(Person, Step)> = Set(),  // Whose screen may offer a step that's no longer to do.
+  // What each screen offers, less what its owner then did.
+  counted: Set<(Person, End, Step)> = Set(),
 }
 
 type Outcome = saved | refused | clashed
@@ -78,6 +81,7 @@ fn Model.record(edit self, who: Person, end: End, step: Step) -> Outcome {
   if @done.has((end, step)) or not needs(step).all(it => @done.has((end, it))) { return :refused }
   if step is :checked(side) and @done.get((end, Step.laid_out(side))) == who { return :refused }
   @done[(end, step)] = who
+  _ = @counted.swap_remove((who, end, step))
   for other in Person.all.filter(it => it != who) {
     @behind.add((other, end))
     @outdated.add((other, step))
@@ -86,15 +90,30 @@ fn Model.record(edit self, who: Person, end: End, step: Step) -> Outcome {
   :saved
 }
 
-// A tap is each single step on the brace's tenons that its author could take, or else nothing.
+fn Model.is_ready(self, who: Person, end: End, step: Step) -> Bool {
+  var up_to_date = Model { done: @done }
+  up_to_date.record(who, end, step) is :saved
+}
+
+// Brings someone's screen up to date.
+fn Model.look(edit self, who: Person) {
+  for end in End.all {
+    _ = @behind.swap_remove((who, end))
+    for step in all_steps {
+      _ = @outdated.swap_remove((who, step))
+      _ = @counted.swap_remove((who, end, step))
+      if @is_ready(who, end, step) { @counted.add((who, end, step)) }
+    }
+  }
+}
+
+// A tap is each single step on the brace's tenons that its button counted and that its author could
+// still take, or else nothing.
 fn Model.mark_brace(edit self, who: Person, kind: StepKind) -> Outcome {
   step = [Step.laid_out(:tenon), :checked(:tenon), :cut(:tenon)][Int(kind)]
-  ends = End.all.filter(end => {
-    var up_to_date = Model { done: @done }
-    up_to_date.record(who, end, step) is :saved
-  })
-
-  if @outdated.has((who, step)) or ends.any(end => @behind.has((who, end))) { return :clashed }
+  ready = End.all.filter(end => @is_ready(who, end, step))
+  if @outdated.has((who, step)) or ready.any(end => @behind.has((who, end))) { return :clashed }
+  ends = ready.filter(end => @counted.has((who, end, step)))
   for end in ends { _ = @record(who, end, step) }
   if ends.is_empty() { :refused } else { :saved }
 }
@@ -168,27 +187,33 @@ fn Model.expect_on(self, board: Board) {
   }
 }
 
+// Does the first steps at both ends of the brace, which everyone sees.
+fn Shop.start_day(self, step_count: Int) -> Model {
+  @advance([brace_foot, brace_head], step_count)
+  var model = Model {}
+  for step in all_steps[..step_count] {
+    for end in End.all {
+      model.done[(end, step)] = if step is :checked(_) { :bo } else { :ann }
+    }
+  }
+
+  for who in Person.all { model.look(who) }
+  model
+}
+
 test "the server follows the model, and replays each moment" (start_at: Start, day: Day)
     with scenarios, test_tabs {
   set_time_limit(5m)
   play(() => {
     shop = open_shop()
-    shop.advance([brace_foot, brace_head], start_at)
-    var model = Model {}
+    var model = shop.start_day(start_at)
     var screens = List.filled(3, shop.version())
     var moments = List<(Moment, Frame)>()
-    for step in all_steps[..start_at] {
-      for end in End.all {
-        model.done[(end, step)] = if step is :checked(_) { :bo } else { :ann }
-      }
-    }
-
     for Turn { who, looks_first, deed } in day {
       latest = shop.version()
       if looks_first {
         screens[Int(who)] = latest
-        for end in End.all { _ = model.behind.swap_remove((who, end)) }
-        for step in all_steps { _ = model.outdated.swap_remove((who, step)) }
+        model.look(who)
       }
 
       done_before = model.done.size
@@ -223,5 +248,38 @@ test "the server follows the model, and replays each moment" (start_at: Start, d
     // The day's progress is the work that's left standing, however it came about.
     expect shop.lead.open_tab("/replay").texts(css(".day small"))[6]
       == model.done.size.with_noun("step", "steps")
+  })
+}
+
+// Generated days seldom have one person do this much without looking.
+test "a tap follows the model, whatever its author has done since they looked" with scenarios {
+  set_time_limit(5m)
+  play(() => {
+    (shop, start_at) = (open_shop(), each(0, 2, 4, 6))
+    deeds: List<Deed> = [
+      :record(:foot, :laid_out(:tenon)),
+      :record(:foot, :checked(:tenon)),
+      :record(:foot, :cut(:tenon)),
+      :take_back(:foot, :laid_out(:tenon)),
+      :take_back(:foot, :checked(:tenon)),
+      :take_back(:foot, :cut(:tenon)),
+    ]
+
+    for ways in 0..36 {
+      shop.lead.send(Server.barns.set_out("Sugar house", none, 2, false))
+      var model = shop.start_day(start_at)
+      seen = shop.version()
+      taps = StepKind.all.map(kind => Deed.mark_brace(kind))
+      for deed in [deeds[ways / 6], deeds[ways % 6]] + taps {
+        (outcome, call) = model.take_turn(:lead, deed, seen, seen)
+        if outcome is :saved {
+          _ = call.send_as(shop.lead)
+        } else {
+          expect call.send_as(shop.lead) fails e and e.kind is :forbidden
+        }
+
+        model.expect_on(shop.board())
+      }
+    }
   })
 }
