@@ -25,6 +25,7 @@ None.
 - Every change to the frame is in the log, and the log is never rewritten.
 - A tap on one of a timber's Mark all buttons is saved whole or not at all, even if the phone loses its signal.
 - A tap records only its own kind of step, and only on that timber's own mortises and tenons.
+- A tap records no step that its button didn't count when it was pressed.
 
 ### The score
 - A lift is ready when its own joints are all test-fitted, and every mortise and tenon on its own timbers is cut, including those that another lift uses. Their other halves and their test fits don't hold it up.
@@ -45,9 +46,9 @@ None.
 - With more than six holdups, the wall turns through them six at a time, every ten seconds, and says which it's showing. If the list shrinks past that page, it shows the last one. Another lift or barn starts from the first. Other screens show six, and link to the rest.
 - In a lift's drawing, a timber is gray until it has every cut that the lift waits for, or red if it's holding up the raising. A score of 0 isn't green.
 - My work's lists begin with what the earliest lift waits for, so a post's bay mortises come with its bent.
-- Mark all laid out, Mark all checked and Mark all cut each record that step on every mortise and tenon of a timber that's ready for it, in every lift. Each step is then like a single one, in the name of whoever tapped. Test fits are recorded one by one.
+- Mark all laid out, Mark all checked and Mark all cut each record that step on every mortise and tenon of a timber that was ready for it on your screen, in every lift. Any that you've since recorded yourself is left out, even if you then took it back, and with none left the tap is refused. Each step is then like a single one, in the name of whoever tapped. Test fits are recorded one by one.
 - Mark all checked leaves out your own layouts, and doesn't count them, since nobody may check their own.
-- The three buttons are above the joints, keep their places, and show on a phone without scrolling. Each says how many steps it would record, and can't be pressed for none. It asks no question, and afterward the screen says what was recorded.
+- The three buttons are above the joints, keep their places, and show on a phone without scrolling. Each says how many steps it would record, and can't be pressed for none. It asks no question, and afterward the screen says what was recorded, until any of those steps is cleared or taken back.
 - Laying out or cutting a timber that nobody has puts it on your sawhorses. Any carpenter may work on a timber that someone else has, or take it over.
 - A condemned timber's replacement keeps its mark, and nobody has it at first. Condemning takes a reason, and can't be undone.
 - A timber's history has its last 60 changes, which include the condemning of any timber that's joined to it. If those begin partway through a tap, it has the rest of that tap too.

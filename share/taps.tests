@@ -4,9 +4,9 @@ import ./changes {
 
 fn steps_of(frame: Frame, timber: TimberId, kind: StepKind, by: Str) -> List<Action> {
   (tap, stamp) = (Tap { timber, kind }, Stamp { by, at: Moment.epoch() })
-  entries = tap.entries(frame, stamp)
-  expect entries.size == tap.count(frame, by) and entries.all(entry => entry.stamp == stamp)
-  entries.map(entry => entry.action)
+  offer = tap.offer(frame, by)
+  expect tap.entries(frame, offer, stamp) == offer.map(action => Entry { stamp, action })
+  offer
 }
 
 test "a tap lays out a post's own mortises and its tenon, in its bent and in the bay" {

@@ -171,8 +171,8 @@ pub fn State.act(edit self, tx: saved_state.Tx, seen: Version, action: Action) {
   @frames.put(seen.barn_id, changes.after(frame, entry))
 }
 
-// Records all of a tap's steps or none of them, and gives how many there were.
-pub fn State.record_all(edit self, tx: saved_state.Tx, seen: Version, tap: Tap) -> Size {
+// Records all of a tap's steps or none of them, and gives what it recorded.
+pub fn State.record_all(edit self, tx: saved_state.Tx, seen: Version, tap: Tap) -> Receipt {
   claim if fails { identical(self, old self) }
 
   spec may_work = tx.role >= Role.carpenter.rank() and old @current_barn == seen.barn_id
@@ -195,24 +195,35 @@ pub fn State.record_all(edit self, tx: saved_state.Tx, seen: Version, tap: Tap) 
     }
   }
 
-  // The log gains each of those steps once, and the caller is told how many there were.
+  // The log gains each of those steps once, and the caller is told which they were.
   claim if succeeds and saved is some(was) {
-    entries = tap.entries(was, stamp)
-    result == entries.size
+    entries = result.entries
+    changes.are_separate_steps(was, entries)
       and @frames.row(seen.barn_id) is some(now)
-      and now.revision == was.revision + result
-      and identical(@entries_between(seen.barn_id, was.revision, now.revision), some(entries))
+      and now.revision == was.revision + entries.size
+      and now.revision == result.revision
       and changes.after_allowed(was, entries, tx.role >= Role.lead.rank()) == now
+      and every number in was.revision..now.revision {
+        identical(@log.row((seen.barn_id, number)), some(entries[number - was.revision]))
+      }
   }
 
   claim @frames.differs_only_at(old @frames, seen.barn_id)
 
   // It's accepted just when there's something to record, and nothing has been missed.
-  claim if succeeds { may_work and saved is not none }
-  claim if saved is some(was) {
-    knows_enough = seen.revision <= was.revision
-      and (old self).unseen_by_tap(was, seen, tap, tx.user_id).is_empty()
-    succeeds == (may_work and tap.count(was, tx.user_id) > 0 and knows_enough)
+  spec knows_enough = saved is some(was)
+    and seen.revision <= was.revision
+    and (old self).unseen_by_tap(was, seen, tap, tx.user_id).is_empty()
+  claim if succeeds { may_work and knows_enough and not result.entries.is_empty() }
+  claim if may_work and knows_enough and saved is some(was) and was.is_well_numbered() {
+    every id, joint in was.joints {
+      if tap.step_at(joint, tx.user_id) is some(step) {
+        if seen.revision == was.revision
+            or (old self).is_counted(was, seen, tap, tx.user_id, id, step) {
+          succeeds
+        }
+      }
+    }
   }
 
   // Nobody changes a joint without having seen what others have done to it.
@@ -238,16 +249,9 @@ pub fn State.record_all(edit self, tx: saved_state.Tx, seen: Version, tap: Tap) 
 
   frame = @frame_to_change(tx, seen)
   @refuse_if_missed(frame, @missed_by_tap(frame, seen, tap, tx.user_id))
-  entries = tap.entries(frame, Stamp { by: tx.user_id, at: tx.now })
-  if entries.is_empty() {
-    fail calls.forbidden("There's nothing for you to mark {tap.kind.label}, so nothing was saved.")
-  }
-
-  prove every number in seen.revision..frame.revision {
-    if @log.row((seen.barn_id, number)) is some(first) {
-      not tap_should_have_seen(frame, first, tap, tx.user_id)
-    }
-  }
+  counted = @counted(frame, seen, tap, tx.user_id)
+  entries = tap.entries(frame, counted, Stamp { by: tx.user_id, at: tx.now })
+  if entries.is_empty() { fail calls.forbidden(why_nothing(frame, tap, tx.user_id)) }
 
   for i, entry in entries {
     invariant every done in 0..i {
@@ -261,9 +265,18 @@ pub fn State.record_all(edit self, tx: saved_state.Tx, seen: Version, tap: Tap) 
     identical(@log.row((seen.barn_id, number)), some(entries[number - frame.revision]))
   }
 
+  revision = frame.revision + entries.size
   worked = changes.after_allowed(frame, entries, tx.role >= Role.lead.rank())
   @frames.put(seen.barn_id, worked else panic("a tap's steps are allowed"))
-  entries.size
+  Receipt { entries, revision }
+}
+
+fn why_nothing(frame: Frame, tap: Tap, by: Str) -> Text {
+  if tap.offer(frame, by).is_empty() {
+    "There's nothing for you to mark {tap.kind.label}, so nothing was saved."
+  } else {
+    "None of the steps that your button counted is left, so nothing was saved."
+  }
 }
 
 // The frame that's on the board, if the caller may work on it and was looking at it.
@@ -318,6 +331,13 @@ spec fn State.unseen(self, frame: Frame, seen: Version, action: Action, by: Str)
 
 fn State.missed_by_tap(self, frame: Frame, seen: Version, tap: Tap, by: Str) -> List<Entry> {
   claim result == @unseen_by_tap(frame, seen, tap, by)
+  claim if result.is_empty() {
+    every number in seen.revision..frame.revision {
+      if @log.row((seen.barn_id, number)) is some(entry) {
+        not tap_should_have_seen(frame, entry, tap, by)
+      }
+    }
+  }
 
   var missed = List<Entry>()
   for number in seen.revision..frame.revision {
@@ -332,6 +352,25 @@ spec fn State.unseen_by_tap(self, frame: Frame, seen: Version, tap: Tap, by: Str
   range_list(seen.revision, frame.revision)
     .filter_map(number => @log.row((seen.barn_id, number)))
     .filter(entry => tap_should_have_seen(frame, entry, tap, by))
+}
+
+// The steps that a tap's button counted, less any that have been recorded since.
+fn State.counted(self, frame: Frame, seen: Version, tap: Tap, by: Str) -> List<Action> {
+  claim if frame.is_well_numbered() {
+    every id in 0..frame.joints.size {
+      every step: Step {
+        result.has(:record(id, step)) == @is_counted(frame, seen, tap, by, id, step)
+      }
+    }
+  }
+
+  since =
+    @entries_between(seen.barn_id, seen.revision, frame.revision) else panic("a log has no gaps")
+  prove every number in seen.revision..frame.revision {
+    identical(@log.row((seen.barn_id, number)), some(since[number - seen.revision]))
+  }
+
+  tap.offer(@as_seen(frame, seen), by).filter(step => not since.any(entry => entry.action == step))
 }
 
 // The frame as it was on the screen of someone who had seen this version.

@@ -32,7 +32,7 @@ test "a tap lays out a post's own four, and a second tap saves nothing" {
   play(() => {
     shop = open_shed()
     seen = shop.version()
-    expect shop.ann.send(Server.work.record_all(seen, p1, :laid_out)) == 4
+    expect shop.ann.send(Server.work.record_all(seen, p1, :laid_out)).entries.size == 4
     expect shop.ann.send(Server.work.record_all(seen, p1, :laid_out)) fails e
       and e.message == "There's nothing for you to mark laid out, so nothing was saved."
     expect shop.board().latest.reversed().map(entry => entry.action) == [
@@ -121,8 +121,22 @@ test "a late tap saves nothing if one of its joints has changed, and goes throug
         and e.message.starts_with("Yours wasn't saved, because this changed first: Lead framer ")
       expect shop.version().revision == 3
     } else {
-      expect shop.bo.send(checking) == 2
+      expect shop.bo.send(checking).entries.size == 2
     }
+  })
+}
+
+test "a tap whose own step has been done doesn't turn to those that became ready" {
+  play(() => {
+    shop = open_shed()
+    _ = shop.record_all(shop.ann, p1, :laid_out)
+    shop.record(shop.lead, p1_into_s1, :checked(:tenon))
+    seen = shop.version()
+    _ = shop.record_all(shop.bo, p1, :checked)
+    shop.record(shop.bo, p1_into_s1, :cut(:tenon))
+    expect shop.bo.send(Server.work.record_all(seen, p1, :cut)) fails e
+      and e.message == "None of the steps that your button counted is left, so nothing was saved."
+    expect shop.step_count() == 9 and shop.record_all(shop.bo, p1, :cut) == 3
   })
 }
 
@@ -146,7 +160,9 @@ test "a tap is saved whole or not at all, even if the server crashes or its disk
     start([])
     count = shop.step_count()
     expect count is 0 | 4 and shop.board().latest.size == count
-    expect same_call.send(tapping) == 4 and shop.step_count() == 4 and shop.version().revision == 4
+    expect same_call.send(tapping).entries.size == 4
+      and shop.step_count() == 4
+      and shop.version().revision == 4
   })
 }
 

@@ -28,7 +28,7 @@ pub fn Shop.record(self, who: TestClient, joint: JointId, step: Step) {
 }
 
 pub fn Shop.record_all(self, who: TestClient, timber: TimberId, kind: StepKind) -> Size {
-  who.send(Server.work.record_all(@version(), timber, kind))
+  who.send(Server.work.record_all(@version(), timber, kind)).entries.size
 }
 
 // Does the first `count` steps of each joint. Bo does the checks, and Ann the rest.

@@ -13,7 +13,7 @@ import ../share/boards { Names, Version, clash_code }
 import ../share/changes { Action, Entry }
 import ../share/frames { Frame }
 import ../share/joints { JointId, Stamp, Step, all_steps }
-import ../share/taps { Tap }
+import ../share/taps { Receipt, Tap }
 import ./clashes { clashes, clashes_with_tap, news, should_have_seen, tap_should_have_seen }
 import ./naming
 import ./roles { Role }

@@ -3,21 +3,20 @@ import server/backend { Tx }
 import ../share/boards { Version }
 import ../share/changes { Reason }
 import ../share/joints { JointId, LiftId, Step, TimberId }
-import ../share/taps { StepKind, Tap }
+import ../share/taps { Receipt, StepKind, Tap }
 import ./state { State }
 
 export mutation record(edit db: State, edit tx: Tx, seen: Version, joint: JointId, step: Step) {
   db.act(tx, seen, :record(joint, step))
 }
 
-// Gives how many steps it recorded.
 export mutation record_all(
   edit db: State,
   edit tx: Tx,
   seen: Version,
   timber: TimberId,
   kind: StepKind,
-) -> Size {
+) -> Receipt {
   db.record_all(tx, seen, Tap { timber, kind })
 }
 

@@ -7,7 +7,7 @@ import ../share/boards { Board, Version, clash_code }
 import ../share/changes { brace_foot, brace_head, north_brace, north_post, tie_beam }
 import ../share/frames { Frame }
 import ../share/joints { JointId, Step, TimberId, all_steps }
-import ../share/taps { StepKind }
+import ../share/taps { Receipt, StepKind }
 import ./barns
 import ./history
 import ./main { play }
@@ -54,7 +54,7 @@ data Model {
 
 type Outcome = saved | refused | clashed
 
-type Call = single(ExportCall<()>) | tap(ExportCall<Size>)
+type Call = single(ExportCall<()>) | tap(ExportCall<Receipt>)
 
 // Gives how many changes it should have made.
 fn Call.send_as(self, client: TestClient) -> Size {
@@ -63,7 +63,7 @@ fn Call.send_as(self, client: TestClient) -> Size {
       client.send(call)
       1
     }
-    :tap(call) => client.send(call)
+    :tap(call) => client.send(call).entries.size
   }
 }
 

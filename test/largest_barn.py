@@ -124,7 +124,7 @@ def mark_the_ridge(lead):
     seen = {"barn_id": lead.call("barns/board")["barn_id"], "revision": 0}
     for who, kind in [(ann, "laid_out"), (lead, "checked"), (ann, "cut")]:
         began = time.monotonic()
-        assert who.call("work/record_all", seen=seen, timber=0, kind=kind) == 399
+        assert len(who.call("work/record_all", seen=seen, timber=0, kind=kind)["entries"]) == 399
         took = time.monotonic() - began
         print(f"Marking 399 {kind} took {took:.3f} s.")
         assert took < 1
