@@ -59,3 +59,85 @@ test "an address with no barn opens the board's, and then stays with it" {
     expect ann.is_visible("You recorded 4 layouts.") and shop.version().revision == 4
   })
 }
+
+test "a link to a timber leads to the barn that its screen showed, however late it's followed" {
+  set_time_limit(3m)
+  play(() => {
+    (address, link) = each(
+      ("/", ".holdups li:first-child a"),
+      ("/wall", ".holdups li:first-child a"),
+      ("/replay", ".holdups li:first-child a"),
+      ("/my-work", "#unclaimed li:first-child a"),
+      ("/timbers", "tbody tr:first-child .row-link"),
+      ("/lifts/0", "#holdups li:first-child a"),
+      ("/lifts/0", ".tag[aria-label='Tie beam 1-03']"),
+      ("/timbers/0", ".joint:first-child h3 a"),
+    )
+
+    shop = open_shop()
+    tab = shop.lead.open_tab(address)
+    wait(2s)
+    target = tab.attribute(css(link), "href") else never
+    shop.set_out_sugar_house()
+    tab.visit(target)
+    expect shown(tab) == "Sugar house is on the board now"
+  })
+}
+
+table House | title: Str {
+  cider     | "Cider house"
+  shed      | "Shed"
+  sugar     | "Sugar house"
+}
+
+type Event = put_up(House) | put_up_while_asleep(House) | reload | leave_and_go_back | tap
+type Events = List<Event> where it.size <= 8
+
+test "whatever happens, a timber's screen offers work just while its own barn is on the board" (
+  own: House,
+  events: Events,
+) {
+  set_time_limit(5m)
+  play(() => {
+    shop = open_shop()
+    cider_house = shop.version().barn_id
+    shop.load(shed)
+    the_shed = shop.version().barn_id
+    shop.set_out_sugar_house()
+    ids = [cider_house, the_shed, shop.version().barn_id]
+    shop.lead.send(Server.barns.put_on_board(ids[Int(own)]))
+    ann = shop.ann.open_tab("/timbers/{north_plate}")
+    var on_board = own, left = 4
+    for event in events {
+      wait(2s)
+      match event {
+        :put_up(house) | :put_up_while_asleep(house) => {
+          if event is :put_up_while_asleep(_) { ann.hide() }
+          shop.lead.send(Server.barns.put_on_board(ids[Int(house)]))
+          on_board = house
+          if event is :put_up_while_asleep(_) { ann.show() }
+        }
+        :reload => ann.reload()
+        :leave_and_go_back => {
+          ann.click("My work")
+          ann.back()
+        }
+        :tap => if ann.count(laying_out) == 1 and ann.is_enabled(laying_out) {
+          ann.click(laying_out)
+          left = 0
+        }
+      }
+
+      expect shown(ann)
+        == if on_board != own {
+          "{on_board.title} is on the board now"
+        } else if own is :shed {
+          "This barn has no such timber."
+        } else {
+          "A-01 North plate, {own.title}, {left} to lay out"
+        }
+
+      expect shop.version().revision == if on_board == own { 4 - left } else { 0 }
+    }
+  })
+}
