@@ -20,6 +20,7 @@ None.
 - A pair is test-fitted only after its mortise and its tenon are both cut.
 - Nobody records work in someone else's name.
 - Nothing counts twice.
+- A timber's screen records nothing in another barn.
 - When two people update the same joint at once, the later one saves nothing, and is shown what changed.
 - Condemning a timber clears its own work and the fits it shared. Its neighbors keep their cuts, and no other joint changes.
 - Every change to the frame is in the log, and the log is never rewritten.
@@ -65,7 +66,8 @@ None.
 - A lift is drawn from the end if its own timbers' ends span at most 12 inches in y, or else from above if they do in z, or else from the side with its walls apart. It's scaled to fill its card. Another lift's timber is shown only near the joints that this lift has with it. Walls that are closer than an eighth of the lift's width aren't parted.
 - Lamps that would hide each other slide along their tenons' timbers, where there's room. No mark's tag covers a lamp or another tag. It moves aside, and a timber that has no room near it goes without one.
 - The wall shows every lift without scrolling. With over 15, its words are smaller, and other screens scroll.
-- One barn is on the board at a time. The others keep their work, and a lead can put one back. A timber's screen names its barn, and takes no work while another is on the board.
+- One barn is on the board at a time. The others keep their work, and a lead can put one back.
+- A timber's screen names its barn, which is in its address and in every link to it. While another is on the board it says which, and takes no work, through any changes and reloads. An address with no barn, such as /timbers/20, opens the board's, and then stays with it.
 - The sample barn comes with a week of work by a made-up crew, who have no accounts. Their five names are always reserved, since a lead can load it at any time, so a real Ruth Yoder adds an initial. An account that already had one keeps it.
 - A week in the replay is seven days that end with today, by the device's calendar. The lead can step back to earlier ones. A day's steps are those that were recorded in it and still stood at its end.
 - If the server's clock was wrong for a while, the replay keeps the log's order, and ends each day where the fewest times disagree.

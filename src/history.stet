@@ -11,14 +11,13 @@ import ./state { State, lead, viewer }
 
 const most_for_a_timber = 60
 
-// The board, with only this timber's entries as its latest.
+// The board, with only this timber's entries as its latest. It may have no such timber, since the
+// screen that asks may belong to another barn.
 export query of_timber(user: User, db: State, timber: TimberId) -> Board {
   claim if succeeds { user.role >= Role.viewer.rank() }
 
   reader = viewer(user)
   (barn_id, barn, frame) = db.on_board(reader) else fail calls.not_found("No barn is on the board.")
-  if timber >= frame.timbers.size { fail calls.not_found("This barn has no such timber.") }
-
   var latest = db.log_from(reader, barn_id, 0).reversed()
   latest.retain(entry => is_in_history(frame, entry.action, timber))
   latest.truncate(shown_count(latest))

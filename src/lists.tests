@@ -20,7 +20,7 @@ test "a lift's screen parts the holdups from what's cut, and a mark leads to its
     expect tab.texts(css("#holdups b")) == ["North brace"] and tab.count(css("#cut li")) == 9
     expect tab.count(css(".drawing .done")) == 9
     tab.click(css(".drawing a", text: "1-05"))
-    expect tab.address() == "/timbers/{north_brace}"
+    expect tab.address() == "/timbers/{north_brace}?barn={shop.version().barn_id}"
     tab.visit("/lifts/3")
     expect tab.is_visible("This barn has no such lift.")
   })

@@ -42,6 +42,7 @@ view LiveBoard(board: Board, children: view(), is_on_wall: Bool = false) {
       children()
     </div>
     <Scoreboard
+      barn_id={board.barn_id}
       frame={board.frame}
       names={board.names}
       latest={board.latest}

@@ -5,28 +5,29 @@ import ../../share/score
 import ./papers { Area, Paper }
 import ./tags
 
-// The timbers in `flagged` are red, and `chosen` is outlined. With `has_marks`, each timber has a
-// tag that links to it.
+// The timbers in `flagged` are red, and `chosen` is outlined. Given its `barn_id`, each timber has
+// a tag that links to it.
 pub view LiftDrawing(
   frame: Frame,
   lift: Lift,
   flagged: [TimberId] = [],
   chosen: TimberId? = none,
-  has_marks: Bool = false,
+  barn_id: Str? = none,
 ) {
+  live has_marks = barn_id is not none
   live paper = papers.for_lift(frame, lift.id)
   live joints = frame.joints_in(lift.id)
   live lamps = @paper.lamp_spots(frame, @joints)
   live area = @paper.area
 
   // The zoom buttons need room under a drawing that has marks.
-  live bottom = @area.bottom + if has_marks { @area.height() / 10 } else { 0 }
+  live bottom = @area.bottom + if @has_marks { @area.height() / 10 } else { 0 }
 
   <svg
     class="drawing"
-    class.marked={has_marks}
+    class.marked={@has_marks}
     viewBox={Area { ..@area, bottom: @bottom }.view_box()}
-    role={if has_marks { "group" } else { "img" }}
+    role={if @has_marks { "group" } else { "img" }}
     aria-label="{lift.name}, with {score.fitted_count(@joints)} of {@joints.size} joints fitted"
   >
     if @paper.is_on_the_ground() {
@@ -48,10 +49,10 @@ pub view LiftDrawing(
       spot = @lamps[i]
       <g transform="translate({spot.x} {spot.y})" data-joint={joint.id}><Lamp joint={joint}/></g>
     }
-    if has_marks {
+    if barn_id is some(barn) {
       for tag in tags.placed(@paper, @joints, @lamps) key tag.timber.id {
         (left, top, width) = (tag.area.left, tag.area.top, tag.area.width())
-        <a class="tag" href="/timbers/{tag.timber.id}" aria-label={tag.timber.title()}>
+        <a class="tag" href="/timbers/{tag.timber.id}?barn={barn}" aria-label={tag.timber.title()}>
           <rect x={left} y={top} width={width} height={tag.area.height()} rx="2"/>
           <text x={left + width / 2} y={top + 9}>{tag.timber.mark}</text>
         </a>

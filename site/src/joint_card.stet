@@ -40,7 +40,9 @@ pub view JointCard(board: Board, me: Me, joint: Joint, side: Side) {
 
   <li class="joint card" data-card={joint.id} tabindex="-1">
     <div class="heading">
-      <h3>"{@kind} " <a href="/timbers/{@partner.id}">{@partner.title()}</a></h3>
+      <h3>
+        "{@kind} " <a href="/timbers/{@partner.id}?barn={board.barn_id}">{@partner.title()}</a>
+      </h3>
       <span class="badge">{board.frame.lifts[joint.lift].name}</span>
     </div>
     <ol class="steps">

@@ -54,7 +54,7 @@ view LiftDetails(board: Board, lift: Lift) {
           frame={@frame}
           lift={lift}
           flagged={if score.next_lift(@frame) == lift.id { @flagged } else { [] }}
-          has_marks={true}
+          barn_id={board.barn_id}
         />
       </Zoomable>
       <Legend/>
@@ -66,13 +66,13 @@ view LiftDetails(board: Board, lift: Lift) {
         <p class="alert success">"Every joint has been test-fitted."</p>
       } else {
         <h2>"Holding it up"</h2>
-        <PieceList pieces={@holdups} names={board.names} id="holdups"/>
+        <PieceList barn_id={board.barn_id} pieces={@holdups} names={board.names} id="holdups"/>
       }
       if not @others.is_empty() {
         <h2>
           if @holdups.is_empty() { "Its pieces" } else { "Its other pieces" }
         </h2>
-        <PieceList pieces={@others} names={board.names} id="cut"/>
+        <PieceList barn_id={board.barn_id} pieces={@others} names={board.names} id="cut"/>
       }
     </aside>
   </div>

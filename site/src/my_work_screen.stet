@@ -1,5 +1,5 @@
 // A carpenter's own screen, made for a phone.
-import ../../share/boards { Board, Names }
+import ../../share/boards { Board }
 import ../../share/score { Piece }
 import ../../src/account
 import ../../src/barns
@@ -35,34 +35,34 @@ view MyWork(board: Board, my_id: Str) {
       id="mine"
       heading="On your sawhorses"
       pieces={errands.on_sawhorses(@frame, my_id)}
-      names={board.names}
+      board={board}
       empty="You have nothing to work on. Pick up a timber, or start laying one out."
     />
     <Errands
       id="to-check"
       heading="Layouts that you can check"
       pieces={errands.to_check(@frame, my_id)}
-      names={board.names}
+      board={board}
       empty="Nobody is waiting for your eyes."
     />
     <Errands
       id="to-fit"
       heading="Ready to test-fit"
       pieces={errands.to_fit(@frame)}
-      names={board.names}
+      board={board}
       empty="No cut pair is waiting."
     />
     <Errands
       id="unclaimed"
       heading="Next off the stack"
       pieces={errands.unclaimed(@frame)}
-      names={board.names}
+      board={board}
       empty="Someone has every timber that needs work."
     />
   </main>
 }
 
-view Errands(heading: Str, pieces: [Piece], names: Names, empty: Str, ...section) {
+view Errands(heading: Str, pieces: [Piece], board: Board, empty: Str, ...section) {
   var shows_all = false
   live shown = if @shows_all { pieces.size } else { min(pieces.size, shown_at_first) }
 
@@ -71,7 +71,7 @@ view Errands(heading: Str, pieces: [Piece], names: Names, empty: Str, ...section
     if pieces.is_empty() {
       <p class="muted">{empty}</p>
     } else {
-      <PieceList pieces={pieces[..@shown]} names={names}/>
+      <PieceList barn_id={board.barn_id} pieces={pieces[..@shown]} names={board.names}/>
     }
     if @shown < pieces.size {
       <div class="show-all">

@@ -21,11 +21,11 @@ fn work_left(piece: Piece) -> Text {
   if parts.is_empty() { "Cut for this lift" } else { parts.join(", ") }
 }
 
-pub view PieceList(pieces: [Piece], names: Names, ...ul) {
+pub view PieceList(barn_id: Str, pieces: [Piece], names: Names, ...ul) {
   <ul class="pieces" ...>
     for piece in pieces key piece.timber.id {
       <li class.wordy={piece.timber.title().char_count() > 24}>
-        <a href="/timbers/{piece.timber.id}">
+        <a href="/timbers/{piece.timber.id}?barn={barn_id}">
           <span class="mark">{piece.timber.mark}</span>
           <span class="what"><b>{piece.timber.name}</b><small>{work_left(piece)}</small></span>
           if piece.timber.holder is some(holder) {

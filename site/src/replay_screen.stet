@@ -33,24 +33,24 @@ view ReplayScreen() at "/replay" in Shell {
           "Later"
         </button>
       </div>
-      <Week key="{barn_id} {@first_day}" first_day={@first_day}/>
+      <Week key="{barn_id} {@first_day}" barn_id={barn_id} first_day={@first_day}/>
     </main>
   } else {
     <NoBarn/>
   }
 }
 
-view Week(first_day: time.Date) {
+view Week(barn_id: Str, first_day: time.Date) {
   live week = Server.history.between(midnight(first_day), midnight(days_after(first_day, 7)))
 
   if @week is some(week) {
-    <Player week={week} first_day={first_day}/>
+    <Player barn_id={barn_id} week={week} first_day={first_day}/>
   } else {
     <p role="status">"Fetching the week…"</p>
   }
 }
 
-view Player(week: Stretch, first_day: time.Date) {
+view Player(barn_id: Str, week: Stretch, first_day: time.Date) {
   var position = 0  // How many of the week's entries are shown.
   var is_playing = false
   live total = week.entries.size
@@ -96,6 +96,7 @@ view Player(week: Stretch, first_day: time.Date) {
     }
   </div>
   <Scoreboard
+    barn_id={barn_id}
     frame={@frame}
     names={week.names}
     latest={@latest}

@@ -15,6 +15,7 @@ const page_time = 10s
 
 // Nobody can press a link on the wall, so there the holdups turn by themselves.
 pub view Scoreboard(
+  barn_id: Str,
   frame: Frame,
   names: Names,
   latest: [Entry],
@@ -42,7 +43,14 @@ pub view Scoreboard(
       </div>
       <div class="holdups">
         if score.next_lift(frame) is some(next) {
-          <Holdups key={next} frame={frame} lift={next} names={names} is_on_wall={is_on_wall}/>
+          <Holdups
+            key={next}
+            barn_id={barn_id}
+            frame={frame}
+            lift={next}
+            names={names}
+            is_on_wall={is_on_wall}
+          />
         } else {
           <h2 class="all-ready">"Ready for raising day"</h2>
           <p>"Every joint has been test-fitted. Someone go and cut the wetting bush."</p>
@@ -76,7 +84,7 @@ view Score(frame: Frame, question: Str) {
   </div>
 }
 
-view Holdups(frame: Frame, lift: LiftId, names: Names, is_on_wall: Bool) {
+view Holdups(barn_id: Str, frame: Frame, lift: LiftId, names: Names, is_on_wall: Bool) {
   var page = 0
   live holdups = score.holdups(frame, lift)
   live page_count = @holdups.size.ceil_div(most_holdups_shown)
@@ -108,5 +116,5 @@ view Holdups(frame: Frame, lift: LiftId, names: Names, is_on_wall: Bool) {
       <a href="/lifts/{lift}">"{@holdups.size - @end} more not shown"</a>
     }
   </div>
-  <PieceList pieces={@holdups[@first..@end]} names={names}/>
+  <PieceList barn_id={barn_id} pieces={@holdups[@first..@end]} names={names}/>
 }

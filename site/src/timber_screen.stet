@@ -13,20 +13,30 @@ import ./layout { Shell }
 import ./log_list { LogList }
 import ./mark_all { MarkAll }
 
-view TimberScreen(id: TimberId) at "/timbers/{id}" in Shell {
+// Every barn uses the same ids and marks, so a timber of the next one would look just like this
+// one. Its barn is in the address, where it outlasts a reload.
+view TimberScreen(id: TimberId, edit barn: Text? = none) at "/timbers/{id}" in Shell {
   live board = await Server.history.of_timber(id)
   live me = await Server.account.me()
 
-  // Every barn uses the same marks, so a timber of the next one would look just like this one.
-  var barn_id = @board.barn_id
+  task stay_with_this_barn {
+    run while @barn is none
 
-  if @board.barn_id == @barn_id {
-    <TimberDetails board={@board} me={@me} id={id}/>
-  } else {
+    @barn = @board.barn_id
+  }
+
+  if @barn is some(own) and own != @board.barn_id {
     <main class="flow narrow">
       <h1>"{@board.barn.name} is on the board now"</h1>
       <p role="status">"The timber that you had open is in another barn, which keeps its work."</p>
       <a href="/timbers">"See this barn's timbers"</a>
+    </main>
+  } else if id < @board.frame.timbers.size {
+    <TimberDetails board={@board} me={@me} id={id}/>
+  } else {
+    <main class="flow narrow">
+      <h1>"This barn has no such timber."</h1>
+      <a href="/">"Go to the board"</a>
     </main>
   }
 }

@@ -73,7 +73,7 @@ view CutList(board: Board) {
   <DataTable table={@table} label="Timbers">
     view cell(row, field) {
       match field {
-        "mark" => <a class="row-link" href="/timbers/{row.id}">
+        "mark" => <a class="row-link" href="/timbers/{row.id}?barn={board.barn_id}">
           <span class="mark">{row.mark}</span>" {row.name}"
         </a>
         "percent_fitted" => <span class="badge" class.success={row.percent_fitted == 100}>
