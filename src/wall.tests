@@ -88,3 +88,43 @@ test "when the last of three pages goes, the wall shows the second and then the 
     expect wall.is_visible("Showing 1 to 6 of 12")
   })
 }
+
+// The page is no larger than the display, and the score, six holdups and each lift are whole on it.
+pub fn expect_to_fit(wall: BrowserTab, width: Int, height: Int, lift_count: Int) {
+  wall.resize(width, height)
+  expect wall.bounding_box(css("html")).height <= F64(height)
+  expect not wall.overflows_horizontally(css("html"))
+  boxes = wall.bounding_boxes(css(".figure, .holdups li, .lift, .legend"))
+  expect boxes.size == 1 + 6 + lift_count + 1
+  for i, box in boxes {
+    expect box.x >= 0.0 and box.x + box.width <= F64(width)
+    expect box.y >= 0.0 and box.y + box.height <= F64(height)
+    expect not boxes[..i].any(other => other.overlaps(box))
+  }
+
+  // No lift is squeezed out of its card.
+  (cards, drawings) =
+    (wall.bounding_boxes(css(".lift")), wall.bounding_boxes(css(".lift .drawing")))
+  for i, drawing in drawings {
+    expect drawing.height >= 15.0 and drawing.y + drawing.height <= cards[i].y + cards[i].height
+  }
+}
+
+test "a small wall shows the score, the holdups and every lift" {
+  set_time_limit(3m)
+  play(() => {
+    (lead, is_sample) = (signed_in("admin"), each(true, false))
+    lead.send(
+      if is_sample {
+        Server.barns.load_sample(0)
+      } else {
+        Server.barns.set_out("Long barn", none, 8, true)
+      }
+    )
+    wall = lead.open_tab("/wall")
+    for (width, height) in [(800, 450), (960, 540), (1023, 576), (1920, 1080)] {
+      expect_to_fit(wall, width, height, if is_sample { 7 } else { 15 })
+      expect wall.texts(css(".figure b")) == if is_sample { ["3"] } else { ["0"] }
+    }
+  })
+}
