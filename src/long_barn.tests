@@ -2,10 +2,12 @@
 // be.
 import test_tabs { BrowserTab, css }
 import server/scenarios { wait }
+import ./barns
 import ./example_lists { long_barn }
 import ./main { play }
 import ./own_frame { expect_to_fill }
 import ./shop { open_shop }
+import ./wall { expect_to_fit }
 
 with scenarios, test_tabs
 
@@ -43,6 +45,23 @@ test "the wall shows all of 30 lifts, and no name covers another" {
 
     expect_apart(tab, ".lift :is(h3, p, .drawing), .pieces :is(.mark, b, small, .who), h2, .legend")
     expect not tab.overflows_horizontally(css("html, .lift, .lift h3, .pieces a, .pieces b"))
+  })
+}
+
+test "the wall fits any display from 800 by 450, whatever its shape and its barn" {
+  set_time_limit(5m)
+  play(() => {
+    (shop, lift_count) = (open_shop(), each(2, 4, 15, 16, 30))
+    list = long_barn(lift_count, 6 * lift_count)
+    list_to_load = if lift_count == 15 { list } else { unbroken(list) }
+    shop.lead.send(Server.barns.load_list("W".repeat(60), none, list_to_load.bytes))
+    shop.advance([0, 2], 1)
+    wall = shop.ann.open_tab("/wall")
+
+    // These lie on each side of every size at which a screen's layout changes.
+    for width in [800, 1023, 1024, 1366, 3840] {
+      for height in [450, 571, 768, 2160] { expect_to_fit(wall, width, height, lift_count) }
+    }
   })
 }
 
