@@ -65,7 +65,7 @@ None.
 - The headings are the first row that isn't empty. A row with nothing in the thirteen columns is empty, and a short row's missing cells are blank. A number may have an exponent, as in 1.4E-14, but no unit or fraction. A timber's length is judged after rounding.
 - A lift is drawn from the end if its own timbers' ends span at most 12 inches in y, or else from above if they do in z, or else from the side with its walls apart. It's scaled to fill its card. Another lift's timber is shown only near the joints that this lift has with it. Walls that are closer than an eighth of the lift's width aren't parted.
 - Lamps that would hide each other slide along their tenons' timbers, where there's room. No mark's tag covers a lamp or another tag. It moves aside, and a timber that has no room near it goes without one.
-- The wall shows every lift without scrolling. With over 15, its words are smaller, and other screens scroll.
+- The wall shows the score, the holdups and every lift without scrolling, on any display from 800 wide and 450 high. With over 15 lifts, its words are smaller, and other screens scroll.
 - One barn is on the board at a time. The others keep their work, and a lead can put one back.
 - A timber's screen names its barn, which is in its address and in every link to it. While another is on the board it says which, and takes no work, through any changes and reloads. An address with no barn, such as /timbers/20, opens the board's, and then stays with it.
 - The sample barn comes with a week of work by a made-up crew, who have no accounts. Their five names are always reserved, since a lead can load it at any time, so a real Ruth Yoder adds an initial. An account that already had one keeps it.

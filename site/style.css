@@ -50,6 +50,12 @@ hgroup, .joint, .pieces, .lift, .holdups, .order-row, .row-link, .preview, .faul
   .wall-ground:has(.scrolled) { height: auto }
 }
 
+/* Nobody can scroll the wall, so it keeps that layout on a small display, and scales all the way.
+   scoreboard.css and lift_cards.css test for the same size. */
+@media (min-width: 800px) and (min-height: 450px) {
+  .wall-ground.on-wall { height: var(--height); min-height: 0; font-size: min(1vw, 1.75vh) }
+}
+
 .wall-heading {
   display: flex;
   flex-wrap: wrap;

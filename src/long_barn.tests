@@ -58,9 +58,14 @@ test "the wall fits any display from 800 by 450, whatever its shape and its barn
     shop.advance([0, 2], 1)
     wall = shop.ann.open_tab("/wall")
 
+    // With the most lifts, the widest names take most of each card on any display.
+    least_drawing = if lift_count == 30 { 6.0 } else { 15.0 }
+
     // These lie on each side of every size at which a screen's layout changes.
     for width in [800, 1023, 1024, 1366, 3840] {
-      for height in [450, 571, 768, 2160] { expect_to_fit(wall, width, height, lift_count) }
+      for height in [450, 571, 768, 2160] {
+        expect_to_fit(wall, width, height, lift_count, least_drawing)
+      }
     }
   })
 }

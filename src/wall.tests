@@ -90,7 +90,13 @@ test "when the last of three pages goes, the wall shows the second and then the 
 }
 
 // The page is no larger than the display, and the score, six holdups and each lift are whole on it.
-pub fn expect_to_fit(wall: BrowserTab, width: Int, height: Int, lift_count: Int) {
+pub fn expect_to_fit(
+  wall: BrowserTab,
+  width: Int,
+  height: Int,
+  lift_count: Int,
+  least_drawing: F64 = 15.0,
+) {
   wall.resize(width, height)
   expect wall.bounding_box(css("html")).height <= F64(height)
   expect not wall.overflows_horizontally(css("html"))
@@ -106,7 +112,8 @@ pub fn expect_to_fit(wall: BrowserTab, width: Int, height: Int, lift_count: Int)
   (cards, drawings) =
     (wall.bounding_boxes(css(".lift")), wall.bounding_boxes(css(".lift .drawing")))
   for i, drawing in drawings {
-    expect drawing.height >= 15.0 and drawing.y + drawing.height <= cards[i].y + cards[i].height
+    expect drawing.height >= least_drawing
+      and drawing.y + drawing.height <= cards[i].y + cards[i].height
   }
 }
 

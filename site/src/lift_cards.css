@@ -45,6 +45,10 @@ strong { color: var(--tone) }
   .lift { container-type: size }
 }
 
+@media (min-width: 800px) and (min-height: 450px) {
+  :global(.on-wall) .lift { container-type: size }
+}
+
 /* In a wide card, a short caption fits in the corners beside a roof. */
 @container (min-aspect-ratio: 3 / 2) and (min-width: 18em) {
   .gabled .caption { height: 0 }

@@ -60,9 +60,12 @@ p { margin: 0 }
 .totals { display: grid; color: var(--wall-muted) }
 
 /* With more than two rows of lifts, the wall's words make room for them. Other screens scroll. */
-@media (min-width: 64rem) {
+@media (min-width: 64rem), (min-width: 800px) and (min-height: 450px) {
   .shrunk .lifts { font-size: 0.68em }
   .shrunk .holdups { font-size: 0.8em }
+}
+
+@media (min-width: 64rem) {
   .scrolled .lifts { grid-auto-rows: 15em }
 }
 
@@ -77,4 +80,14 @@ p { margin: 0 }
   .figure b { font-size: 6.5em }
   .barn { order: 1; height: 11em }
   .lifts { grid-template-columns: repeat(2, minmax(0, 1fr)) }
+}
+
+/* The wall keeps the wide layout. */
+@media (min-width: 800px) and (min-height: 450px) {
+  :global(.on-wall) .headline { grid-template-columns: auto minmax(0, 1fr) minmax(0, 50em) }
+  :global(.on-wall) :is(.holdups, .latest) { grid-column: auto }
+  :global(.on-wall) .lifts {
+    grid-template-columns: repeat(var(--columns), minmax(0, 1fr));
+    grid-auto-rows: minmax(0, 1fr);
+  }
 }
