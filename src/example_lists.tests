@@ -40,6 +40,22 @@ pub const low_bent = """
   Bent,B2,Brace,3,5,456,0,78,P2,426,0,108,T1
   """
 
+// A 40-foot bent with a center post, whose braces have legs of this many inches.
+pub fn wide_bent(leg: Int) -> Text {
+  """
+    lift,mark,name,width,depth,x1,y1,z1,into1,x2,y2,z2,into2
+    Bent,P1,Post,8,8,0,0,0,,0,0,120,
+    Bent,P2,Post,8,8,240,0,0,,240,0,120,
+    Bent,P3,Post,8,8,480,0,0,,480,0,120,
+    Bent,T1,Tie,8,8,0,0,108,P1,240,0,108,P2
+    Bent,B1,Brace,3,5,0,0,{108 - leg},P1,{leg},0,108,T1
+    Bent,B2,Brace,3,5,240,0,{108 - leg},P2,{240 - leg},0,108,T1
+    Bent,T2,Tie,8,8,240,0,108,P2,480,0,108,P3
+    Bent,B3,Brace,3,5,240,0,{108 - leg},P2,{240 + leg},0,108,T2
+    Bent,B4,Brace,3,5,480,0,{108 - leg},P3,{480 - leg},0,108,T2
+    """
+}
+
 pub fn cells_in(list: Str) -> List<List<Text>> {
   csv.rows(list, ',') catch _ { panic("it's CSV") }
 }
