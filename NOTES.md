@@ -31,6 +31,7 @@ None.
 ### The score
 - A lift is ready when its own joints are all test-fitted, and every mortise and tenon on its own timbers is cut, including those that another lift uses. Their other halves and their test fits don't hold it up.
 - A lift has no holdups exactly when it's ready.
+- A lift with an unfitted joint is never drawn all green.
 - The score is how many lifts are ready, counting from the first in the raising order and stopping at one that isn't.
 - The raising order has every lift once, and no lift comes before one that it hangs on.
 - However the lifts are reordered, no joint's lift comes before the lift of either of its timbers.
@@ -64,7 +65,7 @@ None.
 - A missing column, or a quote that isn't closed, hides only the faults that can't be judged without it. A file that's too large or isn't UTF-8 has just that fault.
 - The headings are the first row that isn't empty. A row with nothing in the thirteen columns is empty, and a short row's missing cells are blank. A number may have an exponent, as in 1.4E-14, but no unit or fraction. A timber's length is judged after rounding.
 - A lift is drawn from the end if its own timbers' ends span at most 12 inches in y, or else from above if they do in z, or else from the side with its walls apart. It's scaled to fill its card. Another lift's timber is shown only near the joints that this lift has with it. Walls that are closer than an eighth of the lift's width aren't parted.
-- Lamps that would hide each other slide along their tenons' timbers, where there's room. No mark's tag covers a lamp or another tag. It moves aside, and a timber that has no room near it goes without one.
+- Lamps that would hide each other slide along their tenons' timbers, or move aside, and lose their halos. If that isn't enough, all of that lift's lamps are made smaller. README.md gives the limit. No mark's tag covers a lamp or another tag. It moves aside, and a timber that has no room near it goes without one.
 - The wall shows the score, the holdups and every lift without scrolling, on any display from 800 wide and 450 high. With over 15 lifts, its words are smaller, and other screens scroll.
 - One barn is on the board at a time. The others keep their work, and a lead can put one back.
 - A timber's screen names its barn, which is in its address and in every link to it. While another is on the board it says which, and takes no work, through any changes and reloads. An address with no barn, such as /timbers/20, opens the board's, and then stays with it.

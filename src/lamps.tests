@@ -20,9 +20,9 @@ test "a wide bent with one joint unfitted shows all 12 lamps, and one is yellow"
 
     for (address, tag_count) in [("/lifts/0", 9), ("/wall", 0)] {
       tab = shop.ann.open_tab(address)
-      yellow = "[data-joint='{unfitted}']"
-      expect tab.count(css("{yellow} .cut")) == 2 and tab.count(css(".drawing .fitted")) == 11
-      boxes = tab.bounding_boxes(css("{yellow}, .drawing .fitted, .tag rect"))
+      expect tab.count(css("[data-joint='{unfitted}'] .cut")) == 2
+        and tab.count(css(".drawing .fitted")) == 11
+      boxes = tab.bounding_boxes(css("[data-joint], .tag rect"))
       expect boxes.size == 12 + tag_count
       for i, box in boxes { expect not boxes[..i].any(other => other.overlaps(box)) }
     }
@@ -39,6 +39,7 @@ test "on a ridge with 399 rafters, no green lamp lies on an unfitted joint's" {
     for address in ["/lifts/0", "/wall"] {
       tab = shop.ann.open_tab(address)
       expect tab.count(css("[data-joint]")) == 399 and tab.count(css(".drawing .fitted")) == 5
+      expect tab.count(css(".drawing.heaped")) == 1
 
       // What comes later in a drawing lies on top.
       expect tab.count(css("[data-joint]:has(.mortise) ~ [data-joint] .fitted")) == 0

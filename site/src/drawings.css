@@ -29,12 +29,23 @@
 .tag text { fill: #3a2510; font: 700 8.5px var(--font-sans); text-anchor: middle }
 .tag { text-decoration: none }
 
-.bulb { fill: var(--wall); stroke: var(--wall); stroke-width: 1.2; transition: fill 0.5s }
+.bulb {
+  fill: var(--stage, var(--wall));
+  stroke: var(--wall);
+  stroke-width: 1.2;
+  transition: fill 0.5s;
+}
 .bulb.blank { stroke: #d5dade }
-.bulb.laid_out { fill: #4a90f0 }
-.bulb.checked { fill: #f4f1ff }
-.bulb.cut { fill: #ffc21f }
-.bulb.fitted { fill: var(--lit) }
+.bulb.laid_out { --stage: #4a90f0 }
+.bulb.checked { --stage: #f4f1ff }
+.bulb.cut { --stage: #ffc21f }
+.bulb.fitted { --stage: var(--lit) }
+
+/* In a heap, a lamp may be a pixel wide, so an unfitted one has a rim that doesn't shrink with it. */
+.heaped .bulb:not(.fitted, .blank) { stroke: var(--stage); stroke-width: 4px }
+.heaped .bulb.blank { stroke: #808890 }
+.heaped .bulb:not(.fitted) { vector-effect: non-scaling-stroke; stroke-linejoin: round }
+
 .tick {
   fill: none;
   stroke: #06301a;

@@ -2,6 +2,7 @@
 import ../../share/frames { Frame, Lift, Timber }
 import ../../share/joints { Half, Joint, LiftId, TimberId }
 import ../../share/score
+import ./lamps { full_radius }
 import ./papers { Area, Paper }
 import ./tags
 
@@ -17,7 +18,7 @@ pub view LiftDrawing(
   live has_marks = barn_id is not none
   live paper = papers.for_lift(frame, lift.id)
   live joints = frame.joints_in(lift.id)
-  live lamps = @paper.lamp_spots(frame, @joints)
+  live lights = lamps.placed(@paper, frame, @joints)
   live area = @paper.area
 
   // The zoom buttons need room under a drawing that has marks.
@@ -26,6 +27,7 @@ pub view LiftDrawing(
   <svg
     class="drawing"
     class.marked={@has_marks}
+    class.heaped={not @lights.are_apart}
     viewBox={Area { ..@area, bottom: @bottom }.view_box()}
     role={if @has_marks { "group" } else { "img" }}
     aria-label="{lift.name}, with {score.fitted_count(@joints)} of {@joints.size} joints fitted"
@@ -45,12 +47,18 @@ pub view LiftDrawing(
         <Stick timber={timber} paper={@paper} outline={if timber.id == chosen { 8 } else { 2 }}/>
       </g>
     }
-    for i, joint in @joints key joint.id {
-      spot = @lamps[i]
-      <g transform="translate({spot.x} {spot.y})" data-joint={joint.id}><Lamp joint={joint}/></g>
+    // Where lamps can't be kept apart, those of unfitted joints lie on top.
+    for is_fitted in [true, false] {
+      for i, joint in @joints key joint.id {
+        if (joint.fitted is not none) != is_fitted { continue }
+        spot = @lights.spots[i]
+        <g transform="translate({spot.x} {spot.y})" data-joint={joint.id}>
+          <Lamp joint={joint} radius={@lights.radius} is_crowded={@lights.are_crowded}/>
+        </g>
+      }
     }
     if barn_id is some(barn) {
-      for tag in tags.placed(@paper, @joints, @lamps) key tag.timber.id {
+      for tag in tags.placed(@paper, @joints, @lights) key tag.timber.id {
         (left, top, width) = (tag.area.left, tag.area.top, tag.area.width())
         <a class="tag" href="/timbers/{tag.timber.id}?barn={barn}" aria-label={tag.timber.title()}>
           <rect x={left} y={top} width={width} height={tag.area.height()} rx="2"/>
@@ -109,13 +117,20 @@ fn stage_of(joint: Joint, half: Half) -> Stage {
   if half.laid_out is not none { :laid_out } else { :blank }
 }
 
-view Lamp(joint: Joint) {
-  <Bulb mortise={stage_of(joint, joint.mortise)} tenon={stage_of(joint, joint.tenon)}/>
+// In a crowd, a halo only shows while its lamp is lighting up.
+view Lamp(joint: Joint, radius: Int, is_crowded: Bool) {
+  <g transform="scale({F64(radius) / F64(full_radius)})">
+    <Bulb
+      mortise={stage_of(joint, joint.mortise)}
+      tenon={stage_of(joint, joint.tenon)}
+      halo={if is_crowded { 8 } else { 13 }}
+    />
+  </g>
 }
 
-view Bulb(mortise: Stage, tenon: Stage) {
+view Bulb(mortise: Stage, tenon: Stage, halo: Int = 13) {
   if mortise is :fitted {
-    <circle class="halo" r="13"/>
+    <circle class="halo" r={halo}/>
     <circle class="bulb fitted" r="8"/>
     <path class="tick" d="M-4 0l3 3l5 -6"/>
   } else {

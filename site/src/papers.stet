@@ -1,4 +1,4 @@
-// A lift or a barn, scaled to fit its drawing. Lamps and tags have a fixed size in a paper's units,
+// A lift or a barn, scaled to fit its drawing. Lamps and tags are sized in a paper's units,
 // so they look the same on a frame of any size.
 import ../../share/frames { Frame, Timber }
 import ../../share/joints { Joint, LiftId, Point }
@@ -15,7 +15,6 @@ const usual_width = 324.0
 const usual_height = 264.0
 const room_for_a_timber = 4400  // In square units, so that two dozen fit in that.
 
-pub const lamp_radius = 8
 const margin = 16  // A lamp and its halo fit in this.
 const thickest = 2 * margin - 4
 
@@ -28,44 +27,6 @@ pub fn Paper.thickness(self, timber: Timber) -> Int {
   inches = if @projection is :above { timber.section.width } else { timber.section.depth }
   thinnest = max(@area.width(), @area.height()) / 150 + 1  // Any less wouldn't show in a card.
   min(thickest, max(thinnest, nearest(F64(inches) * @scale)))
-}
-
-// Where each of these joints' lamps goes. Where two would hide each other, as for two rafters that
-// meet on a king post's center line, each slides along the timber that has its tenon.
-pub fn Paper.lamp_spots(self, frame: Frame, joints: [Joint]) -> List<Spot> {
-  homes = joints.map(joint => @spot(joint.at))
-  var spots = copy homes
-  for i, home in homes {
-    if homes.count(other => is_within(home, other, lamp_radius)) == 1 { continue }
-
-    // A timber that's seen from its end points nowhere, so its lamp goes up or down instead.
-    timber = frame.timbers[joints[i].tenon.timber]
-    far_end = @spot(if joints[i].at == timber.start { timber.end } else { timber.start })
-    upright = Spot {
-      ..home,
-      y: if home.y - @area.top > @area.height() / 2 { @area.top } else { @area.bottom },
-    }
-
-    goal = if far_end == home { upright } else { far_end }
-    (x, y) = (F64(goal.x - home.x), F64(goal.y - home.y))
-    length = (x * x + y * y).sqrt()
-    slid = [9.0, 25.0, 41.0].filter(distance => distance < length / 2.0).map(distance => {
-      share = distance / length
-      Spot {
-        x: (home.x + nearest(x * share)).clamp(@area.left + margin, @area.right - margin),
-        y: (home.y + nearest(y * share)).clamp(@area.top + margin, @area.bottom - margin),
-      }
-    })
-
-    free = slid.first_where(it => not spots[..i].any(other => is_within(it, other, 12)))
-    spots[i] = free else home
-  }
-
-  spots
-}
-
-fn is_within(a: Spot, b: Spot, distance: Int) -> Bool {
-  (a.x - b.x).pow(2) + (a.y - b.y).pow(2) < distance * distance
 }
 
 fn nearest(number: F64) -> Int {

@@ -2,6 +2,7 @@ import ../../share/changes { small_barn }
 import ../../share/design
 import ../../share/frames { Lift, Section }
 import ../../share/joints { Half }
+import ./lamps
 import ./tags
 
 fn point(x: Int, y: Int, z: Int) -> Point { Point { x, y, z } }
@@ -83,12 +84,12 @@ test "any lift and any barn is drawn whole and fills its paper, with no tag on a
   expect_to_fill(paper, ends_of(own), 0.75)
   expect_to_fill(for_barn(frame), ends_of(frame.timbers), 1.0)
 
-  lamps = paper.lamp_spots(frame, frame.joints)
-  areas = tags.placed(paper, frame.joints, lamps).map(tag => tag.area)
+  lights = lamps.placed(paper, frame, frame.joints)
+  areas = tags.placed(paper, frame.joints, lights).map(tag => tag.area)
   for i, a in areas {
-    for lamp in lamps {
-      nearest_point = Spot { x: lamp.x.clamp(a.left, a.right), y: lamp.y.clamp(a.top, a.bottom) }
-      expect not is_within(lamp, nearest_point, 8)
+    for lamp in lights.spots {
+      (x, y) = (lamp.x.clamp(a.left, a.right), lamp.y.clamp(a.top, a.bottom))
+      expect (lamp.x - x).pow(2) + (lamp.y - y).pow(2) >= lights.radius.pow(2)
     }
 
     for b in areas[..i] {
@@ -115,16 +116,17 @@ test "a king post barn is drawn at an inch to the unit, with every tag and room 
   paper = for_lift(frame, lift)
   expect paper.scale == 1.0 and paper.is_gabled() and paper.is_on_the_ground()
   joints = frame.joints_in(lift)
-  lamps = paper.lamp_spots(frame, joints)
-  expect lamps == joints.map(joint => paper.spot(joint.at))
-  expect tags.placed(paper, joints, lamps).size == if lift == 0 { 10 } else { 11 + 6 }
+  lights = lamps.placed(paper, frame, joints)
+  expect lights.spots == joints.map(joint => paper.spot(joint.at)) and lights.radius == 8
+  expect tags.placed(paper, joints, lights).size == if lift == 0 { 10 } else { 11 + 6 }
 }
 
-test "no timber of any king post barn goes without its tag" {
+test "no timber of any king post barn goes without its tag, and no lamp has to move" {
   frame = design.king_post_barn(each(2, 3, 8), has_doors: each(false, true))
   for lift in frame.lifts {
     (paper, joints) = (for_lift(frame, lift.id), frame.joints_in(lift.id))
-    expect tags.placed(paper, joints, paper.lamp_spots(frame, joints)).size == paper.timbers.size
+    lights = lamps.placed(paper, frame, joints)
+    expect tags.placed(paper, joints, lights).size == paper.timbers.size and not lights.are_crowded
   }
 }
 
@@ -138,7 +140,7 @@ test "the lamps of tenons that meet at one point don't hide each other" {
   peak = point(162, 0, 264)
   feet = [point(0, 0, 0), point(324, 0, 0), point(162, 0, 0), point(162, 12, 264)]
   frame = frame_with(feet.map(foot => (foot, peak)) + [(peak, point(162, -99, 264))], 4)
-  spots = for_lift(frame, 1).lamp_spots(frame, frame.joints)
+  spots = lamps.placed(for_lift(frame, 1), frame, frame.joints).spots
   expect spots.size == 4
   for i, a in spots {
     expect (a.x - 162).abs() <= 41 and 0 < a.y + 264 <= 41
@@ -149,8 +151,9 @@ test "the lamps of tenons that meet at one point don't hide each other" {
 // No lamp touches another, or is far from its joint or off the paper.
 fn expect_lamps_apart(frame: Frame) {
   paper = for_lift(frame, 1)
-  (spots, radius, area) = (paper.lamp_spots(frame, frame.joints), lamp_radius, paper.area)
-  expect spots.size == frame.joints.size
+  lights = lamps.placed(paper, frame, frame.joints)
+  (spots, radius, area) = (lights.spots, lights.radius, paper.area)
+  expect spots.size == frame.joints.size and 2 <= radius <= 8
   for i, a in spots {
     home = paper.spot(frame.joints[i].at)
     expect (a.x - home.x).pow(2) + (a.y - home.y).pow(2) <= 26 * 26

@@ -1,22 +1,23 @@
 // Where each timber's mark goes in a lift's drawing.
 import ../../share/frames { Timber }
 import ../../share/joints { Joint }
-import ./papers { Area, Paper, Spot, lamp_radius }
+import ./lamps { Lamps, full_radius }
+import ./papers { Area, Paper, Spot }
 
 pub data Tag { timber: Timber, area: Area }
 
 const half_height = 6
 
 // No tag covers a lamp or another tag. A timber that has no room for one near it goes without.
-pub fn placed(paper: Paper, joints: [Joint], lamp_spots: [Spot]) -> List<Tag> {
-  lamps = lamp_spots.map(spot => around(spot, lamp_radius, lamp_radius))
+pub fn placed(paper: Paper, joints: [Joint], lamps: Lamps) -> List<Tag> {
+  bulbs = lamps.spots.map(spot => around(spot, lamps.radius, lamps.radius))
   var tags = List<Tag>()
   for timber in paper.timbers {
     half_width = width_of(timber.mark).ceil_div(2)
     free = spots_for(paper, timber, joints, half_width)
       .map(spot => around(moved_into(paper.area, spot, half_width), half_width, half_height))
       .first_where(area => {
-        not (tags.any(tag => overlap(tag.area, area)) or lamps.any(lamp => overlap(lamp, area)))
+        not (tags.any(tag => overlap(tag.area, area)) or bulbs.any(bulb => overlap(bulb, area)))
       })
 
     tags.push(Tag { timber, area: free else continue })
@@ -53,7 +54,7 @@ fn spots_for(paper: Paper, timber: Timber, joints: [Joint], half_width: Int) -> 
     along.map(spot => Spot { ..spot, y: spot.y + rows * (2 * half_height + 2) })
   })
 
-  aside = half_width + lamp_radius + 2
+  aside = half_width + full_radius + 2
   beside = in_line.flat_map(spot => [aside, -aside].map(by => Spot { ..spot, x: spot.x + by }))
   [clearest_spot(paper, timber, joints)] + in_line + beside
 }
