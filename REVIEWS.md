@@ -1,5 +1,7 @@
 # Reviews
 
+Bugs 1, 2 and 4 have since been fixed, as have the tap that recorded more than its button said and the mistyped mark. README.md lists the rest as known limits.
+
 ## 2027-01-08, at ca16b23
 Three bugs. None loses saved work or gives a wrong score. "The shed" is the list in src/example_lists.tests.
 
