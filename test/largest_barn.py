@@ -123,6 +123,9 @@ def mark_the_ridge(lead):
     lead.call("barns/load_list", name="Long roof", file=encoded(HEADINGS + ridge + "".join(rafters)))
     seen = {"barn_id": lead.call("barns/board")["barn_id"], "revision": 0}
     for who, kind in [(ann, "laid_out"), (lead, "checked"), (ann, "cut")]:
+        if kind == "cut":
+            # This leaves the screen behind, so the server has to work out what its button counted.
+            ann.call("work/hand", seen=seen, timber=0)
         began = time.monotonic()
         assert len(who.call("work/record_all", seen=seen, timber=0, kind=kind)["entries"]) == 399
         took = time.monotonic() - began
@@ -133,6 +136,6 @@ def mark_the_ridge(lead):
 
 
 marked = with_server(mark_the_ridge)
-assert marked["frame"]["revision"] == 3 * 399 and len(marked["latest"]) == 399
+assert marked["frame"]["revision"] == 3 * 399 + 1 and len(marked["latest"]) == 399
 assert all("cut" in it["mortise"] and list(it["tenon"]) == ["timber"] for it in marked["frame"]["joints"])
 assert with_server(lambda lead: lead.call("history/of_timber", timber=0)) == marked
