@@ -102,6 +102,20 @@ test "each half of a lamp shows how far its side has got" {
   })
 }
 
+test "the legend names each color of a lamp" {
+  play(() => {
+    expect open_shop().ann.open_tab("/").texts(css(".legend li")) == [
+      "Not begun",
+      "Laid out",
+      "Checked",
+      "Cut",
+      "Test-fitted",
+      "Holding up the raising",
+      "Left half: mortise. Right half: tenon.",
+    ]
+  })
+}
+
 test "the lead loads the sample, and sees what's holding up Bent 3 and who has it" {
   play(() => {
     tab = signed_in("admin").open_tab("/")

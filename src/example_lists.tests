@@ -3,6 +3,15 @@ import csv
 
 pub const headings = "lift,mark,name,width,depth,x1,y1,z1,into1,x2,y2,z2,into2"
 
+// README.md's example.
+pub const small_bent = """
+  lift,mark,name,width,depth,x1,y1,z1,into1,x2,y2,z2,into2
+  Sill,S1,Sill,8,8,0,0,0,,144,0,0,
+  Bent,P1,"Post, north",7.5,7.5,0,0,0,S1,0,0,108,
+  Bent,P2,"Post, south",7.5,7.5,144,0,0,S1,144,0,108,
+  Bent,T1,Tie beam,6,8,0,0,96,P1,144,0,96,P2
+  """
+
 pub const shed = """
   lift,mark,name,width,depth,x1,y1,z1,into1,x2,y2,z2,into2
   Sills,S1,North sill,8,8,0,0,0,,0,120,0,
@@ -20,14 +29,16 @@ pub const shed = """
   west BENT,B1,Brace,3,5,0,0,66, p1 ,30,0,96,T1
   """
 
-// Some of the shed's timbers, and the joints of its post P1.
+// Some of the shed's timbers, and the joints of its post P1 and its brace B1.
 pub const s1 = 0
 pub const p1 = 4
+pub const t1 = 6
 pub const b1 = 12
 pub const p1_into_s1 = 4
 pub const p1_into_l1 = 5
 pub const t1_into_p1 = 8
 pub const b1_into_p1 = 16
+pub const b1_into_t1 = 17
 
 pub const low_bent = """
   lift,mark,name,width,depth,x1,y1,z1,into1,x2,y2,z2,into2

@@ -87,6 +87,27 @@ test "a tenon's reach is judged beside other faults, unless they leave nothing t
   expect faults_in(changed(shed, twins)) == ["Row 10: The mark “P2” is already used in row 7."]
 }
 
+test "a row's own faults come first, in the order of its columns, and then each end's reach" {
+  strayed = changed(shed, [("T1", "into1", "P3"), ("T1", "into2", "P4")])
+  far_end = "Row 8: The into2 is “P4”, which is over 24 inches from that end of “T1”."
+  expect faults_in(strayed)
+    == ["Row 8: The into1 is “P3”, which is over 24 inches from that end of “T1”.", far_end]
+  expect faults_in(changed(strayed, [("T1", "width", "0"), ("T1", "x1", "?"), ("T1", "y1", "")]))
+    == [
+      "Row 8: The width is “0”, and has to be a number that rounds to 1 to 36 inches.",
+      "Row 8: The x1 is “?”, and has to be a number that rounds to -2400 to 2400 inches.",
+      "Row 8: The y1 is blank, and has to be a number that rounds to -2400 to 2400 inches.",
+      far_end,
+    ]
+}
+
+test "a timber with no length has its own tenons measured, but not those that go into it" {
+  expect faults_in(changed(shed, [("P2", "z2", "0")])) == [
+    "Row 7: This timber has no length, since its ends are at the same place.",
+    "Row 7: The into2 is “L2”, which is over 24 inches from that end of “P2”.",
+  ]
+}
+
 test "each limit is met by its last value, and broken by the next" {
   for (column, good, bad) in [
     ("name", "é".repeat(40), "é".repeat(41)),

@@ -1,9 +1,12 @@
 // These scenes read back the screens from which a carpenter finds a timber.
-import test_tabs { css }
+import test_tabs { BrowserTab, css }
 import server/scenarios { wait }
 import ../share/changes { brace_foot, brace_head, north_brace, north_post, plate_west }
 import ../share/joints { all_steps }
+import ../share/taps { StepKind }
+import ./example_lists { b1, b1_into_p1, b1_into_t1, p1, t1 }
 import ./main { play }
+import ./record_all { open_shed }
 import ./shop { open_shop }
 import ./work
 
@@ -50,6 +53,39 @@ test "the cut list tells a finished timber from one that waits for its neighbor"
     shop.lead.send(Server.work.condemn(shop.version(), north_post, "Rot"))
     wait(1s)
     expect tab.texts(css("tbody tr > *"))[2] == "A neighbor's cut"
+  })
+}
+
+// What the cut list's one row says that its timber needs.
+fn needs(tab: BrowserTab) -> Text {
+  wait(2s)
+  [_, _, need, _, _] = tab.texts(css("tbody tr > *")) else never
+  need
+}
+
+test "the cut list names each thing that a brace needs, from its layout to its test fits" {
+  play(() => {
+    shop = open_shed()
+    tab = shop.bo.open_tab("/timbers")
+    tab.type(css("input[type=search]"), "B1")
+    expect needs(tab) == "Layout"
+    for i, kind in StepKind.all {
+      _ = shop.record_all(if kind is :checked { shop.bo } else { shop.ann }, b1, kind)
+      expect needs(tab) == ["A check", "Cutting", "A neighbor's cut"][i]
+    }
+
+    for neighbor in [p1, t1] {
+      for kind in StepKind.all {
+        _ = shop.record_all(if kind is :checked { shop.bo } else { shop.ann }, neighbor, kind)
+      }
+    }
+
+    for joint in [b1_into_p1, b1_into_t1] {
+      expect needs(tab) == "A test fit"
+      shop.record(shop.ann, joint, :fitted)
+    }
+
+    expect needs(tab) == "Nothing"
   })
 }
 

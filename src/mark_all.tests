@@ -5,7 +5,9 @@ import server/scenarios { becomes_true, kill, start, wait }
 import ../share/joints { TimberId, all_steps }
 import ../share/taps { StepKind }
 import ./barns
-import ./example_lists { b1_into_p1, long_barn, p1, p1_into_l1, p1_into_s1, ridge_with, s1 }
+import ./example_lists {
+  b1_into_p1, long_barn, p1, p1_into_l1, p1_into_s1, ridge_with, s1, small_bent,
+}
 import ./main { play }
 import ./own_frame { standing }
 import ./people { invited }
@@ -87,6 +89,24 @@ test "three taps lay out, check and cut a post, and nothing else" {
     )
     ann.visit("/lifts/1")
     expect ann.texts(css("#holdups .mark")).sorted() == ["B1", "P2", "S1", "S2", "T1"]
+  })
+}
+
+test "three taps on README.md's sill raise the score, and leave the bent to do" {
+  play(() => {
+    shop = open_shop()
+    shop.load(small_bent)
+    (frame, board) = (shop.board().frame, shop.lead.open_tab("/"))
+    expect (frame.lifts.size, frame.timbers.size, frame.joints.size) == (2, 4, 4)
+    expect standing(board) == "0 S1 2 to lay out"
+    (ann, bo) = (shop.ann.open_tab("/timbers/0"), shop.bo.open_tab("/timbers/0"))
+    for kind in StepKind.all {
+      _ = mark_all(if kind is :checked { bo } else { ann }, kind)
+    }
+
+    expect standing(board) == "1 P1 2 to lay out P2 2 to lay out T1 2 to lay out"
+    expect board.texts(css(".figure, .holdups h2"))
+      == ["1 of 2 lifts could go up", "3 pieces holding up Bent"]
   })
 }
 
@@ -206,6 +226,45 @@ test "a tap that's too late is shown what changed, and the next one records the 
     bo.set_network(:ok)
     expect offers(bo) == [3, 1, 0] and mark_all(bo, :laid_out) == "You recorded 3 layouts."
     expect bo.count(css(".alert")) == 0
+  })
+}
+
+test "a late tap leaves out a step that its author has since recorded and taken back" {
+  play(() => {
+    shop = open_shed()
+    phone = shop.ann.open_tab(address)
+    expect offers(phone) == [4, 0, 0]
+    phone.set_network(:late_request(2s))
+    phone.click(button(:laid_out))
+    shop.record(shop.ann, p1_into_s1, :laid_out(:tenon))
+    shop.ann.send(Server.work.take_back(shop.version(), p1_into_s1, :laid_out(:tenon)))
+    wait(10s)
+    expect receipt(phone) == "You recorded 3 layouts." and names_at(phone, p1_into_s1) == ""
+    phone.set_network(:ok)
+    expect offers(phone) == [1, 0, 0] and mark_all(phone, :laid_out) == "You recorded 1 layout."
+  })
+}
+
+test "a late tap doesn't check a replacement, and is told of the condemning and the new layouts" {
+  play(() => {
+    shop = open_shed()
+    _ = shop.record_all(shop.ann, p1, :laid_out)
+    bo = shop.bo.open_tab(address)
+    expect offers(bo) == [0, 4, 0]
+    bo.set_network(:late_request(2s))
+    bo.click(button(:checked))
+    shop.lead.send(Server.work.condemn(shop.version(), p1, "Rot"))
+    _ = shop.record_all(shop.ann, p1, :laid_out)
+    wait(10s)
+    news: List<Text> = [
+      "Yours wasn't saved, because this changed first:",
+      "Lead framer condemned Post, northwest P1 (“Rot”).",
+      "ann laid out the tenon of Post, northwest P1 for North sill S1.",
+      "ann laid out the tenon of Post, northwest P1 for North plate L1.",
+      "ann laid out the mortise in Post, northwest P1 for Tie beam T1.",
+      "ann laid out the mortise in Post, northwest P1 for Brace B1.",
+    ]
+    expect bo.texts(css(".alert")) == [news.join(" ")] and shop.version().revision == 4 + 1 + 4
   })
 }
 

@@ -45,6 +45,21 @@ test "a tap lays out a post's own four, and a second tap saves nothing" {
   })
 }
 
+test "a tap that has nothing to record, or is ahead of the server, is told so" {
+  play(() => {
+    shop = open_shed()
+    expect shop.record_all(shop.ann, p1, :checked) fails e
+      and e.message == "There's nothing for you to mark checked, so nothing was saved."
+    expect shop.record_all(shop.ann, p1, :cut) fails e
+      and e.message == "There's nothing for you to mark cut, so nothing was saved."
+    var seen = shop.version()
+    seen.revision = 1
+    expect shop.ann.send(Server.work.record_all(seen, p1, :laid_out)) fails e
+      and e.message == "Your screen was ahead of the server. Look again, and then try again."
+    expect shop.version().revision == 0 and shop.step_count() == 0
+  })
+}
+
 test "not even a lead can check their own layouts with a tap, or cut before the checks" {
   play(() => {
     shop = open_shed()

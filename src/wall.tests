@@ -135,3 +135,28 @@ test "a small wall shows the score, the holdups and every lift" {
     }
   })
 }
+
+// How many lifts are in the first row.
+fn lifts_across(tab: BrowserTab, width: Int, height: Int) -> Int {
+  tab.resize(width, height)
+  cards = tab.bounding_boxes(css(".lift"))
+  cards.count(card => card.y == cards[0].y)
+}
+
+test "the wall is laid out wide from 800 by 450, and the board from 1,024 across" {
+  set_time_limit(3m)
+  play(() => {
+    lead = signed_in("admin")
+    lead.send(Server.barns.load_sample(0))
+    wall = lead.open_tab("/wall")
+    expect lifts_across(wall, 800, 450) == 4 and lifts_across(wall, 640, 800) == 2
+    for (width, height) in [(799, 450), (800, 449)] {
+      expect lifts_across(wall, width, height) == 3
+      expect wall.bounding_box(css("html")).height > F64(height)
+    }
+
+    board = lead.open_tab("/")
+    expect lifts_across(board, 1024, 576) == 4 and lifts_across(board, 1023, 576) == 3
+    expect lifts_across(board, 390, 800) == 2
+  })
+}
