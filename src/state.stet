@@ -1,6 +1,9 @@
 // What the server saves. rules.stet says how it may change, and access.stet who may reach it.
 part access
+part late_screens
+part reads
 part rules
+part writes
 
 import calls
 import server/backend { User }
@@ -23,7 +26,7 @@ import ./sample
 pub type UserName = Text
   where not it.is_blank() and it.char_count() <= 100, "Enter a name of up to 100 characters."
 
-// The fields that aren't `pub` can only be reached through access.stet.
+// The fields that aren't `pub` can only be reached through reads.stet and writes.stet.
 pub type State {
   // By user id. Show these to others, and not email addresses.
   pub names: store.Table<Text, UserName> = store.Table(),
