@@ -6,9 +6,30 @@ import ../share/joints { JointId, Side, Step, TimberId }
 import ../share/taps { Tap }
 import ../share/words
 
+// What someone asks to do to a frame.
+pub type Attempt = single(Action) | tap(Tap)
+
 // Whether `missed`, which was saved after `by` last saw the frame, bears on what they want to do.
-pub fn clashes(frame: Frame, missed: Entry, action: Action, by: Str) -> Bool {
-  claim result == should_have_seen(frame, missed, action, by)
+pub fn clashes(frame: Frame, missed: Entry, attempt: Attempt, by: Str) -> Bool {
+  claim result == should_have_seen(frame, missed, attempt, by)
+
+  match attempt {
+    :single(action) => clashes_with_action(frame, missed, action, by)
+    :tap(tap) => clashes_with_tap(frame, missed, tap, by)
+  }
+}
+
+pub spec fn should_have_seen(frame: Frame, missed: Entry, attempt: Attempt, by: Str) -> Bool {
+  match attempt {
+    :single(action) => stops_action(frame, missed, action, by)
+    :tap(tap) => stops_tap(frame, missed, tap, by)
+  }
+}
+
+// ## A single action
+
+fn clashes_with_action(frame: Frame, missed: Entry, action: Action, by: Str) -> Bool {
+  claim result == stops_action(frame, missed, action, by)
 
   // People can tap faster than their own replies come. A repeat of a step is refused anyway, but
   // a second condemning would go through.
@@ -21,7 +42,7 @@ pub fn clashes(frame: Frame, missed: Entry, action: Action, by: Str) -> Bool {
   }
 }
 
-pub spec fn should_have_seen(frame: Frame, missed: Entry, action: Action, by: Str) -> Bool {
+spec fn stops_action(frame: Frame, missed: Entry, action: Action, by: Str) -> Bool {
   is_about_the_same(frame, missed.action, action)
     and (missed.stamp.by != by or missed.action is :condemn(_, _))
 }
@@ -63,10 +84,12 @@ pub fn touches_timber(frame: Frame, action: Action, timber: TimberId) -> Bool {
   }
 }
 
+// ## A tap
+
 // Whether `missed` is at a joint that the tap would record on, or may have taken a joint out of the
 // tap since `by` saw it offered.
-pub fn clashes_with_tap(frame: Frame, missed: Entry, tap: Tap, by: Str) -> Bool {
-  claim result == tap_should_have_seen(frame, missed, tap, by)
+fn clashes_with_tap(frame: Frame, missed: Entry, tap: Tap, by: Str) -> Bool {
+  claim result == stops_tap(frame, missed, tap, by)
 
   match missed.action {
     :record(id, _) | :take_back(id, _) => {
@@ -94,9 +117,9 @@ fn drops(action: Action, step: Step) -> Bool {
 }
 
 // Whatever would stop one of its steps stops a tap. So does a change that may have made it smaller.
-pub spec fn tap_should_have_seen(frame: Frame, missed: Entry, tap: Tap, by: Str) -> Bool {
+spec fn stops_tap(frame: Frame, missed: Entry, tap: Tap, by: Str) -> Bool {
   stops_a_step = any id, joint in frame.joints {
-    tap.step_at(joint, by) is some(step) and should_have_seen(frame, missed, :record(id, step), by)
+    tap.step_at(joint, by) is some(step) and stops_action(frame, missed, :record(id, step), by)
   }
 
   stops_a_step or match (missed.action, tap.kind) {
@@ -109,6 +132,8 @@ pub spec fn tap_should_have_seen(frame: Frame, missed: Entry, tap: Tap, by: Str)
     else => false
   }
 }
+
+// ## Telling them
 
 // A screen that has been asleep may have missed many changes, and the latest matter most.
 const most_missed_shown = 7

@@ -2,38 +2,21 @@
 // which changes bear on what they did.
 part of state
 
-fn State.refuse_if_missed(self, frame: Frame, missed: [Entry]) {
+// Tells someone who is too late what they missed.
+fn State.refuse_if_late(self, frame: Frame, seen: Version, attempt: Attempt, by: Str) {
+  missed = @missed(frame, seen, attempt, by)
   if missed.is_empty() { return }
   message = news(frame, @names_in(Viewer {}, frame, missed), missed)
   fail calls.invalid(message).with_code(clash_code(frame.revision))
 }
 
 // The changes that `by` hadn't seen, and that bear on what they want to do, oldest first.
-fn State.missed(self, frame: Frame, seen: Version, action: Action, by: Str) -> List<Entry> {
-  claim result == @unseen(frame, seen, action, by)
-
-  var missed = List<Entry>()
-  for number in seen.revision..frame.revision {
-    if @log.get((seen.barn_id, number)) is some(entry) and clashes(frame, entry, action, by) {
-      missed.push(entry)
-    }
-  }
-
-  missed
-}
-
-spec fn State.unseen(self, frame: Frame, seen: Version, action: Action, by: Str) -> [Entry] {
-  range_list(seen.revision, frame.revision)
-    .filter_map(number => @log.row((seen.barn_id, number)))
-    .filter(entry => should_have_seen(frame, entry, action, by))
-}
-
-fn State.missed_by_tap(self, frame: Frame, seen: Version, tap: Tap, by: Str) -> List<Entry> {
-  claim result == @unseen_by_tap(frame, seen, tap, by)
+fn State.missed(self, frame: Frame, seen: Version, attempt: Attempt, by: Str) -> List<Entry> {
+  claim result == @unseen(frame, seen, attempt, by)
   claim if result.is_empty() {
     every number in seen.revision..frame.revision {
       if @log.row((seen.barn_id, number)) is some(entry) {
-        not tap_should_have_seen(frame, entry, tap, by)
+        not should_have_seen(frame, entry, attempt, by)
       }
     }
   }
@@ -41,16 +24,16 @@ fn State.missed_by_tap(self, frame: Frame, seen: Version, tap: Tap, by: Str) -> 
   var missed = List<Entry>()
   for number in seen.revision..frame.revision {
     entry = @log.get((seen.barn_id, number)) else continue
-    if clashes_with_tap(frame, entry, tap, by) { missed.push(entry) }
+    if clashes(frame, entry, attempt, by) { missed.push(entry) }
   }
 
   missed
 }
 
-spec fn State.unseen_by_tap(self, frame: Frame, seen: Version, tap: Tap, by: Str) -> [Entry] {
+spec fn State.unseen(self, frame: Frame, seen: Version, attempt: Attempt, by: Str) -> [Entry] {
   range_list(seen.revision, frame.revision)
     .filter_map(number => @log.row((seen.barn_id, number)))
-    .filter(entry => tap_should_have_seen(frame, entry, tap, by))
+    .filter(entry => should_have_seen(frame, entry, attempt, by))
 }
 
 // The steps that a tap's button counted, less any that have been recorded since.

@@ -17,7 +17,7 @@ import ../share/changes { Action, Entry }
 import ../share/frames { Frame }
 import ../share/joints { JointId, Stamp, Step, all_steps }
 import ../share/taps { Receipt, Tap }
-import ./clashes { clashes, clashes_with_tap, news, should_have_seen, tap_should_have_seen }
+import ./clashes { Attempt, clashes, news, should_have_seen }
 import ./naming
 import ./roles { Role }
 import ./sample

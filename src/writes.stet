@@ -60,7 +60,7 @@ pub fn State.act(edit self, tx: saved_state.Tx, seen: Version, action: Action) {
   // Allowed work is accepted, unless the caller has missed something that bears on it.
   claim if saved is some(was) {
     knows_enough =
-      seen.revision <= was.revision and (old self).unseen(was, seen, action, tx.user_id).is_empty()
+      seen.revision <= was.revision and (old self).unseen(was, seen, :single(action), tx.user_id).is_empty()
     succeeds == (may_work and may_do(tx, was, action) and knows_enough)
   }
 
@@ -80,7 +80,7 @@ pub fn State.act(edit self, tx: saved_state.Tx, seen: Version, action: Action) {
 
   // And they're told what it was.
   claim if may_work and saved is some(was) {
-    if (old self).missed(was, seen, action, tx.user_id) returns entries and not entries.is_empty() {
+    if (old self).missed(was, seen, :single(action), tx.user_id) returns entries and not entries.is_empty() {
       fails error
         and error.code == clash_code(was.revision)
         and error.message == news(was, (old self).names_in(Viewer {}, was, entries), entries)
@@ -88,7 +88,7 @@ pub fn State.act(edit self, tx: saved_state.Tx, seen: Version, action: Action) {
   }
 
   frame = @frame_to_change(tx, seen)
-  @refuse_if_missed(frame, @missed(frame, seen, action, tx.user_id))
+  @refuse_if_late(frame, seen, :single(action), tx.user_id)
   if changes.refusal(frame, action, tx.user_id, tx.role >= Role.lead.rank()) is some(refusal) {
     fail calls.forbidden(refusal.message)
   }
@@ -144,7 +144,7 @@ pub fn State.record_all(edit self, tx: saved_state.Tx, seen: Version, tap: Tap) 
   // It's accepted just when there's something to record, and nothing has been missed.
   spec knows_enough = saved is some(was)
     and seen.revision <= was.revision
-    and (old self).unseen_by_tap(was, seen, tap, tx.user_id).is_empty()
+    and (old self).unseen(was, seen, :tap(tap), tx.user_id).is_empty()
   claim if succeeds { may_work and knows_enough and not result.entries.is_empty() }
   claim if may_work and knows_enough and saved is some(was) and was.is_well_numbered() {
     every id, joint in was.joints {
@@ -170,7 +170,7 @@ pub fn State.record_all(edit self, tx: saved_state.Tx, seen: Version, tap: Tap) 
 
   // And they're told what it was.
   claim if may_work and saved is some(was) {
-    if (old self).missed_by_tap(was, seen, tap, tx.user_id) returns entries
+    if (old self).missed(was, seen, :tap(tap), tx.user_id) returns entries
         and not entries.is_empty() {
       fails error
         and error.code == clash_code(was.revision)
@@ -179,7 +179,7 @@ pub fn State.record_all(edit self, tx: saved_state.Tx, seen: Version, tap: Tap) 
   }
 
   frame = @frame_to_change(tx, seen)
-  @refuse_if_missed(frame, @missed_by_tap(frame, seen, tap, tx.user_id))
+  @refuse_if_late(frame, seen, :tap(tap), tx.user_id)
   counted = @counted(frame, seen, tap, tx.user_id)
   entries = tap.entries(frame, counted, Stamp { by: tx.user_id, at: tx.now })
   if entries.is_empty() { fail calls.forbidden(why_nothing(frame, tap, tx.user_id)) }
