@@ -20,7 +20,8 @@ export query board(user: User, db: State) -> Board? {
 
   reader = viewer(user)
   (barn_id, barn, frame) = try db.on_board(reader)
-  latest = db.log_from(reader, barn_id, max(0, frame.revision - latest_count)).reversed()
+  first = max(0, frame.revision - latest_count)
+  latest = db.log_between(reader, barn_id, first, frame.revision).reversed()
   Board { barn_id, barn, names: db.names_in(reader, frame, latest), frame, latest }
 }
 

@@ -18,7 +18,7 @@ export query of_timber(user: User, db: State, timber: TimberId) -> Board {
 
   reader = viewer(user)
   (barn_id, barn, frame) = db.on_board(reader) else fail calls.not_found("No barn is on the board.")
-  var latest = db.log_from(reader, barn_id, 0).reversed()
+  var latest = db.log_between(reader, barn_id, 0, frame.revision).reversed()
   latest.retain(entry => is_in_history(frame, entry.action, timber))
   latest.truncate(shown_count(latest))
   Board { barn_id, barn, names: db.names_in(reader, frame, latest), frame, latest }
@@ -56,7 +56,7 @@ export query between(user: User, db: State, from: Moment, until: Moment) -> Stre
 
   reader = lead(user)
   (barn_id, _, frame) = db.on_board(reader) else fail calls.not_found("No barn is on the board.")
-  log = db.log_from(reader, barn_id, 0)
+  log = db.log_between(reader, barn_id, 0, frame.revision)
 
   // The log is cut and not filtered, so that no entry is skipped if the clock was ever set back.
   (first, end) = (changes.made_before(log, from), changes.made_before(log, until))

@@ -21,13 +21,8 @@ fn State.missed(self, frame: Frame, seen: Version, attempt: Attempt, by: Str) ->
     }
   }
 
-  var missed = List<Entry>()
-  for number in seen.revision..frame.revision {
-    entry = @log.get((seen.barn_id, number)) else continue
-    if clashes(frame, entry, attempt, by) { missed.push(entry) }
-  }
-
-  missed
+  since = @log_between(Viewer {}, seen.barn_id, seen.revision, frame.revision)
+  since.filter(entry => clashes(frame, entry, attempt, by))
 }
 
 spec fn State.unseen(self, frame: Frame, seen: Version, attempt: Attempt, by: Str) -> [Entry] {
@@ -46,12 +41,7 @@ fn State.counted(self, frame: Frame, seen: Version, tap: Tap, by: Str) -> List<A
     }
   }
 
-  since =
-    @entries_between(seen.barn_id, seen.revision, frame.revision) else panic("a log has no gaps")
-  prove every number in seen.revision..frame.revision {
-    identical(@log.row((seen.barn_id, number)), some(since[number - seen.revision]))
-  }
-
+  since = @log_between(Viewer {}, seen.barn_id, seen.revision, frame.revision)
   tap.offer(@as_seen(frame, seen), by).filter(step => not since.any(entry => entry.action == step))
 }
 
@@ -60,8 +50,7 @@ fn State.as_seen(self, frame: Frame, seen: Version) -> Frame {
   claim changes.has_same_design(frame, result)
 
   if seen.revision == frame.revision { return frame }
-  entries = @entries_between(seen.barn_id, 0, seen.revision) else panic("a log has no gaps")
-  changes.replayed(frame, entries)
+  changes.replayed(frame, @log_between(Viewer {}, seen.barn_id, 0, seen.revision))
 }
 
 // Whether the tap's button counted this step on that screen, and it hasn't been recorded since.

@@ -19,9 +19,49 @@ pub fn State.shelved(self, _: Viewer) -> List<(Text, Barn)> {
   newest_first.filter(((id, _)) => id != @current_barn)
 }
 
-// What has been done to a frame since it had this revision, oldest first.
-pub fn State.log_from(self, _: Viewer, barn_id: Str, revision: Int) -> List<Entry> {
-  @log.all().under(barn_id).from((barn_id, revision)).values()
+// What was done to a frame between two of its revisions, oldest first.
+pub fn State.log_between(self, _: Viewer, barn_id: Str, first: Size, end: Size) -> List<Entry> {
+  claim result == range_list(first, end).filter_map(number => @log.row((barn_id, number)))
+  claim result.size == max(0, end - first) and every number in first..end {
+    identical(@log.row((barn_id, number)), some(result[number - first]))
+  }
+
+  @entries_between(barn_id, first, end) else panic("a log has no gaps")
+}
+
+// The same, or none if the log has a gap there. The rules use this to see that it has none.
+fn State.entries_between(self, id: Str, first: Size, end: Size) -> List<Entry>? {
+  claim (result is none) == any number in first..end { @log.row((id, number)) is none }
+  claim if result is some(found) {
+    found.size == max(0, end - first)
+      and every i, entry in found { identical(@log.row((id, first + i)), some(entry)) }
+  }
+
+  // One walk is quicker than looking up each revision. A gap leaves it short.
+  var entries = List<Entry>()
+  spec var next = first  // The revision after the last that was read.
+  for row in @log.all().from((id, first)).before((id, end)) {
+    invariant first + entries.size <= next <= max(first, end)
+    invariant every number in first..end {
+      _rest.rows_left().has((id, number)) == (number >= next and @log.row((id, number)) is not none)
+    }
+
+    invariant if next == first + entries.size {
+      every number in first..next {
+        identical(@log.row((id, number)), some(entries[number - first]))
+      }
+    } else {
+      any number in first..next { @log.row((id, number)) is none }
+    }
+
+    prove row.key().0 == id and next <= row.key().1 < end
+    prove row.key().1 == next or @log.row((id, next)) is none
+    spec next = row.key().1 + 1
+    entries.push(row.value())
+  }
+
+  prove if next < end { @log.row((id, next)) is none }
+  if first + entries.size < end { none } else { entries }
 }
 
 pub fn State.names_in(self, _: Viewer, frame: Frame, entries: [Entry]) -> Names {

@@ -106,16 +106,3 @@ pub State is saved_state.Stored {
     checks.guard_rule("a frame raises each lift once, after those that it hangs on", are_sound)
   }
 }
-
-// The part of a barn's log that's between two revisions, or none if it has a gap.
-fn State.entries_between(self, id: Str, first: Size, end: Size) -> List<Entry>? {
-  claim (result is none) == any number in first..end { @log.row((id, number)) is none }
-  claim if result is some(found) {
-    found.size == max(0, end - first)
-      and every i, entry in found { identical(@log.row((id, first + i)), some(entry)) }
-  }
-
-  var entries = List<Entry>()
-  for number in first..end { entries.push(try @log.get((id, number))) }
-  entries
-}

@@ -59,8 +59,8 @@ pub fn State.act(edit self, tx: saved_state.Tx, seen: Version, action: Action) {
 
   // Allowed work is accepted, unless the caller has missed something that bears on it.
   claim if saved is some(was) {
-    knows_enough =
-      seen.revision <= was.revision and (old self).unseen(was, seen, :single(action), tx.user_id).is_empty()
+    knows_enough = seen.revision <= was.revision
+      and (old self).unseen(was, seen, :single(action), tx.user_id).is_empty()
     succeeds == (may_work and may_do(tx, was, action) and knows_enough)
   }
 
@@ -80,7 +80,8 @@ pub fn State.act(edit self, tx: saved_state.Tx, seen: Version, action: Action) {
 
   // And they're told what it was.
   claim if may_work and saved is some(was) {
-    if (old self).missed(was, seen, :single(action), tx.user_id) returns entries and not entries.is_empty() {
+    if (old self).missed(was, seen, :single(action), tx.user_id) returns entries
+        and not entries.is_empty() {
       fails error
         and error.code == clash_code(was.revision)
         and error.message == news(was, (old self).names_in(Viewer {}, was, entries), entries)
