@@ -18,8 +18,8 @@ export query me(user: User, db: State) -> Me {
     id: user.id,
     name: db.names.get(user.id) else panic("every account is saved with a name"),
     role: roles.with_rank(user.role),
-    may_work: user.role >= Role.carpenter.rank(),
-    may_lead: user.role >= Role.lead.rank(),
+    may_work: state.may_work(user.role),
+    may_lead: state.may_lead(user.role),
   }
 }
 

@@ -91,7 +91,7 @@ fn end_invitations_from(staff: Staff, edit db: State, edit tx: Tx, leaver: Str) 
     db.names.row(id) is none or identical(db.names.row(id), (old db).names.row(id))
   }
 
-  is_lead = tx.members.get(leaver) is some(it) and it.role >= Role.lead.rank() and not it.invited
+  is_lead = tx.members.get(leaver) is some(it) and state.may_lead(it.role) and not it.invited
   if not is_lead { return }
 
   everyone = tx.members.list().items

@@ -9,7 +9,7 @@ pub fn State.add_barn(
   frame: Frame,
   log: [Entry] = [],
 ) {
-  check_is_lead(tx.role)
+  check_may_lead(tx.role)
   id = tx.new_id()
   spec earlier = @log
   for number, entry in log {
@@ -31,14 +31,14 @@ pub fn State.add_barn(
 }
 
 pub fn State.update_barn(edit self, tx: saved_state.Tx, id: Str, change: calls.Edit<Barn>) -> Barn {
-  check_is_lead(tx.role)
+  check_may_lead(tx.role)
   barn = change.over(@barns.get(id) else fail calls.not_found())
   @barns.put(id, barn)
   barn
 }
 
 pub fn State.put_on_board(edit self, tx: saved_state.Tx, id: Str) {
-  check_is_lead(tx.role)
+  check_may_lead(tx.role)
   if not @barns.has(id) { fail calls.not_found() }
   @current_barn = id
 }
@@ -54,18 +54,18 @@ pub fn State.act(edit self, tx: saved_state.Tx, seen: Version, action: Action) {
   // A refusal saves nothing.
   claim if fails { identical(self, old self) }
 
-  spec may_work = tx.role >= Role.carpenter.rank() and old @current_barn == seen.barn_id
+  spec is_at_work = may_work(tx.role) and old @current_barn == seen.barn_id
   spec saved = (old @frames).row(seen.barn_id)
 
   // Allowed work is accepted, unless the caller has missed something that bears on it.
   claim if saved is some(was) {
     knows_enough = seen.revision <= was.revision
       and (old self).unseen(was, seen, :single(action), tx.user_id).is_empty()
-    succeeds == (may_work and may_do(tx, was, action) and knows_enough)
+    succeeds == (is_at_work and may_do(tx, was, action) and knows_enough)
   }
 
   // So it's always accepted from an up-to-date screen.
-  claim if may_work and saved is some(was) and seen.revision == was.revision {
+  claim if is_at_work and saved is some(was) and seen.revision == was.revision {
     succeeds == may_do(tx, was, action)
   }
 
@@ -79,7 +79,7 @@ pub fn State.act(edit self, tx: saved_state.Tx, seen: Version, action: Action) {
   }
 
   // And they're told what it was.
-  claim if may_work and saved is some(was) {
+  claim if is_at_work and saved is some(was) {
     if (old self).missed(was, seen, :single(action), tx.user_id) returns entries
         and not entries.is_empty() {
       fails error
@@ -90,7 +90,7 @@ pub fn State.act(edit self, tx: saved_state.Tx, seen: Version, action: Action) {
 
   frame = @frame_to_change(tx, seen)
   @refuse_if_late(frame, seen, :single(action), tx.user_id)
-  if changes.refusal(frame, action, tx.user_id, tx.role >= Role.lead.rank()) is some(refusal) {
+  if changes.refusal(frame, action, tx.user_id, may_lead(tx.role)) is some(refusal) {
     fail calls.forbidden(refusal.message)
   }
 
@@ -107,7 +107,7 @@ pub fn State.act(edit self, tx: saved_state.Tx, seen: Version, action: Action) {
 pub fn State.record_all(edit self, tx: saved_state.Tx, seen: Version, tap: Tap) -> Receipt {
   claim if fails { identical(self, old self) }
 
-  spec may_work = tx.role >= Role.carpenter.rank() and old @current_barn == seen.barn_id
+  spec is_at_work = may_work(tx.role) and old @current_barn == seen.barn_id
   spec saved = (old @frames).row(seen.barn_id)
   spec stamp = Stamp { by: tx.user_id, at: tx.now }
 
@@ -134,7 +134,7 @@ pub fn State.record_all(edit self, tx: saved_state.Tx, seen: Version, tap: Tap) 
       and @frames.row(seen.barn_id) is some(now)
       and now.revision == was.revision + entries.size
       and now.revision == result.revision
-      and changes.after_allowed(was, entries, tx.role >= Role.lead.rank()) == now
+      and changes.after_allowed(was, entries, may_lead(tx.role)) == now
       and every number in was.revision..now.revision {
         identical(@log.row((seen.barn_id, number)), some(entries[number - was.revision]))
       }
@@ -146,8 +146,11 @@ pub fn State.record_all(edit self, tx: saved_state.Tx, seen: Version, tap: Tap) 
   spec knows_enough = saved is some(was)
     and seen.revision <= was.revision
     and (old self).unseen(was, seen, :tap(tap), tx.user_id).is_empty()
-  claim if succeeds { may_work and knows_enough and not result.entries.is_empty() }
-  claim if may_work and knows_enough and saved is some(was) and was.is_well_numbered() {
+  claim if succeeds {
+    is_at_work and knows_enough and not result.entries.is_empty()
+  }
+
+  claim if is_at_work and knows_enough and saved is some(was) and was.is_well_numbered() {
     every id, joint in was.joints {
       if tap.step_at(joint, tx.user_id) is some(step) {
         if seen.revision == was.revision
@@ -170,7 +173,7 @@ pub fn State.record_all(edit self, tx: saved_state.Tx, seen: Version, tap: Tap) 
   }
 
   // And they're told what it was.
-  claim if may_work and saved is some(was) {
+  claim if is_at_work and saved is some(was) {
     if (old self).missed(was, seen, :tap(tap), tx.user_id) returns entries
         and not entries.is_empty() {
       fails error
@@ -198,7 +201,7 @@ pub fn State.record_all(edit self, tx: saved_state.Tx, seen: Version, tap: Tap) 
   }
 
   revision = frame.revision + entries.size
-  worked = changes.after_allowed(frame, entries, tx.role >= Role.lead.rank())
+  worked = changes.after_allowed(frame, entries, may_lead(tx.role))
   @frames.put(seen.barn_id, worked else panic("a tap's steps are allowed"))
   Receipt { entries, revision }
 }
@@ -213,7 +216,7 @@ fn why_nothing(frame: Frame, tap: Tap, by: Str) -> Text {
 
 // The frame that's on the board, if the caller may work on it and was looking at it.
 fn State.frame_to_change(self, tx: saved_state.Tx, seen: Version) -> Frame {
-  if tx.role < Role.carpenter.rank() { fail calls.forbidden("Only a carpenter can do that.") }
+  check_may_work(tx.role)
   if @current_barn != seen.barn_id {
     fail calls.invalid("A different barn is on the board now, so nothing was saved.")
   }
@@ -229,8 +232,8 @@ fn State.frame_to_change(self, tx: saved_state.Tx, seen: Version) -> Frame {
 }
 
 spec fn may_do(tx: saved_state.Tx, frame: Frame, action: Action) -> Bool {
-  allowed.is_allowed(frame, action, tx.user_id, tx.role >= Role.lead.rank())
+  allowed.is_allowed(frame, action, tx.user_id, may_lead(tx.role))
     and if action is :hand(_, some(taker)) {
-      tx.members.get(taker) is some(it) and it.role >= Role.carpenter.rank() and not it.disabled
+      tx.members.get(taker) is some(it) and may_work(it.role) and not it.disabled
     }
 }
