@@ -228,7 +228,8 @@ pub fn after_allowed(take frame: Frame, entries: [Entry], is_lead: Bool) -> Fram
   // Nothing gets through that couldn't have been done one action at a time.
   claim if result is not none { identical(result, made_in_turn(frame, entries, is_lead)) }
 
-  // A lone action is treated just as `refusal` and `after` treat it.
+  // That says nothing of what's refused. This adds that a lone action gets through whenever it's
+  // allowed, which the rule in src/rules.stet needs in order to be proved of State.act.
   claim if entries is [only] {
     if refusal(frame, only.action, only.stamp.by, is_lead) is none {
       identical(result, some(after(frame, only)))
