@@ -10,6 +10,7 @@ import ./barns
 import ./people { invited }
 import ./work
 import ./main { play }
+import ./screens { figure }
 import ./shop { open_shop }
 
 with scenarios, test_tabs
@@ -31,9 +32,9 @@ test "the board counts lifts in sequence, and not those that are ready further o
   })
 }
 
-fn figure(tab: BrowserTab) -> Text {
+fn settled_figure(tab: BrowserTab) -> Text {
   wait(2s)
-  tab.texts(css(".figure b"))[0]
+  figure(tab)
 }
 
 fn holdups(tab: BrowserTab) -> List<Text> { tab.texts(css(".holdups .mark, .holdups small")) }
@@ -44,7 +45,7 @@ test "a fitted bent is held up by its posts until the bay's mortises are cut" {
     shop = open_shop()
     for bent in 0..2 { shop.fit(bent) }
     tab = shop.ann.open_tab("/")
-    expect figure(tab) == "0" and tab.is_visible("Finish it and the score is 1")
+    expect settled_figure(tab) == "0" and tab.is_visible("Finish it and the score is 1")
     expect tab.texts(css(".tally")) == ["15 of 15 fitted", "15 of 15 fitted", "0 of 22 fitted"]
     expect tab.texts(css(".lift strong")) == ["Stops here", "Not ready", "Not ready"]
     expect tab.texts(css(".why")) == ["8 left to cut", "8 left to cut"]
@@ -56,25 +57,25 @@ test "a fitted bent is held up by its posts until the bay's mortises are cut" {
     mortising = steps_to_finish(shop.board().frame, 0)
     expect mortising.size == 8 * 3
     for step in mortising {
-      expect figure(tab) == "0"
+      expect settled_figure(tab) == "0"
       shop.do_steps([step])
     }
 
-    expect figure(tab) == "1" and tab.count(css(".zero")) == 0
+    expect settled_figure(tab) == "1" and tab.count(css(".zero")) == 0
     shop.finish(1)
-    expect figure(tab) == "2" and tab.is_visible("11 pieces holding up Bay A")
+    expect settled_figure(tab) == "2" and tab.is_visible("11 pieces holding up Bay A")
     expect tab.count(css(".why")) == 0
 
     shop.ann.send(Server.work.take_back(shop.version(), plate_west, :cut(:mortise)))
-    expect figure(tab) == "0" and tab.is_visible("Finish it and the score is 2")
+    expect settled_figure(tab) == "0" and tab.is_visible("Finish it and the score is 2")
     expect holdups(tab) == ["1-01", "1 to cut"] and tab.texts(css(".why")) == ["1 left to cut"]
     expect shop.bo.open_tab("/lifts/2").texts(css("#holdups .mark")).count(it => it == "1-01") == 1
     expect shop.bo.open_tab("/timbers/{north_post}").is_visible("Holding up Bent 1")
 
     shop.finish(2)
-    expect figure(tab) == "3"
+    expect settled_figure(tab) == "3"
     shop.lead.send(Server.work.condemn(shop.version(), north_plate, "Rot"))
-    expect figure(tab) == "2"
+    expect settled_figure(tab) == "2"
   })
 }
 

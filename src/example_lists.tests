@@ -89,6 +89,11 @@ pub fn changed(list: Str, changes: [(Str, Str, Str)]) -> Text {
   as_csv(rows)
 }
 
+pub fn shed_with_three_faults() -> Text {
+  changed(shed, [("P2", "width", "0.4"), ("T1", "into2", "P9")])
+    + "\nPlates,X1,Spare,4,4,0,0,0,,9,0,0,"
+}
+
 // The shed, as another spreadsheet might save it.
 pub fn untidy_shed() -> Text {
   rows =
@@ -121,6 +126,13 @@ pub fn long_barn(lift_count: Int = 30, timber_count: Int = 400) -> Text {
   }
 
   as_csv(rows)
+}
+
+// A long barn whose names are as hard to fit as any, with no spaces and wide letters.
+pub fn unbroken(list: Str) -> Text {
+  list
+    .replace(" of the long barn by the MILL WAY", "W".repeat(33))
+    .replace("Principal rafter, northwest wing, no.", "W".repeat(37))
 }
 
 // A ridge, which is timber 0, and rafters that are each tenoned into it.

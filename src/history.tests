@@ -1,15 +1,14 @@
-import test_tabs { BrowserTab, css, open_blank_tab }
+import test_tabs { css, open_blank_tab }
 import server/scenarios { move_clock, wait }
 import ../share/changes { brace_foot, north_brace }
 import ./account { sign_in_by_form, signed_in }
 import ./barns
 import ./main { play }
+import ./screens { figure }
 import ./shop { open_shop }
 import ./work
 
 with scenarios, test_tabs
-
-fn figure(tab: BrowserTab) -> Text { tab.texts(css(".figure b"))[0] }
 
 test "the replay shows each day as it ended, with work that was later condemned" {
   play(() => {

@@ -4,6 +4,7 @@ import server/scenarios
 import ../share/joints { all_steps }
 import ./example_lists { ridge_with, wide_bent }
 import ./main { play }
+import ./screens { expect_apart }
 import ./shop { open_shop }
 
 with scenarios, test_tabs
@@ -22,9 +23,7 @@ test "a wide bent with one joint unfitted shows all 12 lamps, and one is yellow"
       tab = shop.ann.open_tab(address)
       expect tab.count(css("[data-joint='{unfitted}'] .cut")) == 2
         and tab.count(css(".drawing .fitted")) == 11
-      boxes = tab.bounding_boxes(css("[data-joint], .tag rect"))
-      expect boxes.size == 12 + tag_count
-      for i, box in boxes { expect not boxes[..i].any(other => other.overlaps(box)) }
+      expect_apart(tab, "[data-joint], .tag rect", count: 12 + tag_count)
     }
   })
 }

@@ -1,5 +1,7 @@
 import ../share/design { king_post_barn }
-import ./example_lists { as_csv, cells_in, changed, headings, long_barn, shed, untidy_shed }
+import ./example_lists {
+  as_csv, cells_in, changed, headings, long_barn, shed, shed_with_three_faults, untidy_shed,
+}
 import ./timber_rows { described, frame_of, rows_of }
 
 fn faults_in(file: [u8]) -> List<Text> {
@@ -16,11 +18,6 @@ test "the shed has 4 lifts, 13 timbers and 18 joints" {
   expect frame.timbers[4].name == "Post, northwest"
   expect frame.timbers[4].section == Section { width: 8, depth: 7 }
   expect frame_of(checked_rows(untidy_shed())) == frame
-}
-
-pub fn shed_with_three_faults() -> Text {
-  changed(shed, [("P2", "width", "0.4"), ("T1", "into2", "P9")])
-    + "\nPlates,X1,Spare,4,4,0,0,0,,9,0,0,"
 }
 
 test "faults come together, by the spreadsheet's rows" {

@@ -6,8 +6,7 @@ import ../share/joints { all_steps }
 import ../share/taps { StepKind }
 import ./example_lists { b1, b1_into_p1, b1_into_t1, p1, t1 }
 import ./main { play }
-import ./record_all { open_shed }
-import ./shop { open_shop }
+import ./shop { open_shed, open_shop }
 import ./work
 
 with scenarios, test_tabs

@@ -3,15 +3,14 @@ import test_tabs { BrowserTab, css }
 import server/scenarios { anonymous, wait }
 import ./account { joined, signed_in }
 import ./barns
-import ./example_lists { changed, shed, untidy_shed }
-import ./list_check { shed_with_three_faults }
+import ./example_lists { changed, shed, shed_with_three_faults, untidy_shed }
 import ./main { play }
 import ./people { invited }
 import ./shop { open_shop }
 
 with scenarios, test_tabs
 
-pub fn choose(tab: BrowserTab, name: Str, file: [u8]) {
+fn choose(tab: BrowserTab, name: Str, file: [u8]) {
   tab.add_file(name, "text/csv", file)
   tab.drop_files("Choose a file", [name])
   wait(1s)

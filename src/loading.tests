@@ -9,8 +9,8 @@ import ../share/changes
 import ../share/score
 import ./account { joined, signed_in }
 import ./barns
-import ./example_lists { cells_in, changed, shed }
-import ./list_check { checked_rows, shed_with_three_faults }
+import ./example_lists { cells_in, changed, shed, shed_with_three_faults }
+import ./list_check { checked_rows }
 import ./main { play, play_after }
 import ./people { invited }
 import ./roles { Role }

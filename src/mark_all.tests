@@ -9,10 +9,9 @@ import ./example_lists {
   b1_into_p1, long_barn, p1, p1_into_l1, p1_into_s1, ridge_with, s1, small_bent,
 }
 import ./main { play }
-import ./own_frame { standing }
 import ./people { invited }
-import ./record_all { open_shed }
-import ./shop { Shop, open_shop }
+import ./screens { standing }
+import ./shop { Shop, open_shed, open_shop }
 import ./work
 
 with scenarios, test_tabs

@@ -1,21 +1,16 @@
 // Scenes on the board, with a frame that came from a timber list.
 import test_tabs { BrowserTab, css }
-import server/scenarios { kill, start, wait }
+import server/scenarios { kill, start }
 import ../share/changes { steps_to_finish }
 import ../share/joints { TimberId }
 import ./barns
 import ./example_lists { as_csv, cells_in, changed, low_bent, shed }
 import ./main { play }
+import ./screens { expect_apart, expect_to_fill, standing }
 import ./shop { Shop, open_shop }
 import ./work
 
 with scenarios, test_tabs
-
-// The score, and then each holdup's mark and what it needs.
-pub fn standing(tab: BrowserTab) -> Text {
-  wait(2s)
-  tab.texts(css(".figure b, .holdups .mark, .holdups small")).join(" ")
-}
 
 fn Shop.marked(self, mark: Str) -> TimberId {
   @board().frame.timbers.find_where(it => it.mark == mark) else panic("no timber has that mark")
@@ -74,7 +69,7 @@ test "a lift with no joints of its own is drawn, and is ready once its mortises 
 }
 
 // A timber's two ends in a drawing, as x1, y1, x2 and y2.
-pub fn drawn(tab: BrowserTab, mark: Str) -> List<Int> {
+fn drawn(tab: BrowserTab, mark: Str) -> List<Int> {
   line = css(".timber:not(.borrowed)[data-mark='{mark}'] .face")
   ["x1", "y1", "x2", "y2"].map(name => tab.attribute(line, name)?.to_int() else never)
 }
@@ -102,9 +97,7 @@ test "a wide, low bent shows all of its lamps and tags" {
     (width, height) = each((1280, 800), (390, 800))
     tab.resize(width, height)
     expect tab.texts(css(".tag")).sorted() == ["B1", "B2", "P1", "P2", "S1", "S2", "T1"]
-    boxes = tab.bounding_boxes(css("[data-joint], .tag rect"))
-    expect boxes.size == 8 + 7
-    for i, box in boxes { expect not boxes[..i].any(other => other.overlaps(box)) }
+    expect_apart(tab, "[data-joint], .tag rect", count: 8 + 7)
   })
 }
 
@@ -131,16 +124,4 @@ test "a barn that's stretched and moved is still drawn whole, with its walls apa
       expect drawn(tab, "{bay}-01")[2] + 16 < drawn(tab, "{bay}-05")[0]
     }
   })
-}
-
-// Every timber and lamp is inside the drawing, and between them they reach across it or down it.
-pub fn expect_to_fill(tab: BrowserTab, drawing: Str) {
-  (room, parts) = (tab.bounding_box(css(drawing)), tab.bounding_boxes(css("{drawing} > g")))
-  left = parts.map(it => it.x).min() else never
-  top = parts.map(it => it.y).min() else never
-  right = parts.map(it => it.x + it.width).max() else never
-  bottom = parts.map(it => it.y + it.height).max() else never
-  expect left >= room.x and right <= room.x + room.width
-  expect top >= room.y and bottom <= room.y + room.height
-  expect right - left > 0.85 * room.width or bottom - top > 0.85 * room.height
 }

@@ -13,16 +13,10 @@ import ./example_lists {
 }
 import ./main { play }
 import ./people { invited }
-import ./shop { Shop, open_shop }
+import ./shop { Shop, open_shed, open_shop }
 import ./work
 
 with scenarios
-
-pub fn open_shed() -> Shop {
-  shop = open_shop()
-  shop.load(shed)
-  shop
-}
 
 fn Shop.step_count(self) -> Int {
   @board().frame.joints.sum(joint => all_steps.count(step => joint.has(step)))

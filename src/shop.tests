@@ -6,6 +6,7 @@ import ../share/joints { JointId, LiftId, Step, TimberId, all_steps }
 import ../share/taps { StepKind }
 import ./account { signed_in }
 import ./barns
+import ./example_lists { shed }
 import ./people { invited }
 import ./work
 
@@ -15,6 +16,13 @@ pub fn open_shop() -> Shop {
   lead = signed_in("admin")
   lead.send(Server.barns.set_out("Cider house", none, 2, false))
   Shop { lead, ann: invited("ann").0, bo: invited("bo").0 }
+}
+
+// The same shop, with the shed from example_lists.tests on the board.
+pub fn open_shed() -> Shop {
+  shop = open_shop()
+  shop.load(shed)
+  shop
 }
 
 pub fn Shop.board(self) -> Board {

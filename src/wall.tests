@@ -1,14 +1,18 @@
-// Scenes in which the wall turns through its holdups.
+// Scenes on the wall, which turns through its holdups and has to fit its display.
 import test_tabs { BrowserTab, css }
 import server/scenarios { wait }
 import ../share/changes { north_brace }
 import ./account { signed_in }
 import ./barns
+import ./example_lists { long_barn, unbroken }
 import ./main { play }
+import ./screens { expect_apart, expect_to_fill }
 import ./shop { open_shop }
 import ./work
 
 with scenarios, test_tabs
+
+// ## Turning through the holdups
 
 fn marks(tab: BrowserTab) -> List<Text> { tab.texts(css(".holdups .mark")) }
 
@@ -89,8 +93,10 @@ test "when the last of three pages goes, the wall shows the second and then the 
   })
 }
 
+// ## Fitting the display
+
 // The page is no larger than the display, and the score, six holdups and each lift are whole on it.
-pub fn expect_to_fit(
+fn expect_to_fit(
   wall: BrowserTab,
   width: Int,
   height: Int,
@@ -100,12 +106,11 @@ pub fn expect_to_fit(
   wall.resize(width, height)
   expect wall.bounding_box(css("html")).height <= F64(height)
   expect not wall.overflows_horizontally(css("html"))
-  boxes = wall.bounding_boxes(css(".figure, .holdups li, .lift, .legend"))
-  expect boxes.size == 1 + 6 + lift_count + 1
-  for i, box in boxes {
+  parts = ".figure, .holdups li, .lift, .legend"
+  expect_apart(wall, parts, count: 1 + 6 + lift_count + 1)
+  for box in wall.bounding_boxes(css(parts)) {
     expect box.x >= 0.0 and box.x + box.width <= F64(width)
     expect box.y >= 0.0 and box.y + box.height <= F64(height)
-    expect not boxes[..i].any(other => other.overlaps(box))
   }
 
   // No lift is squeezed out of its card.
@@ -132,6 +137,52 @@ test "a small wall shows the score, the holdups and every lift" {
     for (width, height) in [(800, 450), (960, 540), (1023, 576), (1920, 1080)] {
       expect_to_fit(wall, width, height, if is_sample { 7 } else { 15 })
       expect wall.texts(css(".figure b")) == if is_sample { ["3"] } else { ["0"] }
+    }
+  })
+}
+
+test "the wall shows all of 30 lifts, and no name covers another" {
+  set_time_limit(3m)
+  play(() => {
+    (shop, lift_count) = (open_shop(), each(30, 15))
+    shop.load(
+      if lift_count == 30 { each(long_barn(), unbroken(long_barn())) } else { long_barn(15, 90) }
+    )
+    shop.advance([0, 2], 1)
+    tab = shop.ann.open_tab("/wall")
+    tab.resize(1920, 1080)
+    cards = tab.bounding_boxes(css(".lift"))
+    expect cards.size == lift_count and tab.bounding_box(css("main")).height == 1080.0
+    for card in cards {
+      expect card.x + card.width <= 1920.0 and card.y + card.height <= 1080.0
+    }
+
+    for drawing in tab.bounding_boxes(css(".lift .drawing")) { expect drawing.height >= 40.0 }
+    for drawing in [".whole-barn", "a[href='/lifts/7'] .drawing"] { expect_to_fill(tab, drawing) }
+
+    expect_apart(tab, ".lift :is(h3, p, .drawing), .pieces :is(.mark, b, small, .who), h2, .legend")
+    expect not tab.overflows_horizontally(css("html, .lift, .lift h3, .pieces a, .pieces b"))
+  })
+}
+
+test "the wall fits any display from 800 by 450, whatever its shape and its barn" {
+  set_time_limit(5m)
+  play(() => {
+    (shop, lift_count) = (open_shop(), each(2, 4, 15, 16, 30))
+    list = long_barn(lift_count, 6 * lift_count)
+    list_to_load = if lift_count == 15 { list } else { unbroken(list) }
+    shop.lead.send(Server.barns.load_list("W".repeat(60), none, list_to_load.bytes))
+    shop.advance([0, 2], 1)
+    wall = shop.ann.open_tab("/wall")
+
+    // With the most lifts, the widest names take most of each card on any display.
+    least_drawing = if lift_count == 30 { 6.0 } else { 15.0 }
+
+    // These lie on each side of every size at which a screen's layout changes.
+    for width in [800, 1023, 1024, 1366, 3840] {
+      for height in [450, 571, 768, 2160] {
+        expect_to_fit(wall, width, height, lift_count, least_drawing)
+      }
     }
   })
 }
