@@ -1,17 +1,14 @@
-// These scenes read the scoreboard back from the page.
+// These scenes read the score and the holdups back from the board.
 import test_tabs { BrowserTab, css }
-import time
-import server/scenarios { becomes_true, kill, start, wait }
-import ../share/changes {
-  brace_foot, brace_head, north_brace, north_plate, north_post, plate_west, steps_to_finish,
-}
+import server/scenarios { kill, start, wait }
+import ../share/changes { north_plate, north_post, plate_west, steps_to_finish }
+import ../share/joints { TimberId }
 import ./account { signed_in }
-import ./barns
-import ./people { invited }
-import ./work
+import ./example_lists { changed, shed }
 import ./main { play }
-import ./screens { figure }
-import ./shop { open_shop }
+import ./screens { figure, standing }
+import ./shop { Shop, open_shop }
+import ./work
 
 with scenarios, test_tabs
 
@@ -79,41 +76,59 @@ test "a fitted bent is held up by its posts until the bay's mortises are cut" {
   })
 }
 
-test "each half of a lamp shows how far its side has got" {
+fn Shop.marked(self, mark: Str) -> TimberId {
+  @board().frame.timbers.find_where(it => it.mark == mark) else panic("no timber has that mark")
+}
+
+test "the shed is scored as it's cut and condemned, and the replay ends the same way" {
+  set_time_limit(3m)
   play(() => {
     shop = open_shop()
-    shop.advance([brace_foot], 3)
-    shop.advance([brace_head], 5)
-    shop.advance([0], 7)
+    shop.load(shed)
     tab = shop.ann.open_tab("/")
-    for lamp in [
-      "[data-joint='3'] .mortise.checked",
-      "[data-joint='3'] .tenon.laid_out",
-      "[data-joint='4'] .mortise.cut",
-      "[data-joint='4'] .tenon.checked",
-      "[data-joint='0'] .fitted",
-    ] {
-      expect tab.count(css(lamp)) == 1
+    expect standing(tab) == "0 S1 4 to lay out S2 4 to lay out S3 2 to lay out S4 2 to lay out"
+    shop.fit(0)
+    expect standing(tab).starts_with("0 ") and tab.texts(css(".why")) == ["4 left to cut"]
+    shop.finish(0)
+    expect standing(tab) == "1 P1 4 to lay out P2 3 to lay out T1 3 to lay out B1 2 to lay out"
+    for lift in 1..4 { shop.finish(lift) }
+    expect standing(tab) == "4"
+    shop.lead.send(Server.work.condemn(shop.version(), shop.marked("L1"), "Rot"))
+    expect standing(tab) == "3 L1 2 to lay out"
+    shop.lead.send(Server.work.condemn(shop.version(), shop.marked("P1"), "Rot"))
+    expect standing(tab) == "1 P1 4 to lay out"
+
+    for is_restarted in [false, true] {
+      if is_restarted {
+        kill()
+        start([])
+      }
+
+      replay = shop.lead.open_tab("/replay")
+      replay.click(css(".day:last-child"))
+      expect standing(replay) == "1 P1 4 to lay out"
     }
-
-    expect tab.count(css(".lift .blank")) == 2 * (52 - 3)
-
-    // The brace's foot is on the north post, 92 inches up.
-    expect tab.attribute(css("[data-joint='3']"), "transform") == "translate(0 -92)"
   })
 }
 
-test "the legend names each color of a lamp" {
+test "a lift with no joints of its own is drawn, and is ready once its mortises are cut" {
   play(() => {
-    expect open_shop().ann.open_tab("/").texts(css(".legend li")) == [
-      "Not begun",
-      "Laid out",
-      "Checked",
-      "Cut",
-      "Test-fitted",
-      "Holding up the raising",
-      "Left half: mortise. Right half: tenon.",
-    ]
+    shop = open_shop()
+    shop.load(changed(shed, [("S1", "lift", "Long sills"), ("S2", "lift", "Long sills")]))
+    (tab, card) = (shop.ann.open_tab("/"), "a[href='/lifts/0']")
+    expect tab.texts(css(".lift h3"))
+      == ["1 Long sills", "2 Sills", "3 West bent", "4 East bent", "5 Plates"]
+    expect tab.texts(css("{card} :is(.tally, .why)")) == ["0 of 0 fitted", "8 left to cut"]
+    for mark in ["S1", "S2"] { expect tab.count(css("{card} [data-mark={mark}]")) == 1 }
+
+    steps = steps_to_finish(shop.board().frame, 0)
+    expect steps.size == 8 * 3
+    shop.do_steps(steps[..23])
+    expect standing(tab).starts_with("0 ") and tab.texts(css(".why")) == ["1 left to cut"]
+    shop.do_steps(steps[23..])
+    expect standing(tab).starts_with("1 ")
+    tab.visit("/lifts/0")
+    expect tab.is_visible("Every mortise and tenon has been cut.")
   })
 }
 
@@ -141,59 +156,5 @@ test "the lead loads the sample, and sees what's holding up Bent 3 and who has i
     tab.click("1 more not shown")
     expect tab.texts(css("#holdups li:last-child :is(.mark, small, .holder)"))
       == ["3-03", "1 to test-fit", "Tomás Reyes"]
-  })
-}
-
-test "each bay is drawn in the same place in its card" {
-  play(() => {
-    lead = signed_in("admin")
-    lead.send(Server.barns.set_out("Sugar house", none, 3, false))
-    tab = lead.open_tab("/")
-
-    // These are the west ends of Bay A's north plate and Bay B's.
-    for joint in [30, 67] {
-      expect tab.attribute(css("[data-joint='{joint}']"), "transform") == "translate(0 -150)"
-    }
-
-    for bay in [2, 4] {
-      expect tab.attribute(css("a[href='/lifts/{bay}'] .drawing"), "viewBox") == "-16 -280 356 296"
-    }
-  })
-}
-
-test "the wall follows the shop by itself, even through a restart" {
-  play(() => {
-    shop = open_shop()
-    for lift in 0..3 { shop.finish(lift) }
-    wall = invited("wall", :viewer).0.open_tab("/wall")
-    expect wall.is_visible("Ready for raising day") and wall.count(css("nav")) == 0
-
-    kill()
-    start([])
-    shop.lead.send(Server.work.condemn(shop.version(), north_brace, "Short"))
-    expect becomes_true(1m, () => wall.texts(css(".figure")) == ["0 of 3 lifts could go up"])
-    expect wall.is_visible("1 piece holding up Bent 1")
-    expect wall.is_visible("Finish it and the score is 3")
-    expect wall.texts(css(".latest li span"))[..2] == [
-      "Lead framer condemned North brace 1-05 (“Short”).",
-      "ann test-fitted Ridge east brace A-11 into Ridge beam A-09.",
-    ]
-  })
-}
-
-test "the wall counts down to the crane overnight, and past its day" {
-  set_time_limit(3m)
-  play(() => {
-    lead = signed_in("admin")
-    lead.send(Server.barns.set_out("Cider house", time.Date.parse("2027-03-02"), 2, false))
-    wall = lead.open_tab("/wall")
-    expect wall.is_visible("10 pieces holding up Bent 1")
-      and wall.is_visible("Showing 1 to 6 of 10")
-    expect wall.texts(css(".holdups .mark")) == ["1-04", "1-01", "1-02", "1-03", "1-06", "1-09"]
-    expect wall.is_visible("Crane tomorrow")
-    for countdown in ["Crane today", "Crane was due 1 day ago"] {
-      wait(24h)
-      expect wall.is_visible(countdown)
-    }
   })
 }

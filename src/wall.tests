@@ -1,16 +1,55 @@
-// Scenes on the wall, which turns through its holdups and has to fit its display.
+// Scenes on the wall, which nobody touches.
 import test_tabs { BrowserTab, css }
-import server/scenarios { wait }
+import time
+import server/scenarios { becomes_true, kill, start, wait }
 import ../share/changes { north_brace }
 import ./account { signed_in }
 import ./barns
 import ./example_lists { long_barn, unbroken }
 import ./main { play }
+import ./people { invited }
 import ./screens { expect_apart, expect_to_fill }
 import ./shop { open_shop }
 import ./work
 
 with scenarios, test_tabs
+
+test "the wall follows the shop by itself, even through a restart" {
+  play(() => {
+    shop = open_shop()
+    for lift in 0..3 { shop.finish(lift) }
+    wall = invited("wall", :viewer).0.open_tab("/wall")
+    expect wall.is_visible("Ready for raising day") and wall.count(css("nav")) == 0
+
+    kill()
+    start([])
+    shop.lead.send(Server.work.condemn(shop.version(), north_brace, "Short"))
+    expect becomes_true(1m, () => wall.texts(css(".figure")) == ["0 of 3 lifts could go up"])
+    expect wall.is_visible("1 piece holding up Bent 1")
+    expect wall.is_visible("Finish it and the score is 3")
+    expect wall.texts(css(".latest li span"))[..2] == [
+      "Lead framer condemned North brace 1-05 (“Short”).",
+      "ann test-fitted Ridge east brace A-11 into Ridge beam A-09.",
+    ]
+  })
+}
+
+test "the wall counts down to the crane overnight, and past its day" {
+  set_time_limit(3m)
+  play(() => {
+    lead = signed_in("admin")
+    lead.send(Server.barns.set_out("Cider house", time.Date.parse("2027-03-02"), 2, false))
+    wall = lead.open_tab("/wall")
+    expect wall.is_visible("10 pieces holding up Bent 1")
+      and wall.is_visible("Showing 1 to 6 of 10")
+    expect wall.texts(css(".holdups .mark")) == ["1-04", "1-01", "1-02", "1-03", "1-06", "1-09"]
+    expect wall.is_visible("Crane tomorrow")
+    for countdown in ["Crane today", "Crane was due 1 day ago"] {
+      wait(24h)
+      expect wall.is_visible(countdown)
+    }
+  })
+}
 
 // ## Turning through the holdups
 

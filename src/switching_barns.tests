@@ -1,7 +1,7 @@
-// Scenes in which the barn on the board changes while a timber's screen is open.
+// Scenes in which the barn on the board changes while a screen is open.
 import test_tabs { BrowserTab, css }
 import server/scenarios { wait }
-import ../share/changes { north_plate }
+import ../share/changes { brace_foot, north_brace, north_plate }
 import ./barns
 import ./example_lists { shed }
 import ./main { play }
@@ -139,5 +139,54 @@ test "whatever happens, a timber's screen offers work just while its own barn is
 
       expect shop.version().revision == if on_board == own { 4 - left } else { 0 }
     }
+  })
+}
+
+// Between them, these make every kind of Action.
+type Gesture = record | take_back | pick_up | hand_over | condemn | move_lift
+
+fn inputs(gesture: Gesture) -> List<Input> {
+  foot = "Tenon into North post 1-01"
+  match gesture {
+    :record => [:click("Mark Checked: {foot}")]
+    :take_back => [:click("Send back Laid out: {foot}"), :click("Take it back")]
+    :pick_up => [:click("Take it over")]
+    :hand_over => [:click("Hand it to…"), :click("bo")]
+    :condemn => [
+      :click("Condemn this timber…"),
+      :fill("What's wrong with it?"),
+      :click("Condemn it"),
+    ]
+    :move_lift => [:press("space"), :press("up"), :press("space")]
+  }
+}
+
+type Input = click(Text) | fill(Text) | press(Text)
+
+test "what's begun on one barn's screen never changes another barn" {
+  set_time_limit(3m)
+  play(() => {
+    (shop, gesture) = (open_shop(), Gesture.all[each(0..Gesture.all.size)])
+    shop.record(shop.ann, brace_foot, :laid_out(:tenon))
+    tab = shop.lead.open_tab(if gesture is :move_lift { "/plan" } else { "/timbers/{north_brace}" })
+    if gesture is :move_lift { tab.focus("Move Bent 2") }
+
+    // With the last choice the barn stays, which shows that the gesture works.
+    switch_at = each(0..=inputs(gesture).size)
+    for position, input in inputs(gesture) {
+      if position == switch_at {
+        shop.lead.send(Server.barns.set_out("Sugar house", none, 2, false))
+      }
+
+      wait(2s)
+      match input {
+        :click(label) => if tab.is_visible(label) { tab.click(label) }
+        :fill(label) => if tab.is_visible(label) { tab.type(label, "Rot") }
+        :press(key) => tab.press(key)
+      }
+    }
+
+    wait(2s)
+    expect shop.version().revision == if switch_at < inputs(gesture).size { 0 } else { 2 }
   })
 }
