@@ -42,6 +42,8 @@ test "a timber's screen waits for its barn, through a smaller barn, a twin and a
     expect shown(ann) == "Sugar house is on the board now" and shop.version().revision == 0
     shop.lead.send(Server.barns.put_on_board(cider_house))
     expect shown(ann) == "A-01 North plate, Cider house, 4 to lay out"
+    ann.click("Mark Laid out: Tenon into North post 1-01")
+    expect shop.version().revision == 1
   })
 }
 

@@ -2,7 +2,6 @@
 import test_tabs { BrowserTab, css }
 import server/scenarios { becomes_true, wait }
 import ../share/changes { brace_foot, north_brace, north_plate, north_post, plate_west }
-import ./barns
 import ./history
 import ./main { play }
 import ./people { invited }
@@ -204,21 +203,6 @@ test "work that overtakes a condemning stops it just once" {
     tab.set_network(:ok)
     pause_and_click(tab, "Condemn it")
     expect tab.is_visible("Replacement stick")
-  })
-}
-
-test "a phone that's left on a timber doesn't turn to the next barn's timber of that mark" {
-  play(() => {
-    shop = open_shop()
-    (first_barn, tab) = (shop.version().barn_id, shop.ann.open_tab("/timbers/{north_brace}"))
-    shop.lead.send(Server.barns.set_out("Sugar house", none, 2, false))
-    wait(2s)
-    expect not tab.is_visible("Mark Laid out: {foot}")
-    expect tab.is_visible("Sugar house is on the board now")
-
-    shop.lead.send(Server.barns.put_on_board(first_barn))
-    pause_and_click(tab, "Mark Laid out: {foot}")
-    expect shop.version().revision == 1 and tab.is_visible("Cider house")
   })
 }
 
