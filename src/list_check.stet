@@ -2,16 +2,15 @@
 import unicode
 import ../share/frames { Section }
 import ../share/joints { Point }
-import ../share/list_limits { most_bytes, most_lifts, most_timbers }
-import ./reach { Span, comes_near, longest_reach }
+import ../share/list_limits {
+  furthest, longest_mark, longest_name, longest_reach, most_bytes, most_lifts, most_timbers,
+  thickest,
+}
+import ./reach { Span, comes_near }
 import ./sheet { Column, Line, Sheet, whole_number }
 import ./timber_rows { End, Row, key }
 
 const most_faults_shown = 20
-const longest_mark = 8
-const longest_name = 40
-const thickest = 36
-const furthest = 2400
 
 // The columns for each of a timber's ends.
 table Tip | x: Column | y: Column | z: Column | into: Column {

@@ -1,7 +1,6 @@
 // Whether a tenoned end is near enough to the timber that it goes into.
 import ../share/joints { Point }
-
-pub const longest_reach = 24
+import ../share/list_limits { longest_reach }
 
 // A timber's two ends.
 pub data Span { start: Point, end: Point }
