@@ -1,4 +1,5 @@
 import ../share/design { king_post_barn }
+import ../share/frames { Section }
 import ./example_lists {
   as_csv, cells_in, changed, headings, long_barn, shed, shed_with_three_faults, untidy_shed,
 }

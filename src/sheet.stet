@@ -6,14 +6,16 @@ import ./timber_rows { End, Row, key }
 
 pub type Column = lift | mark | name | width | depth | x1 | y1 | z1 | into1 | x2 | y2 | z2 | into2
 
+pub const column_count = Column.all.size
+
 // `number` is the row's, as the spreadsheet shows it.
 pub data Line { number: Size, cells: List<Text> }
 
 pub data Sheet {
   headings: Line? = none,
-  places: Map<Column, Size> = Map(),  // Where each column first is among the headings.
-  lines: List<Line> = [],             // One for each timber.
-  broken_row: Size? = none,           // A row that isn't CSV, after which nothing could be read.
+  places: [Size?; column_count] = [none; column_count],  // Where each column's first heading is.
+  lines: List<Line> = [],  // One for each timber.
+  broken_row: Size? = none,  // A row that isn't CSV, after which nothing could be read.
 }
 
 const byte_order_mark = "\u{feff}"
@@ -40,19 +42,19 @@ fn Sheet.add(edit self, take line: Line) {
   if @headings is not none {
     if Column.all.any(column => (@cell(line, column) else "") != "") { @lines.push(line) }
   } else if line.cells.any(cell => not cell.is_empty()) {
-    for place, cell in line.cells {
-      if Column.from_name(key(cell)) is some(column) { _ = @places.get_or_insert(column, place) }
-    }
-
+    keys = line.cells.map(cell => key(cell))
+    for column in Column.all { @places[Int(column)] = keys.find(column.name) }
     @headings = line
   }
 }
+
+pub fn Sheet.has(self, column: Column) -> Bool { @places[Int(column)] is not none }
 
 // It's none if there's no such column. A row may leave off its last cells, if they're blank.
 pub fn Sheet.cell(self, line: Line, column: Column) -> Str? {
   from line
 
-  if line.cells.get(try @places.get(column)) is some(cell) { cell[..] } else { "" }
+  if line.cells.get(try @places[Int(column)]) is some(cell) { cell[..] } else { "" }
 }
 
 // The nearest whole number, with halves going away from zero. It's none if this isn't a number, or
