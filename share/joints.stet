@@ -1,6 +1,7 @@
 // The work on one joint. Its mortise and its tenon are each laid out, checked and cut, and then the
 // pair is test-fitted.
 import ./refusals { Refusal }
+import ./step_kinds { StepKind }
 
 // An id is a position in one of the frame's lists.
 pub type LiftId = Size
@@ -26,6 +27,13 @@ pub fn Step.side(self) -> Side? {
     :laid_out(side) | :checked(side) | :cut(side) => side
     :fitted => none
   }
+}
+
+pub table Step.kind(self) -> StepKind {
+  :laid_out(_) => :laid_out
+  :checked(_)  => :checked
+  :cut(_)      => :cut
+  :fitted      => :fitted
 }
 
 // In an order in which they can be done.

@@ -2,6 +2,7 @@
 import ./changes { Entry }
 import ./frames { Frame, Timber }
 import ./joints { Half, Joint, LiftId, Side, Step, TimberId }
+import ./step_kinds { StepKind }
 
 pub fn is_ready(frame: Frame, lift: LiftId) -> Bool {
   spec is_fitted = every joint in frame.joints {
@@ -169,12 +170,16 @@ pub fn holdups(frame: Frame, lift: LiftId) -> List<Piece> {
     }
   }
 
-  claim every i in 1..result.size { Int(result[i - 1].need()) <= Int(result[i].need()) }
+  claim every i in 1..result.size {
+    result[i - 1].need() is some(before)
+      and result[i].need() is some(next)
+      and Int(before) <= Int(next)
+  }
 
   frame.timbers
     .map(timber => piece_for(frame, timber.id, lift))
     .filter(it => not it.steps.is_empty())
-    .sorted_by(it => (Int(it.need()), -it.steps.size))
+    .sorted_by(it => (Int(it.need() else panic("it has steps")), -it.steps.size))
 }
 
 pub fn holds_up(frame: Frame, timber: TimberId, lift: LiftId) -> Bool {
@@ -209,26 +214,15 @@ pub proof fn only_a_ready_lift_has_no_holdups(frame: Frame, lift: LiftId) {
   }
 }
 
-// The kinds of step, in the order in which they're done.
-pub type Need = layout | checking | cutting | fitting | nothing
-
-pub table need_for(step: Step) -> Need {
-  :laid_out(_) => :layout
-  :checked(_)  => :checking
-  :cut(_)      => :cutting
-  :fitted      => :fitting
-}
-
-// What the joint that's furthest behind needs.
-pub fn Piece.need(self) -> Need {
-  claim every step in @steps { Int(result) <= Int(need_for(step)) }
-  claim if @steps.is_empty() {
-    result is :nothing
-  } else {
-    any step in @steps { result == need_for(step) }
+// What the joint that's furthest behind needs, or none if the piece has no steps.
+pub fn Piece.need(self) -> StepKind? {
+  claim (result is none) == @steps.is_empty()
+  claim if result is some(need) {
+    (every step in @steps { Int(need) <= Int(step.kind()) })
+      and any step in @steps { need == step.kind() }
   }
 
-  @steps.map(step => need_for(step)).min_by(need => Int(need)) else :nothing
+  @steps.map(step => step.kind()).min_by(kind => Int(kind))
 }
 
 pub fn is_cut(frame: Frame, timber: TimberId) -> Bool {

@@ -33,7 +33,7 @@ test "one missing brace stops the whole raising, and is the only piece to blame"
   frame = after(finished([0, 1, 2]), entry_by("lead", :condemn(north_brace, "Short")))
   expect lifts_up(frame) == 0
   expect holdups(frame, 0).map(it => (it.timber.id, it.need(), it.steps.size))
-    == [(north_brace, Need.layout, 2)]
+    == [(north_brace, some(StepKind.laid_out), 2)]
   expect frame.timbers.count(timber => is_cut(frame, timber.id)) == 30
 }
 

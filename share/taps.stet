@@ -3,24 +3,17 @@
 import ./allowed { is_in_tap }
 import ./changes { Action, Entry }
 import ./frames { Frame }
-import ./joints { Joint, Side, Stamp, Step, TimberId }
+import ./joints { Joint, Stamp, Step, TimberId }
+import ./step_kinds { StepKind }
 
-// A test fit is of a pair, so no tap records one.
-pub table StepKind | label: Str {
-  laid_out         | "laid out"
-  checked          | "checked"
-  cut              | "cut"
+// The kinds of step that a call may name in a tap. A test fit is of a pair, so no tap records one.
+pub table TapKind | records: StepKind {
+  laid_out        | :laid_out
+  checked         | :checked
+  cut             | :cut
 }
 
-pub data Tap { timber: TimberId, kind: StepKind }
-
-pub fn StepKind.on(self, side: Side) -> Step {
-  match self {
-    :laid_out => :laid_out(side)
-    :checked => :checked(side)
-    :cut => :cut(side)
-  }
-}
+pub data Tap { timber: TimberId, kind: TapKind }
 
 // What a tap by this carpenter would record at a joint, if anything.
 pub fn Tap.step_at(self, joint: Joint, by: Str) -> Step? {
@@ -28,7 +21,7 @@ pub fn Tap.step_at(self, joint: Joint, by: Str) -> Step? {
     every step: Step { (result == step) == is_in_tap(self, joint, step, by) }
   }
 
-  step = @kind.on(try joint.side_of(@timber))
+  step = @kind.records.on(try joint.side_of(@timber))
   if joint.record_refusal(step, by) is none { step } else { none }
 }
 

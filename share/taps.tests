@@ -2,7 +2,7 @@ import ./changes {
   brace_foot, brace_head, finished, north_brace, north_post, small_barn, with_steps,
 }
 
-fn steps_of(frame: Frame, timber: TimberId, kind: StepKind, by: Str) -> List<Action> {
+fn steps_of(frame: Frame, timber: TimberId, kind: TapKind, by: Str) -> List<Action> {
   (tap, stamp) = (Tap { timber, kind }, Stamp { by, at: Moment.epoch() })
   offer = tap.offer(frame, by)
   expect tap.entries(frame, offer, stamp) == offer.map(action => Entry { stamp, action })
@@ -25,7 +25,7 @@ test "a tap skips what's done, what isn't ready, and a check of one's own layout
   expect steps_of(frame, north_brace, :cut, "bo").is_empty()
 }
 
-test "a finished timber, or one that isn't in the barn, has nothing to record" (kind: StepKind) {
+test "a finished timber, or one that isn't in the barn, has nothing to record" (kind: TapKind) {
   expect steps_of(finished([0]), north_post, kind, "cy").is_empty()
   expect steps_of(small_barn(), 31, kind, "cy").is_empty()
 }

@@ -8,7 +8,7 @@ import ./joints { Joint, Side, Step }
 pub fn sentence(frame: Frame, names: Names, entry: Entry) -> Text {
   who = names.name(entry.stamp.by)
   match entry.action {
-    :record(id, step) => "{who} {verb(step)} {subject(frame, frame.joints[id], step)}."
+    :record(id, step) => "{who} {step.kind().done} {subject(frame, frame.joints[id], step)}."
     :take_back(id, step) => "{who} {undoing(step)} {subject(frame, frame.joints[id], step)}."
     :hand(id, none) => "{who} put down {frame.timbers[id].title()}."
     :hand(id, some(to)) if to == entry.stamp.by => "{who} picked up {frame.timbers[id].title()}."
@@ -18,19 +18,7 @@ pub fn sentence(frame: Frame, names: Names, entry: Entry) -> Text {
   }
 }
 
-table verb(step: Step) -> Str {
-  :laid_out(_) => "laid out"
-  :checked(_)  => "checked"
-  :cut(_)      => "cut"
-  :fitted      => "test-fitted"
-}
-
-table undoing(step: Step) -> Str {
-  :laid_out(_) => "rubbed out the layout of"
-  :checked(_)  => "took back the check of"
-  :cut(_)      => "took back the cut of"
-  :fitted      => "took back the test fit of"
-}
+fn undoing(step: Step) -> Text { "{step.kind().undone} the {step.kind().noun} of" }
 
 fn subject(frame: Frame, joint: Joint, step: Step) -> Text {
   (mortised, tenoned) = (frame.timbers[joint.mortise.timber], frame.timbers[joint.tenon.timber])

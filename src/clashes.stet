@@ -95,7 +95,7 @@ fn clashes_with_tap(frame: Frame, missed: Entry, tap: Tap, by: Str) -> Bool {
     :record(id, _) | :take_back(id, _) => {
       joint = frame.joints.get(id) else return false
       is_dropped =
-        joint.side_of(tap.timber) is some(side) and drops(missed.action, tap.kind.on(side))
+        joint.side_of(tap.timber) is some(side) and drops(missed.action, tap.kind.records.on(side))
       missed.stamp.by != by and (is_dropped or tap.step_at(joint, by) is not none)
     }
     :condemn(timber, _) => {

@@ -3,7 +3,7 @@ import test_tabs { BrowserTab, css }
 import server/scenarios { wait }
 import ../share/changes { brace_foot, brace_head, north_brace, north_post, plate_west }
 import ../share/joints { all_steps }
-import ../share/taps { StepKind }
+import ../share/taps { TapKind }
 import ./example_lists { b1, b1_into_p1, b1_into_t1, p1, t1 }
 import ./main { play }
 import ./shop { open_shed, open_shop }
@@ -68,13 +68,13 @@ test "the cut list names each thing that a brace needs, from its layout to its t
     tab = shop.bo.open_tab("/timbers")
     tab.type(css("input[type=search]"), "B1")
     expect needs(tab) == "Layout"
-    for i, kind in StepKind.all {
+    for i, kind in TapKind.all {
       _ = shop.record_all(if kind is :checked { shop.bo } else { shop.ann }, b1, kind)
       expect needs(tab) == ["A check", "Cutting", "A neighbor's cut"][i]
     }
 
     for neighbor in [p1, t1] {
-      for kind in StepKind.all {
+      for kind in TapKind.all {
         _ = shop.record_all(if kind is :checked { shop.bo } else { shop.ann }, neighbor, kind)
       }
     }

@@ -4,7 +4,7 @@ import tasks
 import server/scenarios { anonymous, kill, start }
 import ../share/boards { clash_code }
 import ../share/joints { all_steps }
-import ../share/taps { StepKind }
+import ../share/taps { TapKind }
 import ./account { joined }
 import ./barns
 import ./history
@@ -58,7 +58,7 @@ test "not even a lead can check their own layouts with a tap, or cut before the 
   play(() => {
     shop = open_shed()
     _ = shop.record_all(shop.lead, p1, :laid_out)
-    for kind in [StepKind.checked, :cut] {
+    for kind in [TapKind.checked, :cut] {
       expect shop.record_all(shop.lead, p1, kind) fails e and e.kind is :forbidden
     }
 

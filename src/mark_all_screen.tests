@@ -3,7 +3,7 @@ import calls { ExportCall }
 import test_tabs { BrowserTab, css }
 import server/scenarios { becomes_true, kill, start, wait }
 import ../share/joints { TimberId, all_steps }
-import ../share/taps { StepKind }
+import ../share/taps { TapKind }
 import ./barns
 import ./example_lists {
   b1_into_p1, long_barn, p1, p1_into_l1, p1_into_s1, ridge_with, s1, small_bent,
@@ -18,13 +18,13 @@ with scenarios, test_tabs
 
 const address = "/timbers/{p1}"
 
-fn button(kind: StepKind) -> Text { css(".mark-all button:nth-child({Int(kind) + 1})") }
+fn button(kind: TapKind) -> Text { css(".mark-all button:nth-child({Int(kind) + 1})") }
 
 // The number on each button. Just those that say 0 can't be pressed.
 fn offers(tab: BrowserTab) -> List<Int> {
   wait(2s)
   counts = tab.texts(css(".mark-all small")).map(text => text.cut(' ').0.to_int() else never)
-  for kind in StepKind.all {
+  for kind in TapKind.all {
     expect tab.is_disabled(button(kind)) == (counts[Int(kind)] == 0)
   }
 
@@ -32,7 +32,7 @@ fn offers(tab: BrowserTab) -> List<Int> {
 }
 
 // Gives what the screen then says was recorded.
-fn mark_all(tab: BrowserTab, kind: StepKind) -> Text {
+fn mark_all(tab: BrowserTab, kind: TapKind) -> Text {
   wait(2s)  // The page drops a click on something that has only just changed.
   tab.click(button(kind))
   tab.texts(css(".receipt"))[0]
@@ -99,7 +99,7 @@ test "three taps on README.md's sill raise the score, and leave the bent to do" 
     expect (frame.lifts.size, frame.timbers.size, frame.joints.size) == (2, 4, 4)
     expect standing(board) == "0 S1 2 to lay out"
     (ann, bo) = (shop.ann.open_tab("/timbers/0"), shop.bo.open_tab("/timbers/0"))
-    for kind in StepKind.all {
+    for kind in TapKind.all {
       _ = mark_all(if kind is :checked { bo } else { ann }, kind)
     }
 
@@ -115,7 +115,7 @@ test "twelve taps and four test fits raise the sills, and the replay counts each
     shop = open_shed()
     for sill in 0..4 {
       (ann, bo) = (shop.ann.open_tab("/timbers/{sill}"), shop.bo.open_tab("/timbers/{sill}"))
-      for kind in StepKind.all {
+      for kind in TapKind.all {
         _ = mark_all(if kind is :checked { bo } else { ann }, kind)
       }
     }
@@ -173,7 +173,7 @@ test "each of a tap's steps is taken back by itself" {
     wait(2s)
     ann.click("Undo Cut: Tenon into North plate L1")
     ann.click("Take it back")
-    expect ann.count(css(".cutting .done")) == 2 and names_at(ann, p1_into_l1) == "ann, bo"
+    expect ann.count(css(".cut .done")) == 2 and names_at(ann, p1_into_l1) == "ann, bo"
     expect shop.day() == ["0 lifts", "8 steps"]
   })
 }
@@ -280,12 +280,12 @@ test "on a slow signal, a button that says 1 to cut records just that cut" {
     expect offers(bo)[2] == if has_waited { 4 } else { 1 }
     bo.click(button(:cut))
     wait(10s)
-    expect bo.count(css(".checking .done")) == 4
+    expect bo.count(css(".checked .done")) == 4
       and names_at(bo, p1_into_s1) == "ann, Lead framer, bo"
     if has_waited {
-      expect bo.count(css(".cutting .done")) == 4 and receipt(bo) == "You recorded 4 cuts."
+      expect bo.count(css(".cut .done")) == 4 and receipt(bo) == "You recorded 4 cuts."
     } else {
-      expect bo.count(css(".cutting .done")) == 1 and receipt(bo) == "You recorded 1 cut."
+      expect bo.count(css(".cut .done")) == 1 and receipt(bo) == "You recorded 1 cut."
       expect offers(bo) == [0, 0, 3]
     }
   })
@@ -311,18 +311,18 @@ test "what a tap recorded is said until one of its steps is cleared or taken bac
 test "a tap's message stays just while the very steps that it recorded stand" {
   set_time_limit(3m)
   play(() => {
-    (shop, kind) = (open_shed(), each(StepKind.laid_out, StepKind.checked, StepKind.cut))
-    for earlier in StepKind.all[..Int(kind)] {
+    (shop, kind) = (open_shed(), each(TapKind.laid_out, TapKind.checked, TapKind.cut))
+    for earlier in TapKind.all[..Int(kind)] {
       _ = shop.record_all(if earlier is :checked { shop.bo } else { shop.lead }, p1, earlier)
     }
 
     // This step isn't one of the tap's.
-    shop.record(shop.ann, p1_into_l1, kind.on(:tenon))
+    shop.record(shop.ann, p1_into_l1, kind.records.on(:tenon))
     ann = shop.ann.open_tab(address)
     message = mark_all(ann, kind)
-    (seen, step) = (shop.version(), kind.on(:mortise))
+    (seen, step) = (shop.version(), kind.records.on(:mortise))
     (change, stays): (ExportCall<()>, Bool) = each(
-      (Server.work.take_back(seen, p1_into_l1, kind.on(:tenon)), true),
+      (Server.work.take_back(seen, p1_into_l1, kind.records.on(:tenon)), true),
       (Server.work.condemn(seen, s1, "Rot"), true),
       (Server.work.take_back(seen, b1_into_p1, step), false),
       (Server.work.condemn(seen, p1, "Rot"), false),

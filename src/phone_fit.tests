@@ -20,7 +20,7 @@ test "a carpenter records a step on a phone, where every screen fits" {
       "h1, hgroup p > *, .mark-all button, .standing > *, .joint :is(h3, .badge, .step)",
     )
     expect not tab.overflows_horizontally(css("html, .joint, .badge"))
-    tab.click(css("[data-card='799'] .layout button"))
+    tab.click(css("[data-card='799'] .laid_out button"))
     wait(1s)
     expect shop.board().frame.joints[799].tenon.laid_out is not none
 

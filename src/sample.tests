@@ -1,5 +1,6 @@
 import ../share/joints { Half }
-import ../share/score { Need }
+import ../share/score
+import ../share/step_kinds { StepKind }
 
 const midnight = Moment.epoch() + 240h
 const bent_4 = 5
@@ -9,14 +10,14 @@ test "the sample stops at Bent 3, which has every kind of work left" {
   barn = changes.after_all(frame(), log(midnight))
   expect barn.order.map(lift => score.is_ready(barn, lift))
     == [true, true, true, false, false, true, false]
-  expect score.holdups(barn, 3).map(it => (it.timber.mark, it.need())) == [
-    ("3-04", Need.layout),
-    ("3-05", Need.layout),
-    ("3-02", Need.checking),
-    ("3-10", Need.checking),
-    ("3-01", Need.cutting),
-    ("3-09", Need.cutting),
-    ("3-03", Need.fitting),
+  expect score.holdups(barn, 3).map(it => (it.timber.mark, it.need() else never)) == [
+    ("3-04", StepKind.laid_out),
+    ("3-05", StepKind.laid_out),
+    ("3-02", StepKind.checked),
+    ("3-10", StepKind.checked),
+    ("3-01", StepKind.cut),
+    ("3-09", StepKind.cut),
+    ("3-03", StepKind.fitted),
   ]
 }
 

@@ -3,7 +3,7 @@ import server/scenarios { TestClient }
 import ../share/boards { Board, Version }
 import ../share/changes { steps_to_finish }
 import ../share/joints { JointId, LiftId, Step, TimberId, all_steps }
-import ../share/taps { StepKind }
+import ../share/taps { TapKind }
 import ./account { signed_in }
 import ./barns
 import ./example_lists { shed }
@@ -35,7 +35,7 @@ pub fn Shop.record(self, who: TestClient, joint: JointId, step: Step) {
   who.send(Server.work.record(@version(), joint, step))
 }
 
-pub fn Shop.record_all(self, who: TestClient, timber: TimberId, kind: StepKind) -> Size {
+pub fn Shop.record_all(self, who: TestClient, timber: TimberId, kind: TapKind) -> Size {
   who.send(Server.work.record_all(@version(), timber, kind)).entries.size
 }
 

@@ -3,7 +3,7 @@ import server/backend { Tx }
 import ../share/boards { Version }
 import ../share/changes { Reason }
 import ../share/joints { JointId, LiftId, Step, TimberId }
-import ../share/taps { Receipt, StepKind, Tap }
+import ../share/taps { Receipt, Tap, TapKind }
 import ./state { State }
 
 export mutation record(edit db: State, edit tx: Tx, seen: Version, joint: JointId, step: Step) {
@@ -15,7 +15,7 @@ export mutation record_all(
   edit tx: Tx,
   seen: Version,
   timber: TimberId,
-  kind: StepKind,
+  kind: TapKind,
 ) -> Receipt {
   db.record_all(tx, seen, Tap { timber, kind })
 }

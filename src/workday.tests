@@ -7,7 +7,7 @@ import ../share/boards { Board, Version, clash_code }
 import ../share/changes { brace_foot, brace_head, north_brace, north_post, tie_beam }
 import ../share/frames { Frame }
 import ../share/joints { JointId, Step, TimberId, all_steps }
-import ../share/taps { Receipt, StepKind }
+import ../share/taps { Receipt, TapKind }
 import ./barns
 import ./history
 import ./main { play }
@@ -38,7 +38,7 @@ type Deed =
   | carry_on(End)
   | undo(End)
   | condemn(Stick)
-  | mark_brace(StepKind)
+  | mark_brace(TapKind)
 
 data Turn { who: Person, looks_first: Bool, deed: Deed }
 type Day = List<Turn> where it.size <= 24
@@ -109,7 +109,7 @@ fn Model.look(edit self, who: Person) {
 
 // A tap is each single step on the brace's tenons that its button counted and that its author could
 // still take, or else nothing.
-fn Model.mark_brace(edit self, who: Person, kind: StepKind) -> Outcome {
+fn Model.mark_brace(edit self, who: Person, kind: TapKind) -> Outcome {
   step = [Step.laid_out(:tenon), :checked(:tenon), :cut(:tenon)][Int(kind)]
   ready = End.all.filter(end => @is_ready(who, end, step))
   if @outdated.has((who, step)) or ready.any(end => @behind.has((who, end))) { return :clashed }
@@ -269,7 +269,7 @@ test "a tap follows the model, whatever its author has done since they looked" w
       shop.lead.send(Server.barns.set_out("Sugar house", none, 2, false))
       var model = shop.start_day(start_at)
       seen = shop.version()
-      taps = StepKind.all.map(kind => Deed.mark_brace(kind))
+      taps = TapKind.all.map(kind => Deed.mark_brace(kind))
       for deed in [deeds[ways / 6], deeds[ways % 6]] + taps {
         (outcome, call) = model.take_turn(:lead, deed, seen, seen)
         if outcome is :saved {

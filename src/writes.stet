@@ -208,7 +208,7 @@ pub fn State.record_all(edit self, tx: saved_state.Tx, seen: Version, tap: Tap) 
 
 fn why_nothing(frame: Frame, tap: Tap, by: Str) -> Text {
   if tap.offer(frame, by).is_empty() {
-    "There's nothing for you to mark {tap.kind.label}, so nothing was saved."
+    "There's nothing for you to mark {tap.kind.records.done}, so nothing was saved."
   } else {
     "None of the steps that your button counted is left, so nothing was saved."
   }

@@ -6,6 +6,7 @@ import ../../share/changes { Reason }
 import ../../share/frames { Frame, Timber }
 import ../../share/joints { Joint, TimberId, all_steps }
 import ../../share/score
+import ../../share/step_kinds { StepKind }
 import ../../src/work
 import ./layout { Field }
 
@@ -43,7 +44,7 @@ fn cost(frame: Frame, timber: TimberId) -> Text {
   own_steps = step_count(frame.joints) - step_count(left.joints) - fits
   (now, then) = (score.lifts_up(frame), score.lifts_up(left))
   effect = if then < now { "drops from {now} to {then}" } else { "stays at {now}" }
-  lost = "{own_steps.with_noun("step", "steps")} of its own and {fits.with_noun("test fit", "test fits")}"
+  lost = "{own_steps.with_noun("step", "steps")} of its own and {StepKind.fitted.counted(fits)}"
   "That clears {lost}. The score {effect}."
 }
 

@@ -1,7 +1,8 @@
 // The drawings of a lift and of the whole frame. They're made for a dark ground.
 import ../../share/frames { Frame, Lift, Timber }
-import ../../share/joints { Half, Joint, LiftId, TimberId }
+import ../../share/joints { Joint, LiftId, Side, TimberId }
 import ../../share/score
+import ../../share/step_kinds { StepKind }
 import ./lamps { full_radius }
 import ./papers { Area, Paper }
 import ./tags
@@ -38,7 +39,7 @@ pub view LiftDrawing(
     for timber in @paper.timbers {
       <g
         class="timber"
-        class.done={score.piece_for(frame, timber.id, lift.id).need() is :fitting | :nothing}
+        class.done={score.piece_for(frame, timber.id, lift.id).need() is some(:fitted) | none}
         class.borrowed={timber.lift != lift.id}
         class.flagged={flagged.has(timber.id)}
         class.chosen={timber.id == chosen}
@@ -102,51 +103,41 @@ view Stick(timber: Timber, paper: Paper, outline: Int = 2) {
 // ## Lamps
 // A lamp's left half is the mortise and its right is the tenon, until a test fit makes them one.
 
-table Stage | label: Str {
-  blank     | "Not begun"
-  laid_out  | "Laid out"
-  checked   | "Checked"
-  cut       | "Cut"
-  fitted    | "Test-fitted"
-}
-
-fn stage_of(joint: Joint, half: Half) -> Stage {
-  if joint.fitted is not none { return :fitted }
-  if half.cut is not none { return :cut }
-  if half.checked is not none { return :checked }
-  if half.laid_out is not none { :laid_out } else { :blank }
+// The last step that's been done to this side, or none if it isn't begun.
+fn last_done(joint: Joint, side: Side) -> StepKind? {
+  StepKind.all.last_where(kind => joint.has(kind.on(side)))
 }
 
 // In a crowd, a halo only shows while its lamp is lighting up.
 view Lamp(joint: Joint, radius: Int, is_crowded: Bool) {
   <g transform="scale({F64(radius) / F64(full_radius)})">
     <Bulb
-      mortise={stage_of(joint, joint.mortise)}
-      tenon={stage_of(joint, joint.tenon)}
+      mortise={last_done(joint, :mortise)}
+      tenon={last_done(joint, :tenon)}
       halo={if is_crowded { 8 } else { 13 }}
     />
   </g>
 }
 
-view Bulb(mortise: Stage, tenon: Stage, halo: Int = 13) {
-  if mortise is :fitted {
+view Bulb(mortise: StepKind?, tenon: StepKind?, halo: Int = 13) {
+  if mortise == :fitted {
     <circle class="halo" r={halo}/>
     <circle class="bulb fitted" r="8"/>
     <path class="tick" d="M-4 0l3 3l5 -6"/>
   } else {
-    <path class="bulb mortise {mortise.name}" d="M0 -8a8 8 0 0 0 0 16z"/>
-    <path class="bulb tenon {tenon.name}" d="M0 -8a8 8 0 0 1 0 16z"/>
+    <path class="bulb mortise {color_class(mortise)}" d="M0 -8a8 8 0 0 0 0 16z"/>
+    <path class="bulb tenon {color_class(tenon)}" d="M0 -8a8 8 0 0 1 0 16z"/>
   }
+}
+
+fn color_class(done: StepKind?) -> Literal {
+  if done is some(kind) { kind.name } else { "blank" }
 }
 
 pub view Legend() {
   <ul class="legend">
-    for stage in Stage.all {
-      <li>
-        <svg viewBox="-13 -13 26 26" aria-hidden="true"><Bulb mortise={stage} tenon={stage}/></svg>
-        {stage.label}
-      </li>
-    }
+    <LampKey done={none}/>
+    for kind in StepKind.all { <LampKey done={kind}/> }
     <li>
       <svg viewBox="-13 -13 26 26" class="key" aria-hidden="true">
         <line class="face" x1="-9" y1="9" x2="9" y2="-9" stroke-width="7"/>
@@ -155,4 +146,11 @@ pub view Legend() {
     </li>
     <li>"Left half: mortise. Right half: tenon."</li>
   </ul>
+}
+
+view LampKey(done: StepKind?) {
+  <li>
+    <svg viewBox="-13 -13 26 26" aria-hidden="true"><Bulb mortise={done} tenon={done}/></svg>
+    {done?.title() else "Not begun"}
+  </li>
 }

@@ -12,10 +12,10 @@ h3 { flex: 1 1 60%; margin: 0; font-size: 1.05rem }
 
 /* These are the colors of the lamps on the wall. */
 .step { display: grid; min-height: 5rem; margin: 0; line-height: 1.3 }
-.layout { --tone: #4a90f0 }
-.checking { --tone: #a9a2c4 }
-.cutting { --tone: #ffc21f }
-.fitting { --tone: #3fc877 }
+.laid_out { --tone: #4a90f0 }
+.checked { --tone: #a9a2c4 }
+.cut { --tone: #ffc21f }
+.fitted { --tone: #3fc877 }
 
 .step > div {
   display: grid;

@@ -7,14 +7,14 @@ import ../../share/boards { Board, told_up_to }
 import ../../share/changes { Action }
 import ../../share/joints { Joint, Side, Step }
 import ../../share/refusals { Refusal }
-import ../../share/score
+import ../../share/step_kinds { StepKind }
 import ../../src/account { Me }
 import ../../src/work
 
 pub view JointCard(board: Board, me: Me, joint: Joint, side: Side) {
   live partner = board.frame.timbers[joint.half(side.other()).timber]
   live kind = if side is :mortise { "Mortise for" } else { "Tenon into" }
-  live steps: List<Step> = [:laid_out(side), :checked(side), :cut(side), :fitted]
+  live steps = StepKind.all.map(it => it.on(side))
   var clash: Text? = none
 
   fn record(step: Step) {
@@ -28,7 +28,7 @@ pub view JointCard(board: Board, me: Me, joint: Joint, side: Side) {
   fn take_back(step: Step) {
     // The joint may change while the question is open.
     seen = board.version()
-    question = "Take back “{done_label(step)}”?"
+    question = "Take back “{step.kind().title()}”?"
     if await dialog.confirm(
       question,
       detail: "It will have to be done again.",
@@ -52,7 +52,7 @@ pub view JointCard(board: Board, me: Me, joint: Joint, side: Side) {
           me={me}
           joint={joint}
           step={step}
-          label="{done_label(step)}: {@kind} {@partner.title()}"
+          label="{step.kind().title()}: {@kind} {@partner.title()}"
           on.record={await record(step)}
           on.take_back={await take_back(step)}
         />
@@ -63,10 +63,10 @@ pub view JointCard(board: Board, me: Me, joint: Joint, side: Side) {
 }
 
 view StepCell(board: Board, me: Me, joint: Joint, step: Step, label: Str, on.record, on.take_back) {
-  <li class="step {score.need_for(step).name}">
+  <li class="step {step.kind().name}">
     if joint.stamp(step) is some(stamp) {
       <div class="done">
-        <b><Icon name={icons.check}/>{done_label(step)}</b>
+        <b><Icon name={icons.check}/>{step.kind().title()}</b>
         <span class="by">{board.names.name(stamp.by)}</span>
         <small><RelativeTime at={stamp.at} is_past={true}/></small>
         if is_offered(board, me, :take_back(joint.id, step)) {
@@ -78,11 +78,11 @@ view StepCell(board: Board, me: Me, joint: Joint, step: Step, label: Str, on.rec
       </div>
     } else if is_offered(board, me, :record(joint.id, step)) {
       <button class="primary" aria-label="Mark {label}" on.click={await on.record()}>
-        "Mark {done_label(step).lower_ascii()}"
+        "Mark {step.kind().done}"
       </button>
     } else {
       <div class="later">
-        <b>{done_label(step)}</b>
+        <b>{step.kind().title()}</b>
         <small>{why_not_yet(joint.record_refusal(step, me.id))}</small>
       </div>
     }
@@ -92,13 +92,6 @@ view StepCell(board: Board, me: Me, joint: Joint, step: Step, label: Str, on.rec
 // The server asks the same function, so the page offers just what would be allowed.
 pub fn is_offered(board: Board, me: Me, action: Action) -> Bool {
   me.may_work and changes.refusal(board.frame, action, me.id, me.may_lead) is none
-}
-
-table done_label(step: Step) -> Str {
-  :laid_out(_) => "Laid out"
-  :checked(_)  => "Checked"
-  :cut(_)      => "Cut"
-  :fitted      => "Test-fitted"
 }
 
 table why_not_yet(refusal: Refusal?) -> Str {

@@ -1,21 +1,14 @@
 // A list of timbers, with what each needs and who has it.
 import avatar { Avatar }
 import ../../share/boards { Names }
-import ../../share/score { Need, Piece }
-
-table need_label(need: Need) -> Str {
-  :layout   => "to lay out"
-  :checking => "to check"
-  :cutting  => "to cut"
-  :fitting  => "to test-fit"
-  :nothing  => "nothing to do"
-}
+import ../../share/score { Piece }
+import ../../share/step_kinds { StepKind }
 
 // Such as "2 to lay out, 1 to cut".
 fn work_left(piece: Piece) -> Text {
-  parts = Need.all.filter_map(need => {
-    count = piece.steps.count(step => score.need_for(step) == need)
-    if count > 0 { some("{count} {need_label(need)}") } else { none }
+  parts = StepKind.all.filter_map(kind => {
+    count = piece.steps.count(step => step.kind() == kind)
+    if count > 0 { some(kind.left(count)) } else { none }
   })
 
   if parts.is_empty() { "Cut for this lift" } else { parts.join(", ") }

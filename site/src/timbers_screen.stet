@@ -3,7 +3,7 @@ import fields
 import extra/data_table { DataTable }
 import ../../share/boards { Board }
 import ../../share/frames { Timber }
-import ../../share/score { Need }
+import ../../share/score
 import ../../src/barns
 import ./layout { Shell }
 import ./no_barn { NoBarn }
@@ -29,23 +29,15 @@ fn row_for(board: Board, timber: Timber) -> TimberRow {
     mark: timber.mark,
     name: timber.name,
     lift: board.frame.lifts[timber.lift].name,
-    needs: needs_label(
-      score.piece(board.frame, timber.id, joints).need(),
-      fitted_count == joints.size,
-    ),
+    needs: match score.piece(board.frame, timber.id, joints).need() {
+      some(kind) => kind.needed
+      none if fitted_count < joints.size => "A neighbor's cut"
+      none => "Nothing"
+    },
     holder: timber.holder.map(id => board.names.name(id)) else "Nobody",
     percent_fitted: 100 * fitted_count / joints.size,
     fitted: "{fitted_count} of {joints.size}",
   }
-}
-
-table needs_label(need: Need, is_all_fitted: Bool) -> Str {
-  :layout   | _     => "Layout"
-  :checking | _     => "A check"
-  :cutting  | _     => "Cutting"
-  :fitting  | _     => "A test fit"
-  :nothing  | false => "A neighbor's cut"
-  :nothing  | true  => "Nothing"
 }
 
 view TimbersScreen() at "/timbers" in Shell {
