@@ -7,30 +7,32 @@ import ./lamps { full_radius }
 import ./papers { Area, Paper }
 import ./tags
 
-// The timbers in `flagged` are red, and `chosen` is outlined. Given its `barn_id`, each timber has
-// a tag that links to it.
+// A tag has a timber's mark, and is a link to it, so it has to name the barn.
+pub type Tagging = untagged | tagged(barn_id: Text)
+
+// The timbers in `flagged` are red, and `chosen` is outlined.
 pub view LiftDrawing(
   frame: Frame,
   lift: Lift,
   flagged: [TimberId] = [],
   chosen: TimberId? = none,
-  barn_id: Str? = none,
+  tagging: Tagging = :untagged,
 ) {
-  live has_marks = barn_id is not none
+  live has_tags = tagging is :tagged(_)
   live paper = papers.for_lift(frame, lift.id)
   live joints = frame.joints_in(lift.id)
   live lights = lamps.placed(@paper, frame, @joints)
   live area = @paper.area
 
-  // The zoom buttons need room under a drawing that has marks.
-  live bottom = @area.bottom + if @has_marks { @area.height() / 10 } else { 0 }
+  // The zoom buttons need room under a drawing that has tags.
+  live bottom = @area.bottom + if @has_tags { @area.height() / 10 } else { 0 }
 
   <svg
     class="drawing"
-    class.marked={@has_marks}
-    class.heaped={not @lights.are_apart}
+    class.marked={@has_tags}
+    class.heaped={@lights.are_heaped}
     viewBox={Area { ..@area, bottom: @bottom }.view_box()}
-    role={if @has_marks { "group" } else { "img" }}
+    role={if @has_tags { "group" } else { "img" }}
     aria-label="{lift.name}, with {score.fitted_count(@joints)} of {@joints.size} joints fitted"
   >
     if @paper.is_on_the_ground() {
@@ -54,11 +56,11 @@ pub view LiftDrawing(
         if (joint.fitted is not none) != is_fitted { continue }
         spot = @lights.spots[i]
         <g transform="translate({spot.x} {spot.y})" data-joint={joint.id}>
-          <Lamp joint={joint} radius={@lights.radius} is_crowded={@lights.are_crowded}/>
+          <Lamp joint={joint} radius={@lights.radius} has_halo={@lights.have_halos}/>
         </g>
       }
     }
-    if barn_id is some(barn) {
+    if tagging is :tagged(barn) {
       for tag in tags.placed(@paper, @joints, @lights) key tag.timber.id {
         (left, top, width) = (tag.area.left, tag.area.top, tag.area.width())
         <a class="tag" href="/timbers/{tag.timber.id}?barn={barn}" aria-label={tag.timber.title()}>
@@ -108,25 +110,30 @@ fn last_done(joint: Joint, side: Side) -> StepKind? {
   StepKind.all.last_where(kind => joint.has(kind.on(side)))
 }
 
-// In a crowd, a halo only shows while its lamp is lighting up.
-view Lamp(joint: Joint, radius: Int, is_crowded: Bool) {
+const halo_radius = 13
+
+// A lamp with no room for its halo hides it behind the bulb, where it only shows while lighting up.
+view Lamp(joint: Joint, radius: Int, has_halo: Bool) {
   <g transform="scale({F64(radius) / F64(full_radius)})">
     <Bulb
       mortise={last_done(joint, :mortise)}
       tenon={last_done(joint, :tenon)}
-      halo={if is_crowded { 8 } else { 13 }}
+      halo={if has_halo { halo_radius } else { full_radius }}
     />
   </g>
 }
 
-view Bulb(mortise: StepKind?, tenon: StepKind?, halo: Int = 13) {
+// It's drawn at full size, and Lamp scales it.
+view Bulb(mortise: StepKind?, tenon: StepKind?, halo: Int = halo_radius) {
+  r = full_radius
+
   if mortise == :fitted {
     <circle class="halo" r={halo}/>
-    <circle class="bulb fitted" r="8"/>
+    <circle class="bulb fitted" r={r}/>
     <path class="tick" d="M-4 0l3 3l5 -6"/>
   } else {
-    <path class="bulb mortise {color_class(mortise)}" d="M0 -8a8 8 0 0 0 0 16z"/>
-    <path class="bulb tenon {color_class(tenon)}" d="M0 -8a8 8 0 0 1 0 16z"/>
+    <path class="bulb mortise {color_class(mortise)}" d="M0 -{r}a{r} {r} 0 0 0 0 {2 * r}z"/>
+    <path class="bulb tenon {color_class(tenon)}" d="M0 -{r}a{r} {r} 0 0 1 0 {2 * r}z"/>
   }
 }
 
@@ -134,12 +141,15 @@ fn color_class(done: StepKind?) -> Literal {
   if done is some(kind) { kind.name } else { "blank" }
 }
 
+// Each of the legend's pictures has just room for a halo.
+const key_box = "-{halo_radius} -{halo_radius} {2 * halo_radius} {2 * halo_radius}"
+
 pub view Legend() {
   <ul class="legend">
     <LampKey done={none}/>
     for kind in StepKind.all { <LampKey done={kind}/> }
     <li>
-      <svg viewBox="-13 -13 26 26" class="key" aria-hidden="true">
+      <svg viewBox={key_box} class="key" aria-hidden="true">
         <line class="face" x1="-9" y1="9" x2="9" y2="-9" stroke-width="7"/>
       </svg>
       "Holding up the raising"
@@ -150,7 +160,7 @@ pub view Legend() {
 
 view LampKey(done: StepKind?) {
   <li>
-    <svg viewBox="-13 -13 26 26" aria-hidden="true"><Bulb mortise={done} tenon={done}/></svg>
+    <svg viewBox={key_box} aria-hidden="true"><Bulb mortise={done} tenon={done}/></svg>
     {done?.title() else "Not begun"}
   </li>
 }

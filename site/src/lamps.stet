@@ -6,19 +6,30 @@ import ./papers { Area, Paper, Spot }
 pub data Lamps {
   radius: Int,
   spots: List<Spot>,  // One for each joint.
-  // Some would have touched at their full size, if they'd stayed on their joints.
-  are_crowded: Bool,
-  are_apart: Bool,  // If not, some had no room, and lie on their joints.
+  have_halos: Bool,   // They do if all have room on their own joints, at their full size.
+  are_heaped: Bool,   // Some found no room even by moving and shrinking, and lie on their joints.
 }
 
 pub const full_radius = 8
 const least_radius = 2
 const furthest = 26  // How far a lamp may be from its joint.
 
+// A lamp that has slid along its timber is nudged from there, so the nudges go one step past
+// `furthest`. free_spot leaves out any that would end too far from the joint.
+const nudge_step = 2
+const longest_nudge = furthest + nudge_step
+
 // The moves that a lamp may try, with the shortest first.
-const nudges: List<Spot> = List
-  .filled_by(29 * 29, i => Spot { x: i % 29 * 2 - 28, y: i / 29 * 2 - 28 })
-  .sorted_by(it => square_length(it.x, it.y))
+const nudges: List<Spot> = grid_of_nudges().sorted_by(it => square_length(it.x, it.y))
+
+fn grid_of_nudges() -> List<Spot> {
+  var grid = List<Spot>()
+  for y in -longest_nudge..=longest_nudge by nudge_step {
+    for x in -longest_nudge..=longest_nudge by nudge_step { grid.push(Spot { x, y }) }
+  }
+
+  grid
+}
 
 // The lamps are as large as they can be without touching. The work that's done never moves them.
 pub fn placed(paper: Paper, frame: Frame, joints: [Joint]) -> Lamps {
@@ -34,17 +45,17 @@ pub fn placed(paper: Paper, frame: Frame, joints: [Joint]) -> Lamps {
   loop {
     is_last_try = radius <= smallest
     lamps = spread(paper.area, homes, far_ends, gaps, radius, is_last_try)
-    if lamps.are_apart or is_last_try { return lamps }
+    if not lamps.are_heaped or is_last_try { return lamps }
     radius -= 1
   }
 }
 
-// Each lamp is near its joint, and if `are_apart` says so, none touches another.
+// Each lamp is near its joint, and unless they're heaped, none touches another.
 spec fn are_near_and_apart(lamps: Lamps, homes: [Spot]) -> Bool {
   lamps.spots.size == homes.size and every i, spot in lamps.spots {
     (spot.x - homes[i].x).abs() <= 26
       and (spot.y - homes[i].y).abs() <= 26
-      and if lamps.are_apart {
+      and if not lamps.are_heaped {
         every j, other in lamps.spots {
           i == j
             or (spot.x - other.x).abs() >= 2 * lamps.radius + 2
@@ -86,8 +97,8 @@ fn spread(
   }
 
   spots = List.filled_by(homes.size, i => found[i] else homes[i])
-  are_crowded = gaps.any(gap => gap < spacing_for(full_radius))
-  Lamps { radius, spots, are_crowded, are_apart: found.all(it => it is not none) }
+  have_halos = gaps.all(gap => gap >= spacing_for(full_radius))
+  Lamps { radius, spots, have_halos, are_heaped: found.any(it => it is none) }
 }
 
 // The nearest place to `wish` that has room for a lamp and is near enough to its joint.

@@ -14,7 +14,7 @@ test "a king post barn's lamps are full-sized, and on their joints" {
 test "no lamp of any king post barn has to move" {
   frame = design.king_post_barn(each(2, 3, 8), has_doors: each(false, true))
   for lift in frame.lifts {
-    expect not placed(for_lift(frame, lift.id), frame, frame.joints_in(lift.id)).are_crowded
+    expect placed(for_lift(frame, lift.id), frame, frame.joints_in(lift.id)).have_halos
   }
 }
 

@@ -54,7 +54,7 @@ view LiftDetails(board: Board, lift: Lift) {
           frame={@frame}
           lift={lift}
           flagged={if score.next_lift(@frame) == lift.id { @flagged } else { [] }}
-          barn_id={board.barn_id}
+          tagging={:tagged(board.barn_id)}
         />
       </Zoomable>
       <Legend/>

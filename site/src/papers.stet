@@ -34,7 +34,7 @@ fn nearest(number: F64) -> Int {
 }
 
 pub fn for_barn(frame: Frame) -> Paper {
-  fitted(:whole_barn, bounds_of(:whole_barn, ends_of(frame.timbers)), 2.0, frame.timbers)
+  scaled(:whole_barn, bounds_of(:whole_barn, ends_of(frame.timbers)), 2.0, frame.timbers)
 }
 
 // It has the lift's own timbers, and the nearby part of each other one that its joints reach into.
@@ -58,9 +58,9 @@ pub fn for_lift(frame: Frame, lift: LiftId) -> Paper {
 
   // A crowded lift gets a larger paper, on which its lamps and tags are smaller.
   timbers = (own + borrowed).sorted_by(timber => (timber.section.depth, -timber.id))
-  area = fitted(projection, bounds, 1.0, []).area
+  area = scaled(projection, bounds, 1.0, []).area
   crowding = F64(timbers.size * room_for_a_timber) / F64(area.width() * area.height())
-  fitted(projection, bounds, max(1.0, crowding.sqrt()), timbers)
+  scaled(projection, bounds, max(1.0, crowding.sqrt()), timbers)
 }
 
 // The stretch of a timber that's within reach of its joints, or none if it has none of these.
@@ -100,7 +100,7 @@ fn bounds_of(projection: Projection, points: [Point]) -> Bounds {
   bounds
 }
 
-fn fitted(projection: Projection, bounds: Bounds, size: F64, take timbers: List<Timber>) -> Paper {
+fn scaled(projection: Projection, bounds: Bounds, size: F64, take timbers: List<Timber>) -> Paper {
   // A lone timber that's seen from its end has no width or height.
   (width, height) = (max(1.0, bounds.right - bounds.left), max(1.0, bounds.bottom - bounds.top))
   scale = size * min(usual_width / width, usual_height / height)
