@@ -44,16 +44,27 @@ hgroup, .joint, .pieces, .lift, .holdups, .order-row, .row-link, .preview, .faul
 
 .wall-ground.on-wall { --height: 100dvh }
 
-/* A wide scoreboard fits the window, and all that's in it is sized in ems to scale with it. */
+/* These two decide when the scoreboard is wide, and tell other style sheets by making the ground a
+   container of that name. It then fits the window, and all that's in it is sized in ems to scale
+   with it. */
 @media (min-width: 64rem) {
-  .wall-ground { height: var(--height); min-height: 52em; font-size: max(11px, min(1vw, 1.75vh)) }
+  .wall-ground {
+    container: wide-board / inline-size;
+    height: var(--height);
+    min-height: 52em;
+    font-size: max(11px, min(1vw, 1.75vh));
+  }
   .wall-ground:has(.scrolled) { height: auto }
 }
 
-/* Nobody can scroll the wall, so it keeps that layout on a small display, and scales all the way.
-   scoreboard.css and lift_cards.css test for the same size. */
+/* Nobody can scroll the wall, so it's wide on a small display too, and scales all the way. */
 @media (min-width: 800px) and (min-height: 450px) {
-  .wall-ground.on-wall { height: var(--height); min-height: 0; font-size: min(1vw, 1.75vh) }
+  .wall-ground.on-wall {
+    container: wide-board / inline-size;
+    height: var(--height);
+    min-height: 0;
+    font-size: min(1vw, 1.75vh);
+  }
 }
 
 .wall-heading {

@@ -41,12 +41,9 @@ strong { color: var(--tone) }
   vertical-align: 0.15em;
 }
 
-@media (min-width: 64rem) {
+/* A wide board sets each card's height, so the next query can go by the card's shape. */
+@container wide-board (min-width: 0) {
   .lift { container-type: size }
-}
-
-@media (min-width: 800px) and (min-height: 450px) {
-  :global(.on-wall) .lift { container-type: size }
 }
 
 /* In a wide card, a short caption fits in the corners beside a roof. */

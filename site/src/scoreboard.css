@@ -1,3 +1,4 @@
+/* This is the layout for a tablet. A phone's and a wide board's are at the end. */
 .scoreboard {
   display: grid;
   flex: 1;
@@ -8,7 +9,7 @@
 
 .headline {
   display: grid;
-  grid-template-columns: auto minmax(0, 1fr) minmax(0, 50em);
+  grid-template-columns: auto minmax(0, 1fr);
   gap: 1em 2em;
   align-items: start;
 }
@@ -16,12 +17,8 @@
 /* This is as tall as a full list of holdups, so the lifts below don't jump as that changes. */
 .barn { height: 14.6em }
 
-.lifts {
-  display: grid;
-  grid-template-columns: repeat(var(--columns), minmax(0, 1fr));
-  grid-auto-rows: minmax(0, 1fr);
-  gap: 0.7em;
-}
+.lifts { display: grid; grid-template-columns: repeat(3, minmax(0, 1fr)); gap: 0.7em }
+.holdups, .latest { grid-column: 1 / -1 }
 
 .latest {
   display: grid;
@@ -59,22 +56,6 @@ p { margin: 0 }
 .figure small { display: block; color: inherit; font-size: 0.62em }
 .totals { display: grid; color: var(--wall-muted) }
 
-/* With more than two rows of lifts, the wall's words make room for them. Other screens scroll. */
-@media (min-width: 64rem), (min-width: 800px) and (min-height: 450px) {
-  .shrunk .lifts { font-size: 0.68em }
-  .shrunk .holdups { font-size: 0.8em }
-}
-
-@media (min-width: 64rem) {
-  .scrolled .lifts { grid-auto-rows: 15em }
-}
-
-@media (max-width: 63.99rem) {
-  .headline { grid-template-columns: auto minmax(0, 1fr) }
-  .holdups, .latest { grid-column: 1 / -1 }
-  .lifts { grid-template-columns: repeat(3, minmax(0, 1fr)); grid-auto-rows: auto }
-}
-
 @media (max-width: 40rem) {
   .headline { grid-template-columns: minmax(0, 1fr) }
   .figure b { font-size: 6.5em }
@@ -82,12 +63,17 @@ p { margin: 0 }
   .lifts { grid-template-columns: repeat(2, minmax(0, 1fr)) }
 }
 
-/* The wall keeps the wide layout. */
-@media (min-width: 800px) and (min-height: 450px) {
-  :global(.on-wall) .headline { grid-template-columns: auto minmax(0, 1fr) minmax(0, 50em) }
-  :global(.on-wall) :is(.holdups, .latest) { grid-column: auto }
-  :global(.on-wall) .lifts {
+/* style.css says when there's such a container, on the wall and elsewhere. */
+@container wide-board (min-width: 0) {
+  .headline { grid-template-columns: auto minmax(0, 1fr) minmax(0, 50em) }
+  .holdups, .latest { grid-column: auto }
+  .lifts {
     grid-template-columns: repeat(var(--columns), minmax(0, 1fr));
     grid-auto-rows: minmax(0, 1fr);
   }
+
+  /* With more than two rows of lifts, the wall's words make room for them. Other screens scroll. */
+  .shrunk .lifts { font-size: 0.68em }
+  .shrunk .holdups { font-size: 0.8em }
+  .scrolled .lifts { grid-auto-rows: 15em }
 }
