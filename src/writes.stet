@@ -188,13 +188,7 @@ pub fn State.record_all(edit self, tx: saved_state.Tx, seen: Version, tap: Tap) 
   entries = tap.entries(frame, counted, Stamp { by: tx.user_id, at: tx.now })
   if entries.is_empty() { fail calls.forbidden(why_nothing(frame, tap, tx.user_id)) }
 
-  for i, entry in entries {
-    invariant every done in 0..i {
-      identical(@log.row((seen.barn_id, frame.revision + done)), some(entries[done]))
-    }
-
-    @log.insert((seen.barn_id, frame.revision + i), entry)
-  }
+  for i, entry in entries { @log.insert((seen.barn_id, frame.revision + i), entry) }
 
   prove every number in frame.revision..frame.revision + entries.size {
     identical(@log.row((seen.barn_id, number)), some(entries[number - frame.revision]))
