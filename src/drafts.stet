@@ -61,6 +61,15 @@ pub fn Draft.has_no_length(self) -> Bool { @point(:start) is some(at) and @point
 
 // It's none only if there's a fault, which is in the headings if a column is missing.
 pub fn Draft.row(self) -> Row? {
+  // The row has the line's mark, ends and tenons.
+  claim if result is some(row) {
+    @cell(:mark) == row.mark
+      and @point(:start) == row.start.at
+      and @filled_in(:into1) == row.start.into
+      and @point(:end) == row.end.at
+      and @filled_in(:into2) == row.end.into
+  }
+
   Row {
     lift: try @filled_in(:lift),
     mark: try @filled_in(:mark),
